@@ -1,0 +1,151 @@
+// A node's rules for its own tasks, and for the references that they hold.
+import ./ledger { NodeName, Step, Task }
+import ./protocol { Address, Outbox, Reference, Refusal, Request }
+
+// The node's record of one reference. It outlasts the task's hold, until the release is confirmed.
+pub data Handle {
+  home: Address,
+  confirmed: Int = 0,         // How many steps the ledger is known to have taken.
+  pending: List<Step> = [],   // The steps after those.
+  use_position: Int? = none,  // The position of a `begin_use` that the task hasn't ended.
+}
+
+pub fn Handle.is_released(self) -> Bool { @pending.last() is some(:release) }
+
+// A task may touch the data only once the home has confirmed that it won't move it.
+pub fn Handle.is_reading(self) -> Bool { @use_position is some(position) and position < @confirmed }
+
+pub data RunningTask {
+  // The numbers of its references to each result. It acts through the first, and drops the last.
+  held: Map<Text, List<Int>> = Map(),
+  // Every reference that it has ever had, so that a late copy of a grant can't bring one back.
+  taken: Set<Reference> = Set(),
+}
+
+pub type Borrower {
+  node: NodeName,
+  pub readonly tasks: Map<Text, RunningTask> = Map(),
+  pub readonly handles: Map<Reference, Handle> = Map(),
+  unconfirmed: Set<Reference> = Set(),  // The handles that have pending steps.
+}
+
+pub fn Borrower.new(node: Str) -> Borrower { Borrower { node } }
+
+// A name must never be used for a second task, since an ended task's grants are declined for good.
+pub fn Borrower.start_task(edit self, task: Str) { @tasks[task] = RunningTask {} }
+
+pub fn Borrower.end_task(edit self, task: Str, edit out: Outbox) {
+  ended = @tasks.swap_remove(task) else fail Refusal.not_running(task)
+  for name, numbers in ended.held {
+    for number in numbers { @release(Reference { to: name, number }, edit out) }
+  }
+}
+
+// Gives a task a reference, unless it has ended or has had that one before.
+pub fn Borrower.give(edit self, task: Str, reference: Reference, home: Address) -> Bool {
+  edit running = @tasks.get(task) else return false
+  if not running.taken.add(reference) { return false }
+  running.held.get_or_insert(reference.to, []).push(reference.number)
+  @handles[reference] = Handle { home }
+  true
+}
+
+fn Borrower.first_reference(self, task: Str, name: Str) -> Reference {
+  running = @tasks.get(task) else fail Refusal.not_running(task)
+  numbers = running.held.get(name) else fail Refusal.not_held(task, name)
+  Reference { to: name, number: numbers[0] }
+}
+
+pub fn Borrower.lend(edit self, task: Str, name: Str, borrower: Task, edit out: Outbox) {
+  @add_step(@first_reference(task, name), :lend(borrower), edit out)
+}
+
+pub fn Borrower.begin_use(edit self, task: Str, name: Str, edit out: Outbox) {
+  reference = @first_reference(task, name)
+  edit handle = @handles[reference]
+  if handle.use_position is not none { fail Refusal.already_using(task, name) }
+  handle.use_position = handle.confirmed + handle.pending.size
+  @add_step(reference, :begin_use, edit out)
+}
+
+pub fn Borrower.end_use(edit self, task: Str, name: Str, edit out: Outbox) {
+  reference = @first_reference(task, name)
+  if @handles[reference].use_position.take() is none { fail Refusal.not_using(task, name) }
+  @add_step(reference, :end_use, edit out)
+}
+
+pub fn Borrower.drop(edit self, task: Str, name: Str, edit out: Outbox) {
+  edit running = @tasks.get(task) else fail Refusal.not_running(task)
+  edit numbers = running.held.get(name) else fail Refusal.not_held(task, name)
+  number = numbers.pop() else panic("a task's list of references is never empty")
+  if numbers.is_empty() { running.held.swap_remove(name) }
+  @release(Reference { to: name, number }, edit out)
+}
+
+fn Borrower.release(edit self, reference: Reference, edit out: Outbox) {
+  @handles[reference].use_position = none
+  @add_step(reference, :release, edit out)
+}
+
+fn Borrower.add_step(edit self, reference: Reference, take step: Step, edit out: Outbox) {
+  edit handle = @handles[reference]
+  handle.pending.push(step)
+  newest = handle.pending.size - 1
+  @unconfirmed.add(reference)
+  @send_steps(reference, newest, edit out)
+}
+
+fn Borrower.send_steps(self, reference: Reference, start: Int, edit out: Outbox) {
+  handle = @handles[reference]
+  request = Request {
+    reference,
+    origin: @node,
+    asked: handle.home,
+    first: handle.confirmed + start,
+    steps: handle.pending[start..],
+  }
+
+  out.send(handle.home.node, :request(request))
+}
+
+pub fn Borrower.retry(self, edit out: Outbox) {
+  for reference in @unconfirmed { @send_steps(reference, 0, edit out) }
+}
+
+pub fn Borrower.on_grant(
+  edit self,
+  from: Str,
+  reference: Reference,
+  task: Str,
+  home: Address,
+  edit out: Outbox,
+) {
+  if edit @handles.get(reference) is some(handle) {
+    if home.version > handle.home.version { handle.home = home }
+  } else if @give(task, reference, home) {
+    out.log(:received(reference, task))
+  } else {
+    out.send(from, :declined(reference))
+    return
+  }
+
+  out.send(from, :accepted(reference, home.version))
+}
+
+pub fn Borrower.on_confirmed(edit self, reference: Reference, steps_taken: Int) {
+  edit handle = @handles.get(reference) else return
+  if steps_taken <= handle.confirmed { return }
+  handle.pending.remove_range(0, steps_taken - handle.confirmed)
+  handle.confirmed = steps_taken
+  if handle.pending.is_empty() { @unconfirmed.swap_remove(reference) }
+}
+
+pub fn Borrower.on_closed(edit self, reference: Reference, asked: Address) {
+  handle = @handles.get(reference) else return
+
+  // A former home that has cleared its forwarding entry says this of every reference.
+  if asked != handle.home { return }
+  if not handle.is_released() { panic("a reference was closed while its task held it") }
+  @handles.swap_remove(reference)
+  @unconfirmed.swap_remove(reference)
+}

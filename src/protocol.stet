@@ -1,0 +1,54 @@
+// What nodes say to each other, and what they put in the log.
+//
+// Any message may be lost, repeated or overtaken, and may arrive any time later. So a node works
+// out from its state what's still unanswered and sends that again, and a repeat has to be harmless.
+import ./ledger { NodeName, Step, Task }
+
+pub type ResultName = Text
+pub data Reference { to: ResultName, number: Int }
+
+// Where a result lives. The version goes up with each move, so the newer of two addresses is known.
+pub data Address { node: NodeName, version: Int = 0 }
+
+// A reference's steps from position `first` on, for the ledger.
+pub data Request {
+  reference: Reference,
+  origin: NodeName,
+  asked: Address,
+  first: Int,
+  steps: List<Step>,
+}
+
+pub type Message =
+  // From a borrower's node to a result's home, and the two answers.
+  | request(Request)
+  | confirmed(Reference, steps_taken: Int)
+  | closed(Reference, asked: Address)  // The reference isn't listed any more.
+  // Gives a task a reference, or a new address for one that it has. Then the two answers.
+  | grant(Reference, task: Text, home: Address)
+  | accepted(Reference, version: Int)
+  | declined(Reference)  // No task here has the reference, and none ever will.
+
+pub data Envelope { from: NodeName, to: NodeName, message: Message }
+
+pub type Event =
+  | created(ResultName, size: Int, creator: Text)
+  | recorded(Reference, holder: Text, Step)
+  | repeat_ignored(Reference)
+  | received(Reference, task: Text)
+  | taken_back(Reference, Task)
+  | freed(ResultName, size: Int)
+
+// Why a node won't do what the script asks.
+pub type Refusal =
+  | not_running(task: Text)
+  | not_held(task: Text, ResultName)
+  | already_using(task: Text, ResultName)
+  | not_using(task: Text, ResultName)
+
+// All that a node did in one turn. The rules do no input or output of their own.
+pub data Outbox { messages: List<(NodeName, Message)> = [], events: List<Event> = [] }
+
+pub fn Outbox.send(edit self, to: Str, take message: Message) { @messages.push((to, message)) }
+
+pub fn Outbox.log(edit self, take event: Event) { @events.push(event) }
