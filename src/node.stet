@@ -1,0 +1,38 @@
+// One worker. It knows only its own state and the messages that reach it, and it has no clock, so
+// no amount of silence can make it give up on a borrower.
+import ./borrower { Borrower }
+import ./ledger { first_number }
+import ./protocol { Address, Message, Outbox, Reference, Refusal }
+import ./store { Megabytes, Store }
+
+pub data Node { store: Store, borrower: Borrower }
+
+pub fn Node.new(name: Str, capacity: Megabytes) -> Node {
+  Node { store: Store(name, capacity), borrower: Borrower(name) }
+}
+
+pub fn Node.create(edit self, task: Str, name: Str, size: Megabytes, edit out: Outbox) {
+  reference = Reference { to: name, number: first_number }
+  if not @borrower.give(task, reference, Address { node: @store.node }) {
+    fail Refusal.not_running(task)
+  }
+
+  @store.create(name, size, task, edit out)
+}
+
+pub fn Node.receive(edit self, from: Str, message: Message, edit out: Outbox) {
+  match message {
+    :request(request) => @store.on_request(request, edit out)
+    :confirmed(reference, steps_taken) => @borrower.on_confirmed(reference, steps_taken)
+    :closed(reference, asked) => @borrower.on_closed(reference, asked)
+    :grant(reference, task, home) => @borrower.on_grant(from, reference, task, home, edit out)
+    :accepted(reference, version) => @store.on_accepted(reference, version)
+    :declined(reference) => @store.on_declined(reference, edit out)
+  }
+}
+
+// Sends everything that's still unanswered again.
+pub fn Node.retry(edit self, edit out: Outbox) {
+  @borrower.retry(edit out)
+  @store.retry(edit out)
+}

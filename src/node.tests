@@ -1,0 +1,207 @@
+// Three nodes against an adversary, which may deliver any message that was ever sent, at any time,
+// any number of times or never. The rules of NOTES.md are checked after every turn, against a
+// model that knows only what the tasks did and were told.
+import random
+import ./ledger { Task }
+import ./protocol { Envelope, Event }
+
+const node_names: List<Text> = ["a", "b", "c"]
+const capacity = 10
+
+// A task's hold on a result, or a loan to a task that hasn't reached it yet.
+data Hold { task: Task, name: Text }
+
+type World {
+  rng: random.Rng,
+  nodes: Map<Text, Node> = Map(),
+  sent: List<Envelope> = [],
+  undelivered: List<Int> = [],  // Positions in `sent`.
+  tasks: List<Task> = [],
+  // The model:
+  live: List<Task> = [],
+  created: List<Text> = [],
+  freed: List<Text> = [],
+  holds: List<Hold> = [],
+  loans: List<Hold> = [],
+}
+
+fn World.new(seed: Int) -> World {
+  var world = World { rng: random.new(seed) }
+  for name in node_names {
+    world.nodes[name] = Node(name, capacity)
+    world.start_task(name)
+  }
+
+  world
+}
+
+fn remove_one(edit holds: List<Hold>, hold: Hold) {
+  holds.remove(holds.find(hold) else panic("the model has no {hold}"))
+}
+
+// Takes in what a node did in its turn.
+fn World.observe(edit self, node: Str, out: Outbox) {
+  for (to, message) in out.messages {
+    @undelivered.push(@sent.size)
+    @sent.push(Envelope { from: node, to, message })
+  }
+
+  for event in out.events { @note(node, event) }
+  @check()
+}
+
+fn World.note(edit self, node: Str, event: Event) {
+  if event is :received(reference, task) {
+    // Rule 2: each loan gives just one reference.
+    hold = Hold { task: Task { name: task, node }, name: reference.to }
+    remove_one(edit @loans, hold)
+    @holds.push(hold)
+  } else if event is :freed(name, _) {
+    expect not @freed.has(name)
+    @freed.push(name)
+  }
+}
+
+fn World.homes(self, name: Str) -> List<Text> {
+  @nodes.filter_map((node_name, node) => if node.store.results.has(name) {
+    node_name
+  } else {
+    none
+  })
+}
+
+fn World.is_needed(self, name: Str) -> Bool {
+  @holds.any(hold => hold.name == name)
+    or @loans.any(loan => loan.name == name and @live.has(loan.task))
+}
+
+fn World.check(self) {
+  for name in @created {
+    // Rules 1, 2 and 3.
+    if @is_needed(name) { expect not @freed.has(name) }
+    expect @homes(name).size == if @freed.has(name) { 0 } else { 1 }
+  }
+
+  for _, node in @nodes {
+    expect node.store.used == node.store.results.values().sum(kept => Int(kept.size))
+  }
+}
+
+fn World.start_task(edit self, node: Str) {
+  task = Task { name: "t{@tasks.size}", node }
+  @nodes[node].borrower.start_task(task.name)
+  @tasks.push(task)
+  @live.push(task)
+}
+
+fn World.end_task(edit self, task: Task) {
+  var out = Outbox {}
+  @nodes[task.node].borrower.end_task(task.name, edit out)
+  @live.retain(other => other != task)
+  @holds.retain(hold => hold.task != task)
+  @observe(task.node, out)
+}
+
+fn World.create(edit self, task: Task) {
+  var out = Outbox {}
+  name = "r{@created.size}"
+  @nodes[task.node].create(task.name, name, u32(@rng.between(1, 8)), edit out)
+  @created.push(name)
+  @holds.push(Hold { task, name })
+  @observe(task.node, out)
+}
+
+// Has a task do something with a result that it holds.
+fn World.act(edit self, hold: Hold) {
+  var out = Outbox {}
+  edit borrower = @nodes[hold.task.node].borrower
+  match @rng.below(7) {
+    0..=2 => {
+      to = @tasks[@rng.below(@tasks.size)]
+      borrower.lend(hold.task.name, hold.name, to, edit out)
+      @loans.push(Hold { task: to, name: hold.name })
+    }
+    3 => borrower.begin_use(hold.task.name, hold.name, edit out) catch :already_using(_, _) {
+      borrower.end_use(hold.task.name, hold.name, edit out)
+    }
+    else => {
+      borrower.drop(hold.task.name, hold.name, edit out)
+      remove_one(edit @holds, hold)
+    }
+  }
+
+  @observe(hold.task.node, out)
+}
+
+fn World.deliver(edit self, position: Int) {
+  var out = Outbox {}
+  envelope = @sent[position]
+  @nodes[envelope.to].receive(envelope.from, envelope.message, edit out)
+  @observe(envelope.to, out)
+}
+
+fn World.retry(edit self, node: Str) {
+  var out = Outbox {}
+  @nodes[node].retry(edit out)
+  @observe(node, out)
+}
+
+fn World.random_turn(edit self) {
+  node = node_names[@rng.below(node_names.size)]
+  match @rng.below(100) {
+    0 => @start_task(node)
+    1 => if @live.size > 2 and @rng.choice(@live) is some(task) { @end_task(task) }
+    2..=5 => if @created.size - @freed.size < 3 and @rng.choice(@live) is some(task) {
+      @create(task)
+    }
+    6..=20 => if @rng.choice(@holds) is some(hold) { @act(hold) }
+    21..=26 => @retry(node)
+    27..=40 => if not @sent.is_empty() { @deliver(@rng.below(@sent.size)) }
+    else => if not @undelivered.is_empty() {
+      position = @undelivered.swap_remove(@rng.below(@undelivered.size))
+      if @rng.below(8) > 0 { @deliver(position) }
+    }
+  }
+}
+
+// Loses all that's in flight, and then lets messages through until the nodes have no more to say.
+fn World.calm_down(edit self) {
+  @undelivered.clear()
+  for _ in 0..20 {
+    for node in @nodes.keys() { @retry(node) }
+    if @undelivered.is_empty() { return }
+    while @undelivered.pop() is some(position) { @deliver(position) }
+  }
+
+  panic("the nodes never fall quiet")
+}
+
+// Rule 7.
+fn World.expect_nothing_unneeded(self) {
+  expect @loans.all(loan => not @live.has(loan.task))
+  for name in @created { expect @freed.has(name) == not @is_needed(name) }
+  for node_name, node in @nodes {
+    expect node.borrower.handles.size == @holds.count(hold => hold.task.node == node_name)
+    for name, kept in node.store.results {
+      expect kept.ledger.entries.size == @holds.count(hold => hold.name == name)
+    }
+  }
+}
+
+fn play(seed: Int) {
+  var world = World(seed)
+  for _ in 0..400 { world.random_turn() }
+  world.calm_down()
+  world.expect_nothing_unneeded()
+
+  while world.live.last() is some(task) { world.end_task(task) }
+  world.calm_down()
+  world.expect_nothing_unneeded()
+
+  // Old messages can't wake anything up again.
+  for position in 0..world.sent.size { world.deliver(position) }
+  world.calm_down()
+  world.expect_nothing_unneeded()
+}
+
+test "the rules hold against the adversary" (seed: Int) { play(seed) }
