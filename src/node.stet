@@ -2,8 +2,8 @@
 // no amount of silence can make it give up on a borrower.
 import ./borrower { Borrower }
 import ./ledger { first_number }
-import ./protocol { Address, Message, Outbox, Reference, Refusal }
-import ./store { Megabytes, Store }
+import ./protocol { Address, Megabytes, Message, Outbox, Reference, Refusal }
+import ./store { Move, Store }
 
 pub data Node { store: Store, borrower: Borrower }
 
@@ -26,8 +26,12 @@ pub fn Node.receive(edit self, from: Str, message: Message, edit out: Outbox) {
     :confirmed(reference, steps_taken) => @borrower.on_confirmed(reference, steps_taken)
     :closed(reference, asked) => @borrower.on_closed(reference, asked)
     :grant(reference, task, home) => @borrower.on_grant(from, reference, task, home, edit out)
-    :accepted(reference, version) => @store.on_accepted(reference, version)
+    :accepted(reference, version) => @store.on_accepted(reference, version, edit out)
     :declined(reference) => @store.on_declined(reference, edit out)
+    :transfer(transfer) => @store.on_transfer(from, transfer, edit out)
+    :ready(name, number) => @store.on_ready(name, Move { peer: from, number }, edit out)
+    :no_room(name, number) => @store.on_no_room(name, Move { peer: from, number }, edit out)
+    :commit(name, number) => @store.on_commit(name, Move { peer: from, number }, edit out)
   }
 }
 

@@ -4,6 +4,7 @@
 import random
 import ./ledger { Task }
 import ./protocol { Envelope, Event }
+import ./store { Kept }
 
 const node_names: List<Text> = ["a", "b", "c"]
 const capacity = 10
@@ -62,12 +63,8 @@ fn World.note(edit self, node: Str, event: Event) {
   }
 }
 
-fn World.homes(self, name: Str) -> List<Text> {
-  @nodes.filter_map((node_name, node) => if node.store.results.has(name) {
-    node_name
-  } else {
-    none
-  })
+fn World.copies(self, name: Str) -> List<Kept> {
+  @nodes.filter_map((_, node) => node.store.results.get(name).map(kept => copy kept))
 }
 
 fn World.is_needed(self, name: Str) -> Bool {
@@ -79,11 +76,27 @@ fn World.check(self) {
   for name in @created {
     // Rules 1, 2 and 3.
     if @is_needed(name) { expect not @freed.has(name) }
-    expect @homes(name).size == if @freed.has(name) { 0 } else { 1 }
+
+    // Rule 5.
+    copies = @copies(name)
+    expect copies.is_empty() == @freed.has(name)
+    expect copies.size <= 1 or copies.all(kept => kept.stage is not :settled)
   }
 
   for _, node in @nodes {
     expect node.store.used == node.store.results.values().sum(kept => Int(kept.size))
+    for reference, handle in node.borrower.handles {
+      if handle.is_released() { continue }
+      asked = @nodes[handle.home.node].store
+
+      // Rule 6.
+      expect asked.results.has(reference.to) or asked.forwardings.has(reference.to)
+
+      // Rule 4.
+      if handle.is_reading() {
+        expect @copies(reference.to).all(kept => kept.stage is :settled)
+      }
+    }
   }
 }
 
@@ -136,8 +149,19 @@ fn World.act(edit self, hold: Hold) {
 fn World.deliver(edit self, position: Int) {
   var out = Outbox {}
   envelope = @sent[position]
-  @nodes[envelope.to].receive(envelope.from, envelope.message, edit out)
+  edit node = @nodes[envelope.to]
+  used_before = node.store.used
+  node.receive(envelope.from, envelope.message, edit out)
+  expect node.store.used <= max(used_before, capacity)  // Rule 5.
   @observe(envelope.to, out)
+}
+
+fn World.move(edit self, node: Str) {
+  var out = Outbox {}
+  name = @rng.choice(@nodes[node].store.results.keys()) else return
+  to = node_names[@rng.below(node_names.size)]
+  @nodes[node].store.move(name, to, edit out) catch _ { return }
+  @observe(node, out)
 }
 
 fn World.retry(edit self, node: Str) {
@@ -156,7 +180,8 @@ fn World.random_turn(edit self) {
     }
     6..=20 => if @rng.choice(@holds) is some(hold) { @act(hold) }
     21..=26 => @retry(node)
-    27..=40 => if not @sent.is_empty() { @deliver(@rng.below(@sent.size)) }
+    27..=31 => @move(node)
+    32..=42 => if not @sent.is_empty() { @deliver(@rng.below(@sent.size)) }
     else => if not @undelivered.is_empty() {
       position = @undelivered.swap_remove(@rng.below(@undelivered.size))
       if @rng.below(8) > 0 { @deliver(position) }
@@ -182,7 +207,9 @@ fn World.expect_nothing_unneeded(self) {
   for name in @created { expect @freed.has(name) == not @is_needed(name) }
   for node_name, node in @nodes {
     expect node.borrower.handles.size == @holds.count(hold => hold.task.node == node_name)
+    expect node.store.forwardings.is_empty()
     for name, kept in node.store.results {
+      expect kept.stage is :settled
       expect kept.ledger.entries.size == @holds.count(hold => hold.name == name)
     }
   }

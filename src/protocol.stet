@@ -2,9 +2,10 @@
 //
 // Any message may be lost, repeated or overtaken, and may arrive any time later. So a node works
 // out from its state what's still unanswered and sends that again, and a repeat has to be harmless.
-import ./ledger { NodeName, Step, Task }
+import ./ledger { Ledger, NodeName, Step, Task }
 
 pub type ResultName = Text
+pub type Megabytes = u32
 pub data Reference { to: ResultName, number: Int }
 
 // Where a result lives. The version goes up with each move, so the newer of two addresses is known.
@@ -19,6 +20,9 @@ pub data Request {
   steps: List<Step>,
 }
 
+// A result on its way to another node, with its ledger. A node numbers its moves to each peer.
+pub data Transfer { name: ResultName, number: Int, size: Megabytes, version: Int, ledger: Ledger }
+
 pub type Message =
   // From a borrower's node to a result's home, and the two answers.
   | request(Request)
@@ -28,6 +32,12 @@ pub type Message =
   | grant(Reference, task: Text, home: Address)
   | accepted(Reference, version: Int)
   | declined(Reference)  // No task here has the reference, and none ever will.
+  // A move: the old home sends a copy, and the new one answers. After `ready`, the old home deletes
+  // its own copy and says `commit`. Only then does the new home change the ledger.
+  | transfer(Transfer)
+  | ready(ResultName, number: Int)
+  | no_room(ResultName, number: Int)
+  | commit(ResultName, number: Int)
 
 pub data Envelope { from: NodeName, to: NodeName, message: Message }
 
@@ -38,6 +48,11 @@ pub type Event =
   | received(Reference, task: Text)
   | taken_back(Reference, Task)
   | freed(ResultName, size: Int)
+  | move_begun(ResultName, to: NodeName)
+  | move_abandoned(ResultName, to: NodeName)
+  | handed_over(ResultName, to: NodeName)
+  | took_over(ResultName, from: NodeName, references: Int)
+  | forwarding_cleared(ResultName)
 
 // Why a node won't do what the script asks.
 pub type Refusal =
@@ -45,6 +60,9 @@ pub type Refusal =
   | not_held(task: Text, ResultName)
   | already_using(task: Text, ResultName)
   | not_using(task: Text, ResultName)
+  | in_use(ResultName)
+  | already_moving(ResultName)
+  | already_there(ResultName, NodeName)
 
 // All that a node did in one turn. The rules do no input or output of their own.
 pub data Outbox { messages: List<(NodeName, Message)> = [], events: List<Event> = [] }

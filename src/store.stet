@@ -1,21 +1,33 @@
 // A node's rules for the results that it's home to.
 import ./ledger { Ledger, NodeName, Step, Task }
-import ./protocol { Address, Outbox, Reference, Request, ResultName }
+import ./protocol { Address, Megabytes, Outbox, Reference, Refusal, Request, ResultName, Transfer }
+import ./seen { Seen }
 
-pub type Megabytes = u32
+pub data Move { peer: NodeName, number: Int }
+
+// During a move there are two copies of the ledger, so neither may change. Messages about it are
+// ignored until it's settled again, and their senders retry.
+pub type Stage = settled | leaving(Move) | arriving(Move)
 
 pub data Kept {
   size: Megabytes,
   ledger: Ledger,
   version: Int = 0,
+  stage: Stage = :settled,
   untold: Set<Int> = Set(),  // The references whose nodes haven't accepted this address yet.
 }
+
+// What a former home keeps, until everyone who might still ask here knows better.
+pub data Forwarding { to: Address, untold: Map<Int, Task> }
 
 pub type Store {
   pub readonly node: NodeName,
   pub readonly capacity: Megabytes,
   pub readonly used: Int = 0,
   pub readonly results: Map<ResultName, Kept> = Map(),
+  pub readonly forwardings: Map<ResultName, Forwarding> = Map(),
+  moves_sent: Map<NodeName, Int> = Map(),
+  moves_seen: Map<NodeName, Seen> = Map(),
   waiting: Set<ResultName> = Set(),  // Every result that waits for an answer, so a retry is quick.
 }
 
@@ -33,10 +45,15 @@ pub fn Store.create(edit self, name: Str, size: Megabytes, creator: Str, edit ou
 pub fn Store.on_request(edit self, request: Request, edit out: Outbox) {
   reference = request.reference
   kept = @results.get(reference.to) else {
-    out.send(request.origin, :closed(reference, request.asked))
+    match @forwardings.get(reference.to) {
+      some(forwarding) => out.send(forwarding.to.node, :request(request))
+      none => out.send(request.origin, :closed(reference, request.asked))
+    }
+
     return
   }
 
+  if kept.stage is not :settled { return }
   if not kept.ledger.entries.has(reference.number) and request.steps.has(:release) {
     out.log(:repeat_ignored(reference))
   }
@@ -80,18 +97,32 @@ fn Store.send_grant(self, reference: Reference, edit out: Outbox) {
   }))
 }
 
-pub fn Store.on_accepted(edit self, reference: Reference, version: Int) {
-  if edit @results.get(reference.to) is some(kept) and version >= kept.version {
-    kept.untold.swap_remove(reference.number)
+pub fn Store.on_accepted(edit self, reference: Reference, version: Int, edit out: Outbox) {
+  if edit @results.get(reference.to) is some(kept) {
+    if version >= kept.version { kept.untold.swap_remove(reference.number) }
+  } else if @forwardings.get(reference.to) is some(forwarding)
+      and version >= forwarding.to.version {
+    @stop_forwarding_for(reference, edit out)
   }
 }
 
 pub fn Store.on_declined(edit self, reference: Reference, edit out: Outbox) {
+  @stop_forwarding_for(reference, edit out)
   edit kept = @results.get(reference.to) else return
+  if kept.stage is not :settled { return }
   entry = kept.ledger.cancel(reference.number) else return
   kept.untold.swap_remove(reference.number)
   out.log(:taken_back(reference, entry.holder))
   @free_if_unheld(reference.to, edit out)
+}
+
+fn Store.stop_forwarding_for(edit self, reference: Reference, edit out: Outbox) {
+  edit forwarding = @forwardings.get(reference.to) else return
+  forwarding.untold.swap_remove(reference.number)
+  if forwarding.untold.is_empty() {
+    @forwardings.swap_remove(reference.to)
+    out.log(:forwarding_cleared(reference.to))
+  }
 }
 
 fn Store.free_if_unheld(edit self, name: Str, edit out: Outbox) {
@@ -102,13 +133,115 @@ fn Store.free_if_unheld(edit self, name: Str, edit out: Outbox) {
   @results.swap_remove(name)
 }
 
+pub fn Store.move(edit self, name: Str, to: Str, edit out: Outbox) {
+  require @results.has(name)
+
+  edit kept = @results[name]
+  if kept.stage is not :settled { fail Refusal.already_moving(name) }
+  if to == @node { fail Refusal.already_there(name, to) }
+  if kept.ledger.is_in_use() { fail Refusal.in_use(name) }
+  @moves_sent.increment(to)
+  kept.stage = :leaving(Move { peer: to, number: @moves_sent[to] })
+  out.log(:move_begun(name, to))
+  @start_waiting(name, edit out)
+}
+
+pub fn Store.on_transfer(edit self, from: Str, transfer: Transfer, edit out: Outbox) {
+  name = transfer.name
+  stage = Stage.arriving(Move { peer: from, number: transfer.number })
+
+  // Each move is decided once. If a late copy of one that was turned down were let in, its ledger
+  // would be out of date.
+  is_new = @moves_seen.get_or_insert(from, Seen()).add(transfer.number)
+  if is_new and @used + transfer.size <= @capacity {
+    if @results.has(name) { panic("a result was sent to a node that has it") }
+    @results[name] = Kept {
+      size: transfer.size,
+      ledger: transfer.ledger,
+      version: transfer.version,
+      stage,
+    }
+
+    @used += transfer.size
+    @waiting.add(name)
+    if @forwardings.swap_remove(name) is not none { out.log(:forwarding_cleared(name)) }
+  }
+
+  // A copy that comes after the commit gets `no_room` too, and by then its sender isn't listening.
+  is_ready = @results.get(name)?.stage == stage
+  out.send(
+    from,
+    if is_ready { :ready(name, transfer.number) } else { :no_room(name, transfer.number) },
+  )
+}
+
+pub fn Store.on_ready(edit self, name: Str, move: Move, edit out: Outbox) {
+  // A live peer's move is never abandoned once it's ready, so if it's over, it was committed.
+  out.send(move.peer, :commit(name, move.number))
+  kept = @results.get(name) else return
+  if kept.stage != :leaving(move) { return }
+
+  var untold = Map<Int, Task>()
+  for number, entry in kept.ledger.entries { untold[number] = entry.holder }
+  @forwardings[name] = Forwarding {
+    to: Address { node: move.peer, version: kept.version + 1 },
+    untold,
+  }
+
+  @used -= kept.size
+  @results.swap_remove(name)
+  out.log(:handed_over(name, move.peer))
+  @start_waiting(name, edit out)
+}
+
+pub fn Store.on_no_room(edit self, name: Str, move: Move, edit out: Outbox) {
+  edit kept = @results.get(name) else return
+  if kept.stage != :leaving(move) { return }
+  kept.stage = :settled
+  out.log(:move_abandoned(name, move.peer))
+}
+
+pub fn Store.on_commit(edit self, name: Str, move: Move, edit out: Outbox) {
+  edit kept = @results.get(name) else return
+  if kept.stage != :arriving(move) { return }
+  kept.stage = :settled
+
+  // The old home tells the borrowers too, but it may fall silent first.
+  kept.untold = Set.of(kept.ledger.entries.keys())
+  out.log(:took_over(name, move.peer, kept.untold.size))
+  @start_waiting(name, edit out)
+}
+
+fn Store.start_waiting(edit self, name: Str, edit out: Outbox) {
+  @waiting.add(name)
+  @send_unanswered(name, edit out)
+}
+
+fn Store.send_unanswered(self, name: Str, edit out: Outbox) {
+  if @forwardings.get(name) is some(forwarding) {
+    for number, holder in forwarding.untold {
+      out.send(holder.node, :grant(Reference { to: name, number }, holder.name, forwarding.to))
+    }
+  }
+
+  kept = @results.get(name) else return
+  match kept.stage {
+    :settled => for number in kept.untold { @send_grant(Reference { to: name, number }, edit out) }
+    :leaving(move) => out.send(move.peer, :transfer(Transfer {
+      name,
+      number: move.number,
+      size: kept.size,
+      version: kept.version + 1,
+      ledger: kept.ledger,
+    }))
+    :arriving(move) => out.send(move.peer, :ready(name, move.number))
+  }
+}
+
 pub fn Store.retry(edit self, edit out: Outbox) {
   for name in @waiting.keys() {
     sent_before = out.messages.size
-    if @results.get(name) is some(kept) {
-      for number in kept.untold { @send_grant(Reference { to: name, number }, edit out) }
-    }
-
+    @send_unanswered(name, edit out)
     if out.messages.size == sent_before { @waiting.swap_remove(name) }
   }
 }
