@@ -108,6 +108,24 @@ fn Borrower.send_steps(self, reference: Reference, start: Int, edit out: Outbox)
   out.send(handle.home.node, :request(request))
 }
 
+// An expelled home will never confirm a release. If the result lives on elsewhere, its new home
+// will send a grant, and declining that does as well. But a pending loan has to wait for that
+// grant.
+pub fn Borrower.forget_releases_to(edit self, expelled: Set<NodeName>) {
+  for reference in @unconfirmed.keys() {
+    handle = @handles[reference]
+    has_loan = handle.pending.any(step => step is :lend(_))
+    if expelled.has(handle.home.node) and handle.is_released() and not has_loan {
+      @forget(reference)
+    }
+  }
+}
+
+fn Borrower.forget(edit self, reference: Reference) {
+  @handles.swap_remove(reference)
+  @unconfirmed.swap_remove(reference)
+}
+
 pub fn Borrower.retry(self, edit out: Outbox) {
   for reference in @unconfirmed { @send_steps(reference, 0, edit out) }
 }
@@ -146,6 +164,5 @@ pub fn Borrower.on_closed(edit self, reference: Reference, asked: Address) {
   // A former home that has cleared its forwarding entry says this of every reference.
   if asked != handle.home { return }
   if not handle.is_released() { panic("a reference was closed while its task held it") }
-  @handles.swap_remove(reference)
-  @unconfirmed.swap_remove(reference)
+  @forget(reference)
 }

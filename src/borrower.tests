@@ -72,3 +72,17 @@ test "only the newest address counts" {
   borrower.on_closed(x1, at_a)
   expect borrower.unanswered() == [("c", 0, [:release])]
 }
+
+test "a release to an expelled home is forgotten, unless a loan comes before it" {
+  var borrower = holding(), out = Outbox {}
+  bo = Task { name: "bo", node: "c" }
+  borrower.on_grant("a", x2, "ann", at_a, edit out)
+  borrower.lend("ann", "x", bo, edit out)
+  borrower.end_task("ann", edit out)
+  borrower.forget_releases_to(Set.of(["a"]))
+  expect borrower.handles.keys() == [x1]
+
+  // The result had moved on before its home was expelled.
+  borrower.on_grant("c", x1, "ann", at_c, edit out)
+  expect borrower.unanswered() == [("c", 0, [:lend(bo), :release])]
+}

@@ -42,3 +42,10 @@ test "a reference is canceled once" {
   expect ledger.cancel(2) is none
   expect ledger.holders() == ["ann"]
 }
+
+test "only the references of expelled nodes are written off" {
+  var ledger = Ledger(task("ann"))
+  expect ledger.apply(1, 0, :lend(Task { name: "bo", node: "gone" }))
+  expect ledger.write_off(Set.of(["gone"])).keys() == [2]
+  expect ledger.holders() == ["ann"]
+}

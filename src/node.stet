@@ -21,6 +21,7 @@ pub fn Node.create(edit self, task: Str, name: Str, size: Megabytes, edit out: O
 }
 
 pub fn Node.receive(edit self, from: Str, message: Message, edit out: Outbox) {
+  if @store.expelled.has(from) { return }
   match message {
     :request(request) => @store.on_request(request, edit out)
     :confirmed(reference, steps_taken) => @borrower.on_confirmed(reference, steps_taken)
@@ -32,11 +33,21 @@ pub fn Node.receive(edit self, from: Str, message: Message, edit out: Outbox) {
     :ready(name, number) => @store.on_ready(name, Move { peer: from, number }, edit out)
     :no_room(name, number) => @store.on_no_room(name, Move { peer: from, number }, edit out)
     :commit(name, number) => @store.on_commit(name, Move { peer: from, number }, edit out)
+    :expelled(node) => @store.on_expelled(node, edit out)
   }
 }
 
 // Sends everything that's still unanswered again.
 pub fn Node.retry(edit self, edit out: Outbox) {
+  @borrower.forget_releases_to(@store.expelled)
   @borrower.retry(edit out)
   @store.retry(edit out)
+  out.messages.retain(((to, _)) => not @store.expelled.has(to))
+}
+
+// Only the tasks die in a crash. Their references stay listed until the node is back to say so.
+pub fn Node.restart(edit self, edit out: Outbox) {
+  for task in @borrower.tasks.keys() {
+    @borrower.end_task(task, edit out) catch _ { panic("a listed task is running") }
+  }
 }

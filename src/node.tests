@@ -1,4 +1,4 @@
-// Three nodes against an adversary, which may deliver any message that was ever sent, at any time,
+// Four nodes against an adversary, which may deliver any message that was ever sent, at any time,
 // any number of times or never. The rules of NOTES.md are checked after every turn, against a
 // model that knows only what the tasks did and were told.
 import random
@@ -6,7 +6,7 @@ import ./ledger { Task }
 import ./protocol { Envelope, Event }
 import ./store { Kept }
 
-const node_names: List<Text> = ["a", "b", "c"]
+const node_names: List<Text> = ["a", "b", "c", "d"]
 const capacity = 10
 
 // A task's hold on a result, or a loan to a task that hasn't reached it yet.
@@ -14,7 +14,7 @@ data Hold { task: Task, name: Text }
 
 type World {
   rng: random.Rng,
-  nodes: Map<Text, Node> = Map(),
+  nodes: Map<Text, Node> = Map(),  // Those that haven't been expelled.
   sent: List<Envelope> = [],
   undelivered: List<Int> = [],  // Positions in `sent`.
   tasks: List<Task> = [],
@@ -24,6 +24,9 @@ type World {
   freed: List<Text> = [],
   holds: List<Hold> = [],
   loans: List<Hold> = [],
+  lender_nodes: List<(Hold, Text)> = [],
+  expelled: List<Text> = [],
+  exposed: Set<Text> = Set(),  // The results that were on a node when it was expelled.
 }
 
 fn World.new(seed: Int) -> World {
@@ -67,10 +70,16 @@ fn World.copies(self, name: Str) -> List<Kept> {
   @nodes.filter_map((_, node) => node.store.results.get(name).map(kept => copy kept))
 }
 
-fn World.is_needed(self, name: Str) -> Bool {
-  @holds.any(hold => hold.name == name)
-    or @loans.any(loan => loan.name == name and @live.has(loan.task))
+// A loan has to arrive, unless its task has ended or its lender was expelled.
+fn World.is_due(self, loan: Hold) -> Bool {
+  @live.has(loan.task) and not @expelled.any(node => @lender_nodes.has((loan, node)))
 }
+
+fn World.is_needed(self, name: Str) -> Bool {
+  @holds.any(hold => hold.name == name) or @loans.any(loan => loan.name == name and @is_due(loan))
+}
+
+fn World.is_lost(self, name: Str) -> Bool { @copies(name).is_empty() and not @freed.has(name) }
 
 fn World.check(self) {
   for name in @created {
@@ -79,7 +88,8 @@ fn World.check(self) {
 
     // Rule 5.
     copies = @copies(name)
-    expect copies.is_empty() == @freed.has(name)
+    if @freed.has(name) { expect copies.is_empty() }
+    if @is_lost(name) { expect @exposed.has(name) }
     expect copies.size <= 1 or copies.all(kept => kept.stage is not :settled)
   }
 
@@ -87,10 +97,11 @@ fn World.check(self) {
     expect node.store.used == node.store.results.values().sum(kept => Int(kept.size))
     for reference, handle in node.borrower.handles {
       if handle.is_released() { continue }
-      asked = @nodes[handle.home.node].store
 
       // Rule 6.
-      expect asked.results.has(reference.to) or asked.forwardings.has(reference.to)
+      if @nodes.get(handle.home.node) is some(asked) {
+        expect asked.store.results.has(reference.to) or asked.store.forwardings.has(reference.to)
+      }
 
       // Rule 4.
       if handle.is_reading() {
@@ -115,6 +126,26 @@ fn World.end_task(edit self, task: Task) {
   @observe(task.node, out)
 }
 
+fn World.forget_tasks_on(edit self, node: Str) {
+  @live.retain(task => task.node != node)
+  @holds.retain(hold => hold.task.node != node)
+}
+
+fn World.restart(edit self, node: Str) {
+  var out = Outbox {}
+  @nodes[node].restart(edit out)
+  @forget_tasks_on(node)
+  @observe(node, out)
+  @start_task(node)
+}
+
+fn World.expel(edit self, node: Str) {
+  @exposed.extend(@nodes[node].store.results.keys())
+  @nodes.swap_remove(node)
+  @expelled.push(node)
+  @forget_tasks_on(node)
+}
+
 fn World.create(edit self, task: Task) {
   var out = Outbox {}
   name = "r{@created.size}"
@@ -132,7 +163,9 @@ fn World.act(edit self, hold: Hold) {
     0..=2 => {
       to = @tasks[@rng.below(@tasks.size)]
       borrower.lend(hold.task.name, hold.name, to, edit out)
-      @loans.push(Hold { task: to, name: hold.name })
+      loan = Hold { task: to, name: hold.name }
+      @loans.push(loan)
+      @lender_nodes.push((loan, hold.task.node))
     }
     3 => borrower.begin_use(hold.task.name, hold.name, edit out) catch :already_using(_, _) {
       borrower.end_use(hold.task.name, hold.name, edit out)
@@ -149,7 +182,7 @@ fn World.act(edit self, hold: Hold) {
 fn World.deliver(edit self, position: Int) {
   var out = Outbox {}
   envelope = @sent[position]
-  edit node = @nodes[envelope.to]
+  edit node = @nodes.get(envelope.to) else return
   used_before = node.store.used
   node.receive(envelope.from, envelope.message, edit out)
   expect node.store.used <= max(used_before, capacity)  // Rule 5.
@@ -167,21 +200,28 @@ fn World.move(edit self, node: Str) {
 fn World.retry(edit self, node: Str) {
   var out = Outbox {}
   @nodes[node].retry(edit out)
+  for other in @expelled {
+    if not @nodes[node].store.expelled.has(other) { out.send(node, :expelled(other)) }
+  }
+
   @observe(node, out)
 }
 
 fn World.random_turn(edit self) {
   node = node_names[@rng.below(node_names.size)]
+  if not @nodes.has(node) { return }
   match @rng.below(100) {
     0 => @start_task(node)
     1 => if @live.size > 2 and @rng.choice(@live) is some(task) { @end_task(task) }
-    2..=5 => if @created.size - @freed.size < 3 and @rng.choice(@live) is some(task) {
+    2..=5 => if @nodes[node].store.results.size < 2 and @rng.choice(@live) is some(task) {
       @create(task)
     }
     6..=20 => if @rng.choice(@holds) is some(hold) { @act(hold) }
     21..=26 => @retry(node)
     27..=31 => @move(node)
-    32..=42 => if not @sent.is_empty() { @deliver(@rng.below(@sent.size)) }
+    32 => if @rng.below(3) == 0 { @restart(node) }
+    33 => if @rng.below(3) == 0 and @nodes.size > 2 { @expel(node) }
+    34..=44 => if not @sent.is_empty() { @deliver(@rng.below(@sent.size)) }
     else => if not @undelivered.is_empty() {
       position = @undelivered.swap_remove(@rng.below(@undelivered.size))
       if @rng.below(8) > 0 { @deliver(position) }
@@ -203,10 +243,21 @@ fn World.calm_down(edit self) {
 
 // Rule 7.
 fn World.expect_nothing_unneeded(self) {
-  expect @loans.all(loan => not @live.has(loan.task))
-  for name in @created { expect @freed.has(name) == not @is_needed(name) }
+  expect @loans.all(loan => @is_lost(loan.name) or not @is_due(loan))
+  for name in @created {
+    expect @is_lost(name) or @freed.has(name) == not @is_needed(name)
+  }
+
   for node_name, node in @nodes {
-    expect node.borrower.handles.size == @holds.count(hold => hold.task.node == node_name)
+    // A node can't tell whether a loan that it sent to an expelled home is still wanted.
+    stranded = node.borrower.handles.count((_, handle) => {
+      handle.is_released()
+        and @expelled.has(handle.home.node)
+        and handle.pending.any(step => step is :lend(_))
+    })
+
+    expect node.borrower.handles.size - stranded
+      == @holds.count(hold => hold.task.node == node_name)
     expect node.store.forwardings.is_empty()
     for name, kept in node.store.results {
       expect kept.stage is :settled
@@ -217,7 +268,7 @@ fn World.expect_nothing_unneeded(self) {
 
 fn play(seed: Int) {
   var world = World(seed)
-  for _ in 0..400 { world.random_turn() }
+  for _ in 0..600 { world.random_turn() }
   world.calm_down()
   world.expect_nothing_unneeded()
 

@@ -38,6 +38,8 @@ pub type Message =
   | ready(ResultName, number: Int)
   | no_room(ResultName, number: Int)
   | commit(ResultName, number: Int)
+  // From outside the cluster. By the time that anyone hears this, the node has stopped for good.
+  | expelled(NodeName)
 
 pub data Envelope { from: NodeName, to: NodeName, message: Message }
 
@@ -49,10 +51,12 @@ pub type Event =
   | taken_back(Reference, Task)
   | freed(ResultName, size: Int)
   | move_begun(ResultName, to: NodeName)
-  | move_abandoned(ResultName, to: NodeName)
+  | move_abandoned(ResultName, to: NodeName, is_expelled: Bool)
   | handed_over(ResultName, to: NodeName)
   | took_over(ResultName, from: NodeName, references: Int)
   | forwarding_cleared(ResultName)
+  | heard_of_expulsion(NodeName)
+  | written_off(Reference, Task)
 
 // Why a node won't do what the script asks.
 pub type Refusal =
@@ -60,6 +64,7 @@ pub type Refusal =
   | not_held(task: Text, ResultName)
   | already_using(task: Text, ResultName)
   | not_using(task: Text, ResultName)
+  | expelled(NodeName)
   | in_use(ResultName)
   | already_moving(ResultName)
   | already_there(ResultName, NodeName)

@@ -26,6 +26,7 @@ pub type Store {
   pub readonly used: Int = 0,
   pub readonly results: Map<ResultName, Kept> = Map(),
   pub readonly forwardings: Map<ResultName, Forwarding> = Map(),
+  pub readonly expelled: Set<NodeName> = Set(),
   moves_sent: Map<NodeName, Int> = Map(),
   moves_seen: Map<NodeName, Seen> = Map(),
   waiting: Set<ResultName> = Set(),  // Every result that waits for an answer, so a retry is quick.
@@ -77,6 +78,11 @@ fn Store.take_step(edit self, reference: Reference, position: Int, step: Step, e
   if not kept.ledger.apply(reference.number, position, step) { return }
   out.log(:recorded(reference, holder, step))
   match step {
+    :lend(borrower) if @expelled.has(borrower.node) => {
+      loan = Reference { to: reference.to, number: kept.ledger.last_number }
+      _ = kept.ledger.cancel(loan.number)
+      out.log(:written_off(loan, borrower))
+    }
     :lend(_) => {
       loan = Reference { to: reference.to, number: kept.ledger.last_number }
       kept.untold.add(loan.number)
@@ -119,10 +125,18 @@ pub fn Store.on_declined(edit self, reference: Reference, edit out: Outbox) {
 fn Store.stop_forwarding_for(edit self, reference: Reference, edit out: Outbox) {
   edit forwarding = @forwardings.get(reference.to) else return
   forwarding.untold.swap_remove(reference.number)
-  if forwarding.untold.is_empty() {
-    @forwardings.swap_remove(reference.to)
-    out.log(:forwarding_cleared(reference.to))
-  }
+  @clear_if_unneeded(reference.to, edit out)
+}
+
+fn Store.stop_forwarding_for_expelled(edit self, name: Str, edit out: Outbox) {
+  @forwardings[name].untold.retain((_, holder) => not @expelled.has(holder.node))
+  @clear_if_unneeded(name, edit out)
+}
+
+fn Store.clear_if_unneeded(edit self, name: Str, edit out: Outbox) {
+  if not @forwardings[name].untold.is_empty() { return }
+  @forwardings.swap_remove(name)
+  out.log(:forwarding_cleared(name))
 }
 
 fn Store.free_if_unheld(edit self, name: Str, edit out: Outbox) {
@@ -139,6 +153,7 @@ pub fn Store.move(edit self, name: Str, to: Str, edit out: Outbox) {
   edit kept = @results[name]
   if kept.stage is not :settled { fail Refusal.already_moving(name) }
   if to == @node { fail Refusal.already_there(name, to) }
+  if @expelled.has(to) { fail Refusal.expelled(to) }
   if kept.ledger.is_in_use() { fail Refusal.in_use(name) }
   @moves_sent.increment(to)
   kept.stage = :leaving(Move { peer: to, number: @moves_sent[to] })
@@ -191,25 +206,61 @@ pub fn Store.on_ready(edit self, name: Str, move: Move, edit out: Outbox) {
   @used -= kept.size
   @results.swap_remove(name)
   out.log(:handed_over(name, move.peer))
+  @stop_forwarding_for_expelled(name, edit out)
   @start_waiting(name, edit out)
 }
 
 pub fn Store.on_no_room(edit self, name: Str, move: Move, edit out: Outbox) {
-  edit kept = @results.get(name) else return
-  if kept.stage != :leaving(move) { return }
-  kept.stage = :settled
-  out.log(:move_abandoned(name, move.peer))
+  if @results.get(name)?.stage == :leaving(move) { @abandon_move(name, move.peer, edit out) }
 }
 
 pub fn Store.on_commit(edit self, name: Str, move: Move, edit out: Outbox) {
-  edit kept = @results.get(name) else return
-  if kept.stage != :arriving(move) { return }
-  kept.stage = :settled
+  if @results.get(name)?.stage == :arriving(move) { @take_over(name, move.peer, edit out) }
+}
 
+fn Store.abandon_move(edit self, name: Str, to: Str, edit out: Outbox) {
+  out.log(:move_abandoned(name, to, @expelled.has(to)))
+  @settle(name, edit out)
+}
+
+fn Store.take_over(edit self, name: Str, from: Str, edit out: Outbox) {
   // The old home tells the borrowers too, but it may fall silent first.
+  edit kept = @results[name]
   kept.untold = Set.of(kept.ledger.entries.keys())
-  out.log(:took_over(name, move.peer, kept.untold.size))
+  out.log(:took_over(name, from, kept.untold.size))
+  @settle(name, edit out)
+}
+
+// Ends a move, and catches up on the expulsions that the ledger had to ignore during it.
+fn Store.settle(edit self, name: Str, edit out: Outbox) {
+  @results[name].stage = :settled
+  @write_off_expelled(name, edit out)
   @start_waiting(name, edit out)
+}
+
+fn Store.write_off_expelled(edit self, name: Str, edit out: Outbox) {
+  edit kept = @results[name]
+  for number, entry in kept.ledger.write_off(@expelled) {
+    kept.untold.swap_remove(number)
+    out.log(:written_off(Reference { to: name, number }, entry.holder))
+  }
+
+  @free_if_unheld(name, edit out)
+}
+
+pub fn Store.on_expelled(edit self, node: Str, edit out: Outbox) {
+  if not @expelled.add(node) { return }
+  out.log(:heard_of_expulsion(node))
+  for name in @forwardings.keys() { @stop_forwarding_for_expelled(name, edit out) }
+
+  // Neither copy of a moving result has changed, so the one that's left is complete.
+  for name in @results.keys() {
+    match @results[name].stage {
+      :settled => @write_off_expelled(name, edit out)
+      :leaving(move) => if move.peer == node { @abandon_move(name, node, edit out) }
+      :arriving(move) => if move.peer == node { @take_over(name, node, edit out) }
+    }
+  }
 }
 
 fn Store.start_waiting(edit self, name: Str, edit out: Outbox) {
