@@ -33,6 +33,8 @@ pub fn Node.receive(edit self, from: Str, message: Message, edit out: Outbox) {
     :ready(name, number) => @store.on_ready(name, Move { peer: from, number }, edit out)
     :no_room(name, number) => @store.on_no_room(name, Move { peer: from, number }, edit out)
     :commit(name, number) => @store.on_commit(name, Move { peer: from, number }, edit out)
+    :need_room => @store.on_need_room(from, edit out)
+    :has_room(room) => @store.on_has_room(from, room, edit out)
     :expelled(node) => @store.on_expelled(node, edit out)
   }
 }

@@ -45,7 +45,14 @@ fn remove_one(edit holds: List<Hold>, hold: Hold) {
 
 // Takes in what a node did in its turn.
 fn World.observe(edit self, node: Str, out: Outbox) {
-  for (to, message) in out.messages {
+  var messages = copy out.messages
+  for message in out.broadcasts {
+    for other in node_names {
+      if other != node { messages.push((other, message)) }
+    }
+  }
+
+  for (to, message) in messages {
     @undelivered.push(@sent.size)
     @sent.push(Envelope { from: node, to, message })
   }
@@ -233,9 +240,14 @@ fn World.random_turn(edit self) {
 fn World.calm_down(edit self) {
   @undelivered.clear()
   for _ in 0..20 {
+    sent_before = @sent.size
     for node in @nodes.keys() { @retry(node) }
-    if @undelivered.is_empty() { return }
     while @undelivered.pop() is some(position) { @deliver(position) }
+
+    // In a full cluster, the search for room never ends.
+    if @sent[sent_before..].all(envelope => envelope.message is :need_room | :has_room(_)) {
+      return
+    }
   }
 
   panic("the nodes never fall quiet")
@@ -261,6 +273,10 @@ fn World.expect_nothing_unneeded(self) {
     expect node.store.forwardings.is_empty()
     for name, kept in node.store.results {
       expect kept.stage is :settled
+      if node.store.used > capacity and not kept.ledger.is_in_use() {
+        expect @nodes.all((_, other) => other.store.used + kept.size > capacity)
+      }
+
       expect kept.ledger.entries.size == @holds.count(hold => hold.name == name)
     }
   }

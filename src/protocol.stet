@@ -38,6 +38,9 @@ pub type Message =
   | ready(ResultName, number: Int)
   | no_room(ResultName, number: Int)
   | commit(ResultName, number: Int)
+  // A full node asks everyone. An answer is only a hint, but it shows that its sender is there.
+  | need_room
+  | has_room(megabytes: Int)
   // From outside the cluster. By the time that anyone hears this, the node has stopped for good.
   | expelled(NodeName)
 
@@ -50,6 +53,7 @@ pub type Event =
   | received(Reference, task: Text)
   | taken_back(Reference, Task)
   | freed(ResultName, size: Int)
+  | overfull(excess: Int)
   | move_begun(ResultName, to: NodeName)
   | move_abandoned(ResultName, to: NodeName, is_expelled: Bool)
   | handed_over(ResultName, to: NodeName)
@@ -70,7 +74,11 @@ pub type Refusal =
   | already_there(ResultName, NodeName)
 
 // All that a node did in one turn. The rules do no input or output of their own.
-pub data Outbox { messages: List<(NodeName, Message)> = [], events: List<Event> = [] }
+pub data Outbox {
+  messages: List<(NodeName, Message)> = [],
+  broadcasts: List<Message> = [],
+  events: List<Event> = [],
+}
 
 pub fn Outbox.send(edit self, to: Str, take message: Message) { @messages.push((to, message)) }
 

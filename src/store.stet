@@ -2,6 +2,7 @@
 import ./ledger { Ledger, NodeName, Step, Task }
 import ./protocol { Address, Megabytes, Outbox, Reference, Refusal, Request, ResultName, Transfer }
 import ./seen { Seen }
+import ./spill { Candidate }
 
 pub data Move { peer: NodeName, number: Int }
 
@@ -41,6 +42,10 @@ pub fn Store.create(edit self, name: Str, size: Megabytes, creator: Str, edit ou
   @results[name] = Kept { size, ledger: Ledger(Task { name: creator, node: @node }) }
   @used += size
   out.log(:created(name, size, creator))
+  if @used - size <= @capacity < @used {
+    out.log(:overfull(@used - @capacity))
+    out.broadcasts.push(:need_room)
+  }
 }
 
 pub fn Store.on_request(edit self, request: Request, edit out: Outbox) {
@@ -150,15 +155,40 @@ fn Store.free_if_unheld(edit self, name: Str, edit out: Outbox) {
 pub fn Store.move(edit self, name: Str, to: Str, edit out: Outbox) {
   require @results.has(name)
 
-  edit kept = @results[name]
-  if kept.stage is not :settled { fail Refusal.already_moving(name) }
+  if @results[name].move_refusal(name) is some(refusal) { fail refusal }
   if to == @node { fail Refusal.already_there(name, to) }
   if @expelled.has(to) { fail Refusal.expelled(to) }
-  if kept.ledger.is_in_use() { fail Refusal.in_use(name) }
+  @begin_move(name, to, edit out)
+}
+
+fn Kept.move_refusal(self, name: Str) -> Refusal? {
+  if @stage is not :settled { return :already_moving(name) }
+  if @ledger.is_in_use() { return :in_use(name) }
+  none
+}
+
+fn Store.begin_move(edit self, name: Str, to: Str, edit out: Outbox) {
   @moves_sent.increment(to)
-  kept.stage = :leaving(Move { peer: to, number: @moves_sent[to] })
+  @results[name].stage = :leaving(Move { peer: to, number: @moves_sent[to] })
   out.log(:move_begun(name, to))
   @start_waiting(name, edit out)
+}
+
+pub fn Store.on_need_room(self, from: Str, edit out: Outbox) {
+  if @used < @capacity { out.send(from, :has_room(@capacity - @used)) }
+}
+
+pub fn Store.on_has_room(edit self, from: Str, room: Int, edit out: Outbox) {
+  var excess = @used - @capacity, idle = List<Candidate>()
+  if excess <= 0 { return }
+  for name, kept in @results {
+    if kept.stage is :leaving(_) { excess -= kept.size }
+    if kept.size <= room and kept.move_refusal(name) is none {
+      idle.push(Candidate { name, size: kept.size })
+    }
+  }
+
+  for candidate in spill.choose(idle, excess, room) { @begin_move(candidate.name, from, edit out) }
 }
 
 pub fn Store.on_transfer(edit self, from: Str, transfer: Transfer, edit out: Outbox) {
@@ -290,6 +320,7 @@ fn Store.send_unanswered(self, name: Str, edit out: Outbox) {
 }
 
 pub fn Store.retry(edit self, edit out: Outbox) {
+  if @used > @capacity { out.broadcasts.push(:need_room) }
   for name in @waiting.keys() {
     sent_before = out.messages.size
     @send_unanswered(name, edit out)
