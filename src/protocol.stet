@@ -68,7 +68,9 @@ pub type Refusal =
   | not_held(task: Text, ResultName)
   | already_using(task: Text, ResultName)
   | not_using(task: Text, ResultName)
+  | down(NodeName)
   | expelled(NodeName)
+  | nowhere(ResultName)
   | in_use(ResultName)
   | already_moving(ResultName)
   | already_there(ResultName, NodeName)

@@ -1,0 +1,234 @@
+// The simulator: nodes, a network between them and a clock. It sees everything, but it decides
+// nothing about a result. That's all up to the nodes.
+import ./ledger { NodeName, Task }
+import ./network { Network, Ticks }
+import ./node { Node }
+import ./protocol { Envelope, Megabytes, Outbox, Refusal, ResultName }
+import ./script { Action }
+import ./wording { event_text, message_text }
+
+const retry_interval = 10
+
+// The sender of the news of an expulsion. No script can give a node this name, or cut it off.
+const operator = "(operator)"
+
+pub type Status = up | down | expelled
+pub data Member { node: Node, status: Status = :up }
+pub type Detail = reports | events | messages
+
+pub type Cluster {
+  pub network: Network,
+  pub readonly now: Int = 0,
+  pub readonly members: Map<NodeName, Member> = Map(),
+  pub readonly is_freed: Map<ResultName, Bool> = Map(),  // Every result, in the order of creation.
+  expelled: List<NodeName> = [],
+  changes: Int = 0,  // How many events have changed a node's state.
+  detail: Detail,
+  log: List<Text> = [],
+}
+
+pub fn Cluster.new(seed: Int, detail: Detail) -> Cluster {
+  Cluster { network: Network(seed), detail }
+}
+
+pub fn Cluster.take_log(edit self) -> List<Text> { replace(edit @log, []) }
+
+pub fn Cluster.add_node(edit self, name: Str, capacity: Megabytes) {
+  @members[name] = Member { node: Node(name, capacity) }
+}
+
+fn Cluster.check_up(self, name: Str) {
+  match @members[name].status {
+    :up => {}
+    :down => fail Refusal.down(name)
+    :expelled => fail Refusal.expelled(name)
+  }
+}
+
+pub fn Cluster.act(edit self, task: Task, action: Action) {
+  @check_up(task.node)
+  var out = Outbox {}
+  edit node = @members[task.node].node
+  match action {
+    :start => node.borrower.start_task(task.name)
+    :create(name, size) => node.create(task.name, name, size, edit out)
+    :lend(name, to) => node.borrower.lend(task.name, name, to, edit out)
+    :use(name) => node.borrower.begin_use(task.name, name, edit out)
+    :done(name) => node.borrower.end_use(task.name, name, edit out)
+    :drop(name) => node.borrower.drop(task.name, name, edit out)
+    :finish => node.borrower.end_task(task.name, edit out)
+  }
+
+  @dispatch(task.node, out)
+}
+
+// During a move this is the old home, for as long as it has its copy.
+pub fn Cluster.home_of(self, name: Str) -> NodeName? {
+  var found: NodeName? = none
+  for node_name, member in @members {
+    kept = member.node.store.results.get(name) else continue
+    if member.status is :expelled { continue }
+    if found is none or kept.stage is :leaving(_) { found = node_name }
+  }
+
+  found
+}
+
+pub fn Cluster.move(edit self, name: Str, to: Str) {
+  home = @home_of(name) else fail Refusal.nowhere(name)
+  @check_up(home)
+  var out = Outbox {}
+  @members[home].node.store.move(name, to, edit out)
+  @dispatch(home, out)
+}
+
+pub fn Cluster.crash(edit self, name: Str) {
+  @check_up(name)
+  @members[name].status = :down
+}
+
+pub fn Cluster.restart(edit self, name: Str) {
+  edit member = @members[name]
+  if member.status is :expelled { fail Refusal.expelled(name) }
+  var out = Outbox {}
+  member.status = :up
+  member.node.restart(edit out)
+  @dispatch(name, out)
+}
+
+pub fn Cluster.expel(edit self, name: Str) {
+  if @members[name].status is :expelled { fail Refusal.expelled(name) }
+  @members[name].status = :expelled
+  @expelled.push(name)
+  for other in @members.keys() {
+    if @members[other].status is :up { @send(news(name, other)) }
+  }
+}
+
+fn news(expelled: Str, to: Str) -> Envelope {
+  Envelope { from: operator, to, message: :expelled(expelled) }
+}
+
+fn Cluster.dispatch(edit self, from: Str, take out: Outbox) {
+  for event in out.events {
+    if event is :created(name, _, _) { @is_freed[name] = false }
+    if event is :freed(name, _) { @is_freed[name] = true }
+    if event is not :repeat_ignored(_) { @changes += 1 }
+    if @detail is not :reports { @write("{from} {event_text(event)}") }
+  }
+
+  for envelope in @envelopes(from, out) { @send(envelope) }
+}
+
+fn Cluster.envelopes(self, from: Str, take out: Outbox) -> List<Envelope> {
+  var envelopes = List<Envelope>()
+  for (to, message) in take out.messages { envelopes.push(Envelope { from, to, message }) }
+  for message in out.broadcasts {
+    for to, _ in @members {
+      is_peer = to != from and not @members[from].node.store.expelled.has(to)
+      if is_peer { envelopes.push(Envelope { from, to, message }) }
+    }
+  }
+
+  envelopes
+}
+
+// What a node says to itself doesn't cross the network.
+fn Cluster.send(edit self, envelope: Envelope) {
+  if envelope.to == envelope.from {
+    @hand_to_node(envelope)
+  } else if not @network.send(@now, envelope) {
+    @write_message(envelope, " (lost)")
+  }
+}
+
+fn Cluster.hand_to_node(edit self, envelope: Envelope) {
+  var out = Outbox {}
+  @members[envelope.to].node.receive(envelope.from, envelope.message, edit out)
+  @dispatch(envelope.to, out)
+}
+
+fn Cluster.deliver_until(edit self, tick: Int) {
+  while @network.take_arrival(tick) is some(flight) {
+    @now = flight.arrival
+    envelope = flight.envelope
+    if @network.is_cut(envelope.from, envelope.to) {
+      @write_message(envelope, " (the link is cut)")
+    } else if @members[envelope.to].status is not :up {
+      @write_message(envelope, " (nobody is there)")
+    } else {
+      @write_message(envelope, "")
+      @hand_to_node(envelope)
+    }
+  }
+}
+
+// All that would be sent again if it were time to retry.
+fn Cluster.unanswered(edit self) -> List<Envelope> {
+  var envelopes = List<Envelope>()
+  for name in @members.keys() {
+    edit member = @members[name]
+    if member.status is not :up { continue }
+    for other in @expelled {
+      if not member.node.store.expelled.has(other) { envelopes.push(news(other, name)) }
+    }
+
+    var out = Outbox {}
+    member.node.retry(edit out)
+    envelopes.append(@envelopes(name, out))
+  }
+
+  envelopes
+}
+
+fn Cluster.next_retry(self) -> Int { (@now + 1).round_up(retry_interval) }
+
+pub fn Cluster.run(edit self, ticks: Ticks) {
+  end = @now + ticks
+  while @next_retry() <= end {
+    retry_tick = @next_retry()
+    @deliver_until(retry_tick)
+    @now = retry_tick
+    due = @unanswered()
+    for envelope in due { @send(envelope) }
+
+    // With nothing to retry, nothing happens before the next arrival.
+    if due.is_empty() { @now = min(end, (@network.next_arrival() else end + 1) - 1) }
+  }
+
+  @deliver_until(end)
+  @now = end
+}
+
+// Runs until more time would change nothing, which is when a round of retries loses no message and
+// still has no effect. Some messages may never be answered, so it can't just wait for silence.
+pub fn Cluster.settle(edit self) {
+  loss = @network.weather.loss
+  @deliver_until(Int.max_value())
+  var due = @unanswered()
+  while not due.is_empty() {
+    changes_before = @changes
+    lost_before = @network.lost
+    @now = @next_retry()
+    for envelope in due { @send(envelope) }
+    @deliver_until(Int.max_value())
+
+    still_due = @unanswered()
+    had_no_effect = @changes == changes_before and still_due == due
+    if had_no_effect and @network.lost == lost_before { break }
+
+    // A large round might never get through whole by chance, so the next one is spared.
+    @network.weather.loss = if had_no_effect { 0 } else { loss }
+    due = still_due
+  }
+
+  @network.weather.loss = loss
+}
+
+fn Cluster.write(edit self, text: Str) { @log.push("{"{@now}".pad_start(6)}  {text}") }
+
+fn Cluster.write_message(edit self, envelope: Envelope, outcome: Str) {
+  if @detail is :messages {
+    @write("  {envelope.from} -> {envelope.to}: {message_text(envelope.message)}{outcome}")
+  }
+}

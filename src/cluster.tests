@@ -1,0 +1,52 @@
+import ./network { Weather }
+
+const ann = Task { name: "ann", node: "a" }
+const bo = Task { name: "bo", node: "b" }
+
+// ann has created x on a, and lent it to bo on b.
+fn lent(seed: Int) -> Cluster {
+  var cluster = Cluster(seed, :events)
+  for name in ["a", "b", "c"] { cluster.add_node(name, 10) }
+  for task in [ann, bo] { cluster.act(task, :start) }
+  cluster.act(ann, :create("x", 5))
+  cluster.act(ann, :lend("x", bo))
+  cluster.act(ann, :drop("x"))
+  cluster.settle()
+  _ = cluster.take_log()
+  cluster
+}
+
+test "a lost release is sent again at the next tenth tick" {
+  var cluster = lent(0)
+  cluster.network.aim(:release, :lose)
+  cluster.act(bo, :drop("x"))
+  cluster.run(8)
+  expect cluster.now == 10 and cluster.take_log().is_empty()
+  cluster.run(4_000_000_000)
+  expect cluster.take_log()
+    == ["    11  a records that bo has released x#2", "    11  a frees x (5 MB)"]
+  expect cluster.now == 4_000_000_010
+}
+
+test "a silent borrower keeps its claim until it restarts or is expelled" {
+  var cluster = lent(0)
+  cluster.crash("b")
+  cluster.run(1_000_000)
+  expect not cluster.is_freed["x"]
+  if each(true, false) { cluster.restart("b") } else { cluster.expel("b") }
+  cluster.settle()
+  expect cluster.is_freed["x"]
+}
+
+test "settling ends even if nearly everything is lost and a link is cut" (seed: Int) {
+  var cluster = lent(seed)
+  cluster.network.weather = Weather { loss: 99, repeats: 99, max_delay: 50 }
+  cluster.network.cut("a", "b")
+  cluster.move("x", "c")
+  cluster.settle()
+  expect cluster.home_of("x") == "c" and cluster.members["a"].node.store.forwardings.has("x")
+  expect cluster.network.weather.loss == 99
+  cluster.network.heal_all()
+  cluster.settle()
+  expect cluster.members["a"].node.store.forwardings.is_empty()
+}
