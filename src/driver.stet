@@ -1,0 +1,35 @@
+// Runs a script's lines on a cluster, and prints what happens.
+import ./cluster { Cluster, Detail }
+import ./script { Command, Line }
+import ./wording { refusal_text }
+
+pub fn run<E>(lines: [Line], seed: Int, detail: Detail, print: fn(Str) fails E) {
+  var cluster = Cluster(seed, detail)
+  for line in lines {
+    if detail is not :reports { print("> {line.text}") }
+    execute(edit cluster, line.command) catch refusal {
+      print("line {line.number} is refused: {refusal_text(refusal)}")
+    }
+
+    for entry in cluster.take_log() { print(entry) }
+  }
+}
+
+fn execute(edit cluster: Cluster, command: Command) {
+  match command {
+    :add_node(name, capacity) => cluster.add_node(name, capacity)
+    :act(task, action) => cluster.act(task, action)
+    :move(name, to) => cluster.move(name, to)
+    :crash(node) => cluster.crash(node)
+    :restart(node) => cluster.restart(node)
+    :expel(node) => cluster.expel(node)
+    :cut(a, b) => cluster.network.cut(a, b)
+    :heal(a, b) => cluster.network.heal(a, b)
+    :heal_all => cluster.network.heal_all()
+    :weather(weather) => cluster.network.weather = weather
+    :aim(kind, fault) => cluster.network.aim(kind, fault)
+    :run(ticks) => cluster.run(ticks)
+    :settle => cluster.settle()
+    :report => {}
+  }
+}
