@@ -1,5 +1,6 @@
-// Runs a script's lines on a cluster, and prints what happens.
+// Runs a script's lines on a cluster, and prints what happens. It always ends with a report.
 import ./cluster { Cluster, Detail }
+import ./report
 import ./script { Command, Line }
 import ./wording { refusal_text }
 
@@ -12,7 +13,14 @@ pub fn run<E>(lines: [Line], seed: Int, detail: Detail, print: fn(Str) fails E) 
     }
 
     for entry in cluster.take_log() { print(entry) }
+    if line.command is :report { print_report(cluster, print) }
   }
+
+  if lines.last()?.command != :report { print_report(cluster, print) }
+}
+
+fn print_report<E>(cluster: Cluster, print: fn(Str) fails E) {
+  for line in report.lines(cluster) { print(line) }
 }
 
 fn execute(edit cluster: Cluster, command: Command) {
@@ -30,6 +38,6 @@ fn execute(edit cluster: Cluster, command: Command) {
     :aim(kind, fault) => cluster.network.aim(kind, fault)
     :run(ticks) => cluster.run(ticks)
     :settle => cluster.settle()
-    :report => {}
+    :report => {}  // It changes nothing.
   }
 }

@@ -15,11 +15,11 @@ fn with_tool(scene: fn()) {
   scenarios.run(main, autostart: false, files: [("in", opening)], scene)
 }
 
-// What's printed for these lines, when they follow the opening.
+// What's printed before the report, when these lines follow the opening.
 fn printed(options: Str, lines: Str) -> Text {
   outcome = run_command(options, input: opening + lines)
   expect outcome.exit_code == 0 and outcome.stderr == ""
-  outcome.stdout.trim_end()
+  outcome.stdout.cut_text("\nReport at tick").0
 }
 
 // The log, from the first of these lines on.

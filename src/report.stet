@@ -1,0 +1,151 @@
+// Explains why each remaining result is still held. It looks at both ends of each reference, the
+// ledger's entry and the borrower's record, which no single node could do.
+import ./borrower { Handle }
+import ./cluster { Cluster }
+import ./ledger { Entry }
+import ./protocol { Reference }
+import ./store { Kept, Store }
+import ./wording { label }
+
+pub fn lines(cluster: Cluster) -> List<Text> {
+  var report: List<Text> = ["Report at tick {cluster.now}"], present = Set<Text>()
+  for node, member in cluster.members {
+    if member.status is :expelled {
+      report.push("Node {node}: expelled")
+      continue
+    }
+
+    store = member.node.store
+    excess = if store.used > store.capacity { ", which is over its limit" } else { "" }
+    report.push("Node {node}: {member.status.name}, {store.used} of {store.capacity} MB{excess}")
+    for name in store.results.keys().sorted() {
+      present.add(name)
+      report.append(result_lines(cluster, store, name))
+    }
+
+    for name in store.forwardings.keys().sorted() {
+      forwarding = store.forwardings[name]
+      untold = Set.of(forwarding.untold.map((_, task) => task.node)).keys().sorted().join(", ")
+      report.push("  {name} is forwarded to {forwarding.to.node}, until {node} hears from {untold}")
+    }
+  }
+
+  freed = cluster.is_freed.filter((_, is_freed) => is_freed).keys()
+  if not freed.is_empty() { report.push("Freed: {freed.join(", ")}") }
+  report.append(lost_lines(cluster, present))
+
+  network = cluster.network
+  faults = "{network.lost} lost, {network.repeated} repeated"
+  report.push("Messages: {network.sent} sent, {faults}, {network.in_flight().size} in flight")
+  report
+}
+
+fn result_lines(cluster: Cluster, store: Store, name: Str) -> List<Text> {
+  kept = store.results[name]
+  var report: List<Text> = ["  {name} ({kept.size} MB) {stage_text(cluster, store.node, kept)}"]
+
+  // While both nodes of a move have the ledger, it's listed just once.
+  if kept.stage is :arriving(_) and cluster.home_of(name) != store.node { return report }
+  for number in kept.ledger.entries.keys().sorted() {
+    reference = Reference { to: name, number }
+    report.push(
+      "    {label(reference)}: {reason(cluster, store.node, reference, kept.ledger.entries[number])}"
+    )
+  }
+
+  report
+}
+
+fn stage_text(cluster: Cluster, home: Str, kept: Kept) -> Text {
+  match kept.stage {
+    :settled => "is held:"
+    :leaving(move) =>
+      "is held until its move to {move.peer} ends{obstacle(cluster, home, move.peer)}:"
+    :arriving(move) => "is arriving from {move.peer}{obstacle(cluster, home, move.peer)}"
+  }
+}
+
+// What keeps a node from hearing from another, in parentheses, if anything does.
+fn obstacle(cluster: Cluster, home: Str, other: Str) -> Text {
+  match cluster.members[other].status {
+    :expelled => " ({other} was expelled)"
+    :down => " ({other} is down)"
+    :up if cluster.network.is_cut(home, other) => " ({other} is cut off from {home})"
+    :up if cluster.members[home].status is :down => " ({home} is down)"
+    :up => ""
+  }
+}
+
+fn reason(cluster: Cluster, home: Str, reference: Reference, entry: Entry) -> Text {
+  node = entry.holder.node
+  who = "{entry.holder.name} on {node}"
+  member = cluster.members[node]
+  borrower = member.node.borrower
+  handle = borrower.handles.get(reference)
+  match member.status {
+    :expelled => "{who} is gone, since {node} was expelled, but {home} hasn't written it off yet"
+    :down => {
+      pin = if entry.is_using { " and its pin" } else { "" }
+      "{who} is silent, and keeps its claim{pin} until {node} restarts or is expelled"
+    }
+    :up => {
+      state = if handle is some(known) {
+        holder_state(known, entry, home)
+      } else if borrower.tasks.get(entry.holder.name) is some(task)
+          and not task.taken.has(reference) {
+        "has been lent it, and the reference is in transit"
+      } else {
+        "has no use for it, but {home} hasn't recorded that"
+      }
+
+      "{who} {state}{obstacle(cluster, home, node)}"
+    }
+  }
+}
+
+fn holder_state(handle: Handle, entry: Entry, home: Str) -> Text {
+  state = if handle.is_released() {
+    "has dropped it, but {home} hasn't recorded the release"
+  } else if handle.is_reading() {
+    "is using it"
+  } else if handle.use_position is not none {
+    "is waiting to use it"
+  } else if entry.is_using {
+    "holds it and is done using it, but {home} hasn't unpinned it"
+  } else {
+    "holds it"
+  }
+
+  unrecorded = handle.pending[entry.steps_taken - handle.confirmed..]
+  borrowers = unrecorded.filter_map(step => if step is :lend(task) { task.name } else { none })
+  if borrowers.is_empty() { state } else { "{state}, and is lending it to {borrowers.join(", ")}" }
+}
+
+fn lost_lines(cluster: Cluster, present: Set<Text>) -> List<Text> {
+  var holders = Map<Text, List<Text>>(), last_hope = Map<Text, Text>()
+  for name, is_freed in cluster.is_freed {
+    if not is_freed and not present.has(name) { holders[name] = [] }
+  }
+
+  for _, member in cluster.members {
+    if member.status is not :up { continue }
+    for task_name, task in member.node.borrower.tasks {
+      for name, _ in task.held {
+        if edit holders.get(name) is some(names) { names.push(task_name) }
+      }
+    }
+  }
+
+  for flight in cluster.network.in_flight() {
+    if flight.envelope.message is :transfer(transfer) {
+      last_hope[transfer.name] = flight.envelope.to
+    }
+  }
+
+  holders.map((name, tasks) => {
+    var line = "Lost with an expelled node: {name}"
+    if not tasks.is_empty() { line.add(", still wanted by {tasks.sorted().join(", ")}") }
+    if last_hope.get(name) is some(node) { line.add(" (unless {node} takes the copy in flight)") }
+    line
+  })
+}
