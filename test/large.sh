@@ -1,0 +1,36 @@
+#!/bin/sh
+# Runs large scripts on a bad network through the built program, $PROGRAM.
+set -eu
+
+expect_count() {
+  count=$(grep -c -- "$2" out || true)
+  [ "$count" = "$1" ] || { echo "expected $1 lines with '$2', but got $count"; exit 1; }
+}
+
+# 40,000 results overflow one node of 11. Each is lent once, and one borrower's node goes silent.
+awk 'BEGIN {
+  print "faults lose 20 repeat 20 delay 9"
+  for (i = 0; i <= 10; i++) print "node n" i, 10000 "\ntask t" i, "on n" i
+  for (i = 0; i < 40000; i++) {
+    print "create r" i, "1 by t0\nlend r" i, "from t0 to t" (1 + i % 10) "\ndrop r" i, "by t0"
+  }
+  print "settle\ncrash n10"
+  for (i = 1; i < 10; i++) print "finish t" i
+  print "settle"
+}' > spill
+"$PROGRAM" --show reports spill > out
+expect_count 4000 't10 on n10 is silent'
+expect_count 0 'over its limit\|is forwarded\|is refused'
+
+printf 'restart n10\nsettle\n' | cat spill - | "$PROGRAM" --show reports > out
+expect_count 11 'up, 0 of 10000 MB'
+
+# One result has 20,000 borrowers, and moves while their loans are in transit.
+awk 'BEGIN {
+  print "node a 1\nnode b 1\nnode c 1\ntask owner on a\ntask lender on b\ncreate x 1 by owner"
+  print "lend x from owner to lender\nfinish owner\nsettle\nfaults lose 20 repeat 20 delay 9"
+  for (i = 0; i < 20000; i++) print "task t" i, "on c\nlend x from lender to t" i
+  print "finish lender\nmove x to b\nsettle"
+}' | "$PROGRAM" --show reports > out
+expect_count 20000 'on c holds it'
+expect_count 1 'Node b: up, 1 of 1 MB'
