@@ -20,7 +20,36 @@ pub fn Node.create(edit self, task: Str, name: Str, size: Megabytes, edit out: O
   @store.create(name, size, task, edit out)
 }
 
+spec fn gives_up(message: Message, reference: Reference) -> Bool {
+  match message {
+    :request(request) => request.reference == reference and request.steps.has(:release)
+    :declined(declined) => declined == reference
+    else => false
+  }
+}
+
 pub fn Node.receive(edit self, from: Str, message: Message, edit out: Outbox) {
+  // Whatever arrives, a result stays here with each of its references listed, unless that very
+  // reference is given up, its holder's node is expelled, or a new home is ready with a copy.
+  claim every name, kept in old @store.results {
+    every number, entry in kept.ledger.entries {
+      @store.lists(name, number, entry.holder)
+        or gives_up(message, Reference { to: name, number })
+        or @store.expelled.has(entry.holder.node)
+        or (kept.stage is :leaving(move)
+          and from == move.peer
+          and message == :ready(name, move.number))
+    }
+  }
+
+  // A node counts as expelled only once that has been announced.
+  claim every node in @store.expelled {
+    (old @store.expelled).has(node) or message == :expelled(node)
+  }
+
+  // No message overfills a node.
+  claim @store.used <= max(old @store.used, @store.capacity)
+
   if @store.expelled.has(from) { return }
   match message {
     :request(request) => @store.on_request(request, edit out)
@@ -41,6 +70,10 @@ pub fn Node.receive(edit self, from: Str, message: Message, edit out: Outbox) {
 
 // Sends everything that's still unanswered again.
 pub fn Node.retry(edit self, edit out: Outbox) {
+  // Waiting, however long, drops no claim and expels nobody.
+  claim identical(@store.results, old @store.results)
+    and identical(@store.expelled, old @store.expelled)
+
   @borrower.forget_releases_to(@store.expelled)
   @borrower.retry(edit out)
   @store.retry(edit out)
@@ -49,6 +82,8 @@ pub fn Node.retry(edit self, edit out: Outbox) {
 
 // Only the tasks die in a crash. Their references stay listed until the node is back to say so.
 pub fn Node.restart(edit self, edit out: Outbox) {
+  claim identical(@store, old @store)
+
   for task in @borrower.tasks.keys() {
     @borrower.end_task(task, edit out) catch _ { panic("a listed task is running") }
   }

@@ -32,12 +32,50 @@ pub type Store {
   moves_seen: Map<NodeName, Seen> = Map(),
   waiting: Set<ResultName> = Set(),  // Every result that waits for an answer, so a retry is quick.
 }
+  // A result that's pinned is never on its way out.
+  claim every _, kept in @results {
+    if kept.stage is :leaving(_) {
+      every _, entry in kept.ledger.entries { not entry.is_using }
+    }
+  }
+
+  claim @used == @results.values().sum(kept => kept.size)
+
+// The result is here, and its ledger has this reference.
+pub spec fn Store.lists(self, name: Text, number: Int, holder: Task) -> Bool {
+  @results.get(name) is some(kept)
+    and kept.ledger.entries.get(number) is some(entry)
+    and entry.holder == holder
+}
+
+pub spec fn Store.keeps_all(self, before: Store) -> Bool {
+  every name, kept in before.results {
+    every number, entry in kept.ledger.entries { @lists(name, number, entry.holder) }
+  }
+}
+
+spec fn Store.keeps_all_but(self, before: Store, reference: Reference) -> Bool {
+  every name, kept in before.results {
+    every number, entry in kept.ledger.entries {
+      @lists(name, number, entry.holder) or (name == reference.to and number == reference.number)
+    }
+  }
+}
+
+spec fn Store.keeps_all_but_expelled(self, before: Store) -> Bool {
+  every name, kept in before.results {
+    every number, entry in kept.ledger.entries {
+      @lists(name, number, entry.holder) or @expelled.has(entry.holder.node)
+    }
+  }
+}
 
 pub fn Store.new(node: Str, capacity: Megabytes) -> Store { Store { node, capacity } }
 
 // A name must never be used for a second result.
 pub fn Store.create(edit self, name: Str, size: Megabytes, creator: Str, edit out: Outbox) {
   require not @results.has(name)
+  claim @keeps_all(old self)
 
   @results[name] = Kept { size, ledger: Ledger(Task { name: creator, node: @node }) }
   @used += size
@@ -49,6 +87,10 @@ pub fn Store.create(edit self, name: Str, size: Megabytes, creator: Str, edit ou
 }
 
 pub fn Store.on_request(edit self, request: Request, edit out: Outbox) {
+  claim @used <= old @used
+  claim @keeps_all_but(old self, request.reference)
+  claim request.steps.has(:release) or @keeps_all(old self)
+
   reference = request.reference
   kept = @results.get(reference.to) else {
     match @forwardings.get(reference.to) {
@@ -65,6 +107,10 @@ pub fn Store.on_request(edit self, request: Request, edit out: Outbox) {
   }
 
   for offset, step in request.steps {
+    invariant @results.get(reference.to)?.stage == :settled
+    invariant @keeps_all_but(old self, reference)
+    invariant request.steps.has(:release) or @keeps_all(old self)
+
     @take_step(reference, request.first + offset, step, edit out)
   }
 
@@ -77,6 +123,11 @@ pub fn Store.on_request(edit self, request: Request, edit out: Outbox) {
 }
 
 fn Store.take_step(edit self, reference: Reference, position: Int, step: Step, edit out: Outbox) {
+  proved require @results.get(reference.to)?.stage == :settled
+  claim @results.get(reference.to)?.stage == :settled
+  claim @keeps_all_but(old self, reference)
+  claim step is :release or @keeps_all(old self)
+
   edit kept = @results[reference.to]
   entry = kept.ledger.entries.get(reference.number) else return
   holder = entry.holder.name
@@ -109,6 +160,8 @@ fn Store.send_grant(self, reference: Reference, edit out: Outbox) {
 }
 
 pub fn Store.on_accepted(edit self, reference: Reference, version: Int, edit out: Outbox) {
+  claim @keeps_all(old self)
+
   if edit @results.get(reference.to) is some(kept) {
     if version >= kept.version { kept.untold.swap_remove(reference.number) }
   } else if @forwardings.get(reference.to) is some(forwarding)
@@ -118,6 +171,9 @@ pub fn Store.on_accepted(edit self, reference: Reference, version: Int, edit out
 }
 
 pub fn Store.on_declined(edit self, reference: Reference, edit out: Outbox) {
+  claim @used <= old @used
+  claim @keeps_all_but(old self, reference)
+
   @stop_forwarding_for(reference, edit out)
   edit kept = @results.get(reference.to) else return
   if kept.stage is not :settled { return }
@@ -145,6 +201,8 @@ fn Store.clear_if_unneeded(edit self, name: Str, edit out: Outbox) {
 }
 
 fn Store.free_if_unheld(edit self, name: Str, edit out: Outbox) {
+  claim @keeps_all(old self)
+
   kept = @results[name]
   if not kept.ledger.entries.is_empty() { return }
   out.log(:freed(name, kept.size))
@@ -154,6 +212,7 @@ fn Store.free_if_unheld(edit self, name: Str, edit out: Outbox) {
 
 pub fn Store.move(edit self, name: Str, to: Str, edit out: Outbox) {
   require @results.has(name)
+  claim @keeps_all(old self)
 
   if @results[name].move_refusal(name) is some(refusal) { fail refusal }
   if to == @node { fail Refusal.already_there(name, to) }
@@ -167,7 +226,15 @@ fn Kept.move_refusal(self, name: Str) -> Refusal? {
   none
 }
 
+spec fn Store.is_idle(self, name: Text) -> Bool {
+  @results.get(name) is some(kept) and every _, entry in kept.ledger.entries { not entry.is_using }
+}
+
 fn Store.begin_move(edit self, name: Str, to: Str, edit out: Outbox) {
+  proved require @is_idle(name)
+  claim every other: Text { @is_idle(other) == (old self).is_idle(other) }
+  claim @keeps_all(old self)
+
   @moves_sent.increment(to)
   @results[name].stage = :leaving(Move { peer: to, number: @moves_sent[to] })
   out.log(:move_begun(name, to))
@@ -179,19 +246,32 @@ pub fn Store.on_need_room(self, from: Str, edit out: Outbox) {
 }
 
 pub fn Store.on_has_room(edit self, from: Str, room: Int, edit out: Outbox) {
+  claim @keeps_all(old self)
+
   var excess = @used - @capacity, idle = List<Candidate>()
   if excess <= 0 { return }
   for name, kept in @results {
+    invariant every candidate in idle { @is_idle(candidate.name) }
+
     if kept.stage is :leaving(_) { excess -= kept.size }
     if kept.size <= room and kept.move_refusal(name) is none {
       idle.push(Candidate { name, size: kept.size })
     }
   }
 
-  for candidate in spill.choose(idle, excess, room) { @begin_move(candidate.name, from, edit out) }
+  chosen = spill.choose(idle, excess, room)
+  for candidate in chosen {
+    invariant @keeps_all(old self)
+    invariant every other in chosen { @is_idle(other.name) }
+
+    @begin_move(candidate.name, from, edit out)
+  }
 }
 
 pub fn Store.on_transfer(edit self, from: Str, transfer: Transfer, edit out: Outbox) {
+  claim @keeps_all(old self)
+  claim @used <= max(old @used, @capacity)
+
   name = transfer.name
   stage = Stage.arriving(Move { peer: from, number: transfer.number })
 
@@ -221,6 +301,11 @@ pub fn Store.on_transfer(edit self, from: Str, transfer: Transfer, edit out: Out
 }
 
 pub fn Store.on_ready(edit self, name: Str, move: Move, edit out: Outbox) {
+  claim @used <= old @used
+  claim every other, kept in old @results {
+    @results.get(other) == kept or (other == name and kept.stage == :leaving(move))
+  }
+
   // A live peer's move is never abandoned once it's ready, so if it's over, it was committed.
   out.send(move.peer, :commit(name, move.number))
   kept = @results.get(name) else return
@@ -241,19 +326,31 @@ pub fn Store.on_ready(edit self, name: Str, move: Move, edit out: Outbox) {
 }
 
 pub fn Store.on_no_room(edit self, name: Str, move: Move, edit out: Outbox) {
+  claim @used <= old @used
+  claim @keeps_all_but_expelled(old self)
+
   if @results.get(name)?.stage == :leaving(move) { @abandon_move(name, move.peer, edit out) }
 }
 
 pub fn Store.on_commit(edit self, name: Str, move: Move, edit out: Outbox) {
+  claim @used <= old @used
+  claim @keeps_all_but_expelled(old self)
+
   if @results.get(name)?.stage == :arriving(move) { @take_over(name, move.peer, edit out) }
 }
 
 fn Store.abandon_move(edit self, name: Str, to: Str, edit out: Outbox) {
+  claim @used <= old @used
+  claim @keeps_all_but_expelled(old self)
+
   out.log(:move_abandoned(name, to, @expelled.has(to)))
   @settle(name, edit out)
 }
 
 fn Store.take_over(edit self, name: Str, from: Str, edit out: Outbox) {
+  claim @used <= old @used
+  claim @keeps_all_but_expelled(old self)
+
   // The old home tells the borrowers too, but it may fall silent first.
   edit kept = @results[name]
   kept.untold = Set.of(kept.ledger.entries.keys())
@@ -263,12 +360,18 @@ fn Store.take_over(edit self, name: Str, from: Str, edit out: Outbox) {
 
 // Ends a move, and catches up on the expulsions that the ledger had to ignore during it.
 fn Store.settle(edit self, name: Str, edit out: Outbox) {
+  claim @used <= old @used
+  claim @keeps_all_but_expelled(old self)
+
   @results[name].stage = :settled
   @write_off_expelled(name, edit out)
   @start_waiting(name, edit out)
 }
 
 fn Store.write_off_expelled(edit self, name: Str, edit out: Outbox) {
+  claim @used <= old @used
+  claim @keeps_all_but_expelled(old self)
+
   edit kept = @results[name]
   for number, entry in kept.ledger.write_off(@expelled) {
     kept.untold.swap_remove(number)
@@ -279,12 +382,17 @@ fn Store.write_off_expelled(edit self, name: Str, edit out: Outbox) {
 }
 
 pub fn Store.on_expelled(edit self, node: Str, edit out: Outbox) {
+  claim @used <= old @used
+  claim @keeps_all_but_expelled(old self)
+
   if not @expelled.add(node) { return }
   out.log(:heard_of_expulsion(node))
   for name in @forwardings.keys() { @stop_forwarding_for_expelled(name, edit out) }
 
   // Neither copy of a moving result has changed, so the one that's left is complete.
   for name in @results.keys() {
+    invariant @used <= old @used
+
     match @results[name].stage {
       :settled => @write_off_expelled(name, edit out)
       :leaving(move) => if move.peer == node { @abandon_move(name, node, edit out) }
@@ -320,6 +428,8 @@ fn Store.send_unanswered(self, name: Str, edit out: Outbox) {
 }
 
 pub fn Store.retry(edit self, edit out: Outbox) {
+  claim identical(@results, old @results)
+
   if @used > @capacity { out.broadcasts.push(:need_room) }
   for name in @waiting.keys() {
     sent_before = out.messages.size
