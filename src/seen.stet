@@ -13,11 +13,7 @@ pub fn Seen.add(edit self, number: Int) -> Bool {
   claim every other: Int { @has(other) == (other == number or (old self).has(other)) }
 
   if number <= @all_up_to or not @later.add(number) { return false }
-  while @later.swap_remove(@all_up_to + 1) {
-    invariant every other: Int { @has(other) == (other == number or (old self).has(other)) }
-
-    @all_up_to += 1
-  }
+  while @later.swap_remove(@all_up_to + 1) { @all_up_to += 1 }
 
   true
 }

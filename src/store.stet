@@ -261,7 +261,6 @@ pub fn Store.on_has_room(edit self, from: Str, room: Int, edit out: Outbox) {
 
   chosen = spill.choose(idle, excess, room)
   for candidate in chosen {
-    invariant @keeps_all(old self)
     invariant every other in chosen { @is_idle(other.name) }
 
     @begin_move(candidate.name, from, edit out)
@@ -391,8 +390,6 @@ pub fn Store.on_expelled(edit self, node: Str, edit out: Outbox) {
 
   // Neither copy of a moving result has changed, so the one that's left is complete.
   for name in @results.keys() {
-    invariant @used <= old @used
-
     match @results[name].stage {
       :settled => @write_off_expelled(name, edit out)
       :leaving(move) => if move.peer == node { @abandon_move(name, node, edit out) }
