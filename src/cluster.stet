@@ -154,6 +154,9 @@ fn Cluster.deliver_until(edit self, tick: Int) {
     envelope = flight.envelope
     if @network.is_cut(envelope.from, envelope.to) {
       @write_message(envelope, " (the link is cut)")
+    } else if @members.get(envelope.from)?.status == :expelled {
+      // Otherwise a late `ready` could make the old home delete the only copy that's left.
+      @write_message(envelope, " (its sender was expelled)")
     } else if @members[envelope.to].status is not :up {
       @write_message(envelope, " (nobody is there)")
     } else {

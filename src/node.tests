@@ -14,6 +14,7 @@ data Hold { task: Task, name: Text }
 
 type World {
   rng: random.Rng,
+  is_fenced: Bool,  // Whether an expelled node's messages stop at once, as in the simulator.
   nodes: Map<Text, Node> = Map(),  // Those that haven't been expelled.
   sent: List<Envelope> = [],
   undelivered: List<Int> = [],  // Positions in `sent`.
@@ -26,11 +27,11 @@ type World {
   loans: List<Hold> = [],
   lender_nodes: List<(Hold, Text)> = [],
   expelled: List<Text> = [],
-  exposed: Set<Text> = Set(),  // The results that were on a node when it was expelled.
+  exposed: Set<Text> = Set(),  // The results that an expulsion is allowed to lose.
 }
 
 fn World.new(seed: Int) -> World {
-  var world = World { rng: random.new(seed) }
+  var world = World { rng: random.new(seed), is_fenced: seed % 2 == 0 }
   for name in node_names {
     world.nodes[name] = Node(name, capacity)
     world.start_task(name)
@@ -147,7 +148,10 @@ fn World.restart(edit self, node: Str) {
 }
 
 fn World.expel(edit self, node: Str) {
-  @exposed.extend(@nodes[node].store.results.keys())
+  for name in @nodes[node].store.results.keys() {
+    if not @is_fenced or @copies(name).size == 1 { @exposed.add(name) }
+  }
+
   @nodes.swap_remove(node)
   @expelled.push(node)
   @forget_tasks_on(node)
@@ -189,6 +193,7 @@ fn World.act(edit self, hold: Hold) {
 fn World.deliver(edit self, position: Int) {
   var out = Outbox {}
   envelope = @sent[position]
+  if @is_fenced and @expelled.has(envelope.from) { return }
   edit node = @nodes.get(envelope.to) else return
   used_before = node.store.used
   node.receive(envelope.from, envelope.message, edit out)

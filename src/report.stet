@@ -122,7 +122,7 @@ fn holder_state(handle: Handle, entry: Entry, home: Str) -> Text {
 }
 
 fn lost_lines(cluster: Cluster, present: Set<Text>) -> List<Text> {
-  var holders = Map<Text, List<Text>>(), last_hope = Map<Text, Text>()
+  var holders = Map<Text, List<Text>>()
   for name, is_freed in cluster.is_freed {
     if not is_freed and not present.has(name) { holders[name] = [] }
   }
@@ -136,16 +136,9 @@ fn lost_lines(cluster: Cluster, present: Set<Text>) -> List<Text> {
     }
   }
 
-  for flight in cluster.network.in_flight() {
-    if flight.envelope.message is :transfer(transfer) {
-      last_hope[transfer.name] = flight.envelope.to
-    }
-  }
-
   holders.map((name, tasks) => {
     var line = "Lost with an expelled node: {name}"
     if not tasks.is_empty() { line.add(", still wanted by {tasks.sorted().join(", ")}") }
-    if last_hope.get(name) is some(node) { line.add(" (unless {node} takes the copy in flight)") }
     line
   })
 }

@@ -68,9 +68,11 @@ test "moves that are cut short" {
   expect why("move x to c; run 1; expel a")
     == "x (5 MB) is arriving from a (a was expelled) | {holder}"
   expect why("move x to c; run 1; expel a; settle") == holder
-  expect why("move x to c; expel a")
-    == "Lost with an expelled node: x, still wanted by bo (unless c takes the copy in flight)"
-  expect why("move x to c; expel a; settle") == holder
+  expect why("move x to c; expel a; settle") == "Lost with an expelled node: x, still wanted by bo"
+}
+
+test "the old home keeps a result if the new one is expelled with its `ready` in flight" {
+  expect why("move x to c; run 1; expel c; settle") == "x#2: bo on b holds it"
 }
 
 test "a result that comes back replaces its forwarding entry" {
