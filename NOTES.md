@@ -4,8 +4,8 @@
 SPEC.md is a short brief. These are the answers that the program gives, and the owner may want others.
 
 - **What does a restart lose?** Only the node's tasks. Its results and its bookkeeping count as saved before any message leaves.
-- **What happens to the results on an expelled node?** They're lost, and the report says so. There are no spare copies.
-- **Who expels a node?** Only the script. The node stops for good at once, and the others hear of it over the faulty network.
+- **What happens to the results on an expelled node?** They're lost, and the report says so, though their holders aren't told. There are no spare copies, except that a result in mid-move survives if the other node has it too.
+- **Who expels a node?** Only the script. The node stops for good at once, its messages in flight are dropped, and the others hear of it over the faulty network.
 - **When is a result "in use"?** From when its home grants a task's `use` until the home hears that the task has stopped. Just holding a reference doesn't keep a result from moving.
 - **What does a full node do with a new result?** It keeps it, goes over its limit, and moves idle results to nodes with room.
 
@@ -17,3 +17,15 @@ SPEC.md is a short brief. These are the answers that the program gives, and the 
 5. A move loses no borrower, never leaves a result with two homes, and never overfills the node that takes it.
 6. A forwarding entry stays for as long as a borrower may still ask there.
 7. Once messages get through, nothing unneeded is left: no result without a holder, and no forwarding entry.
+
+## Other rules
+- A name is never reused for another node, task or result. Names have ASCII letters, digits, `_`, `-` and `.`.
+- Sizes and tick counts run from 1 to 4,294,967,295, and percentages from 0 to 99.
+- A task that's lent a result twice has two references, and has to drop both. Dropping the last one ends its use.
+- A loan to a task that has ended is taken back. A loan that its home hasn't recorded yet survives the lender's crash, but may not survive its expulsion.
+- A moving result can't be lent, pinned or freed until the move ends, and those requests wait. So `move` to a silent node holds it up until that node answers or is expelled.
+- A full node only moves results to a node that has just offered room. It picks the largest that fit, and finishes with the smallest that's enough.
+- A node keeps a small record of a reference whose loan was last sent to a home that's been expelled, since the result may turn up elsewhere. It holds no result, and isn't reported.
+- `restart` also works on a node that's up, and ends its tasks.
+- A cut link or a dead node stops a message when it arrives. The report's count of lost messages leaves those out, and counts only `lose` and `faults`. No cut stops the news of an expulsion.
+- After a round of retries that loses messages and changes nothing, `settle` runs one with no random loss, so that it always ends.
