@@ -48,7 +48,7 @@ pub fn Node.receive(edit self, from: Str, message: Message, edit out: Outbox) {
   }
 
   // No message overfills a node.
-  claim @store.used <= max(old @store.used, @store.capacity)
+  claim @store.used <= max(old @store.used, old @store.capacity)
 
   if @store.expelled.has(from) { return }
   match message {
