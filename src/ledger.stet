@@ -12,6 +12,18 @@ pub type Step = lend(Task) | begin_use | end_use | release
 
 pub data Entry { holder: Task, steps_taken: Int = 0, is_using: Bool = false }
 
+// A reference pins its result from a `begin_use` until the next `end_use`.
+pub spec fn is_using_after(was_using: Bool, steps: [Step]) -> Bool {
+  claim if not steps.has(:end_use) { result == (was_using or steps.has(:begin_use)) }
+
+  match steps.last() {
+    none => was_using
+    some(:begin_use) => true
+    some(:end_use) => false
+    some(_) => is_using_after(was_using, steps[..steps.size - 1])
+  }
+}
+
 // The number of the reference that a result's creator gets.
 pub const first_number = 1
 
@@ -46,9 +58,16 @@ pub fn Ledger.apply(edit self, number: Int, position: Int, step: Step) -> Bool {
   claim every other, _ in @entries { (old @entries).has(other) or other > old @last_number }
   claim @last_number >= old @last_number
 
+  // A use sets the pin, and only its end clears it.
+  claim if result and @entries.get(number) is some(entry) {
+    entry.holder == (old @entries)[number].holder
+      and entry.is_using
+        == (step is :begin_use or ((old @entries)[number].is_using and step is not :end_use))
+  }
+
   // The borrower is listed from the moment of the loan, before it has heard of it.
   claim if result and step is :lend(borrower) {
-    @last_number > old @last_number and @entries.get(@last_number)?.holder == borrower
+    @last_number > old @last_number and @entries.get(@last_number) == Entry { holder: borrower }
   }
 
   edit entry = @entries.get(number) else return false

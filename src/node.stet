@@ -1,9 +1,9 @@
 // One worker. It knows only its own state and the messages that reach it, and it has no clock, so
 // no amount of silence can make it give up on a borrower.
 import ./borrower { Borrower }
-import ./ledger { first_number }
+import ./ledger { Entry, Step, first_number }
 import ./protocol { Address, Megabytes, Message, Outbox, Reference, Refusal }
-import ./store { Move, Store }
+import ./store { Kept, Move, Store, new_steps }
 
 pub data Node { store: Store, borrower: Borrower }
 
@@ -28,6 +28,17 @@ spec fn gives_up(message: Message, reference: Reference) -> Bool {
   }
 }
 
+// The message brings this step for this reference, and not as a repeat of one that it has taken.
+spec fn brings(message: Message, step: Step, reference: Reference, entry: Entry) -> Bool {
+  message is :request(request)
+    and request.reference == reference
+    and new_steps(request, request.steps.size, entry).has(step)
+}
+
+spec fn hands_over(from: Str, message: Message, name: Text, kept: Kept) -> Bool {
+  kept.stage is :leaving(move) and from == move.peer and message == :ready(name, move.number)
+}
+
 pub fn Node.receive(edit self, from: Str, message: Message, edit out: Outbox) {
   // Whatever arrives, a result stays here with each of its references listed, unless that very
   // reference is given up, its holder's node is expelled, or a new home is ready with a copy.
@@ -36,10 +47,24 @@ pub fn Node.receive(edit self, from: Str, message: Message, edit out: Outbox) {
       @store.lists(name, number, entry.holder)
         or gives_up(message, Reference { to: name, number })
         or @store.expelled.has(entry.holder.node)
-        or (kept.stage is :leaving(move)
-          and from == move.peer
-          and message == :ready(name, move.number))
+        or hands_over(from, message, name, kept)
     }
+  }
+
+  // A pin stays, and so its result stays here, until its own holder ends it or is expelled.
+  claim every name, kept in old @store.results {
+    every number, entry in kept.ledger.entries {
+      not entry.is_using
+        or @store.entry(name, number)?.is_using == true
+        or brings(message, :end_use, Reference { to: name, number }, entry)
+        or gives_up(message, Reference { to: name, number })
+        or @store.expelled.has(entry.holder.node)
+    }
+  }
+
+  // A request takes effect: a use pins, its end unpins and a release removes the reference.
+  claim if message is :request(request) and not (old @store.expelled).has(from) {
+    @store.has_served(old @store, request)
   }
 
   // A node counts as expelled only once that has been announced.

@@ -1,5 +1,7 @@
 // A node's rules for the results that it's home to.
-import ./ledger { Ledger, NodeName, Step, Task }
+part store_rules
+
+import ./ledger { Entry, Ledger, NodeName, Step, Task, is_using_after }
 import ./protocol { Address, Megabytes, Outbox, Reference, Refusal, Request, ResultName, Transfer }
 import ./seen { Seen }
 import ./spill { Candidate }
@@ -41,35 +43,6 @@ pub type Store {
 
   claim @used == @results.values().sum(kept => kept.size)
 
-// The result is here, and its ledger has this reference.
-pub spec fn Store.lists(self, name: Text, number: Int, holder: Task) -> Bool {
-  @results.get(name) is some(kept)
-    and kept.ledger.entries.get(number) is some(entry)
-    and entry.holder == holder
-}
-
-pub spec fn Store.keeps_all(self, before: Store) -> Bool {
-  every name, kept in before.results {
-    every number, entry in kept.ledger.entries { @lists(name, number, entry.holder) }
-  }
-}
-
-spec fn Store.keeps_all_but(self, before: Store, reference: Reference) -> Bool {
-  every name, kept in before.results {
-    every number, entry in kept.ledger.entries {
-      @lists(name, number, entry.holder) or (name == reference.to and number == reference.number)
-    }
-  }
-}
-
-spec fn Store.keeps_all_but_expelled(self, before: Store) -> Bool {
-  every name, kept in before.results {
-    every number, entry in kept.ledger.entries {
-      @lists(name, number, entry.holder) or @expelled.has(entry.holder.node)
-    }
-  }
-}
-
 pub fn Store.new(node: Str, capacity: Megabytes) -> Store { Store { node, capacity } }
 
 // A name must never be used for a second result.
@@ -89,7 +62,7 @@ pub fn Store.create(edit self, name: Str, size: Megabytes, creator: Str, edit ou
 pub fn Store.on_request(edit self, request: Request, edit out: Outbox) {
   claim @used <= old @used
   claim @keeps_all_but(old self, request.reference)
-  claim request.steps.has(:release) or @keeps_all(old self)
+  claim @has_served(old self, request)
 
   reference = request.reference
   kept = @results.get(reference.to) else {
@@ -109,7 +82,9 @@ pub fn Store.on_request(edit self, request: Request, edit out: Outbox) {
   for offset, step in request.steps {
     invariant @results.get(reference.to)?.stage == :settled
     invariant @keeps_all_but(old self, reference)
-    invariant request.steps.has(:release) or @keeps_all(old self)
+    invariant if (old self).entry(reference.to, reference.number) is some(was) {
+      has_taken(@entry(reference.to, reference.number), was, new_steps(request, offset, was))
+    }
 
     @take_step(reference, request.first + offset, step, edit out)
   }
@@ -126,7 +101,12 @@ fn Store.take_step(edit self, reference: Reference, position: Int, step: Step, e
   proved require @results.get(reference.to)?.stage == :settled
   claim @results.get(reference.to)?.stage == :settled
   claim @keeps_all_but(old self, reference)
-  claim step is :release or @keeps_all(old self)
+  claim if (old self).entry(reference.to, reference.number) is some(was)
+      and was.steps_taken == position {
+    has_taken(@entry(reference.to, reference.number), was, [step])
+  } else {
+    @entry(reference.to, reference.number) == (old self).entry(reference.to, reference.number)
+  }
 
   edit kept = @results[reference.to]
   entry = kept.ledger.entries.get(reference.number) else return
