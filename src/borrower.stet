@@ -1,6 +1,8 @@
 // A node's rules for its own tasks, and for the references that they hold.
+part borrower_rules
+
 import ./ledger { NodeName, Step, Task }
-import ./protocol { Address, Outbox, Reference, Refusal, Request }
+import ./protocol { Address, Message, Outbox, Reference, Refusal, Request }
 
 // The node's record of one reference. It outlasts the task's hold, until the release is confirmed.
 pub data Handle {
@@ -28,13 +30,40 @@ pub type Borrower {
   pub readonly handles: Map<Reference, Handle> = Map(),
   unconfirmed: Set<Reference> = Set(),  // The handles that have pending steps.
 }
+  // No reference is released while a task holds it.
+  claim every task: Text, reference: Reference {
+    if @holds(task, reference) { @is_open(reference) and not @would_take(task, reference) }
+  }
+
+  // A reference is held just once, so dropping it takes nothing from anyone else.
+  claim every task: Text, other: Text, reference: Reference {
+    if @holds(task, reference) and @holds(other, reference) { task == other }
+  }
+
+  claim every task: Text, reference: Reference { @times_held(task, reference) <= 1 }
+
+  // Only a task itself ends its hold.
+  claim every pub method except [drop, end_task] { @keeps_holds(old self) }
+
+  // What a task has dropped never comes back to it, and an ended task gets nothing.
+  claim every pub method except [start_task] { @brings_nothing_back(old self) }
 
 pub fn Borrower.new(node: Str) -> Borrower { Borrower { node } }
 
 // A name must never be used for a second task, since an ended task's grants are declined for good.
-pub fn Borrower.start_task(edit self, task: Str) { @tasks[task] = RunningTask {} }
+pub fn Borrower.start_task(edit self, task: Str) {
+  require not @tasks.has(task)
+  claim every reference: Reference { @would_take(task, reference) }
+
+  @tasks[task] = RunningTask {}
+}
 
 pub fn Borrower.end_task(edit self, task: Str, edit out: Outbox) {
+  claim fails == not (old @tasks).has(task)
+  claim every other: Text, reference: Reference {
+    @holds(other, reference) == (other != task and (old self).holds(other, reference))
+  }
+
   ended = @tasks.swap_remove(task) else fail Refusal.not_running(task)
   for name, numbers in ended.held {
     for number in numbers { @release(Reference { to: name, number }, edit out) }
@@ -43,6 +72,10 @@ pub fn Borrower.end_task(edit self, task: Str, edit out: Outbox) {
 
 // Gives a task a reference, unless it has ended or has had that one before.
 pub fn Borrower.give(edit self, task: Str, reference: Reference, home: Address) -> Bool {
+  require not @handles.has(reference)
+  claim result == (old self).would_take(task, reference)
+  claim result == @holds(task, reference)
+
   edit running = @tasks.get(task) else return false
   if not running.taken.add(reference) { return false }
   running.held.get_or_insert(reference.to, []).push(reference.number)
@@ -75,6 +108,12 @@ pub fn Borrower.end_use(edit self, task: Str, name: Str, edit out: Outbox) {
 }
 
 pub fn Borrower.drop(edit self, task: Str, name: Str, edit out: Outbox) {
+  claim fails == ((old self).last_held(task, name) is none)
+  claim every other: Text, reference: Reference {
+    @holds(other, reference)
+      == ((old self).holds(other, reference) and (old self).last_held(task, name) != reference)
+  }
+
   edit running = @tasks.get(task) else fail Refusal.not_running(task)
   edit numbers = running.held.get(name) else fail Refusal.not_held(task, name)
   number = numbers.pop() else panic("a task's list of references is never empty")
@@ -83,11 +122,15 @@ pub fn Borrower.drop(edit self, task: Str, name: Str, edit out: Outbox) {
 }
 
 fn Borrower.release(edit self, reference: Reference, edit out: Outbox) {
+  proved require not @is_held(reference)
+
   @handles[reference].use_position = none
   @add_step(reference, :release, edit out)
 }
 
 fn Borrower.add_step(edit self, reference: Reference, take step: Step, edit out: Outbox) {
+  proved require step is not :release or not @is_held(reference)
+
   edit handle = @handles[reference]
   handle.pending.push(step)
   newest = handle.pending.size - 1
@@ -105,7 +148,14 @@ fn Borrower.send_steps(self, reference: Reference, start: Int, edit out: Outbox)
     steps: handle.pending[start..],
   }
 
-  out.send(handle.home.node, :request(request))
+  @send(handle.home.node, :request(request), edit out)
+}
+
+// Every message goes through here, so that each has to be proved true of this node.
+fn Borrower.send(self, to: Str, take message: Message, edit out: Outbox) {
+  proved require @may_say(message)
+
+  out.send(to, message)
 }
 
 // An expelled home will never confirm a release. If the result lives on elsewhere, its new home
@@ -122,6 +172,8 @@ pub fn Borrower.forget_releases_to(edit self, expelled: Set<NodeName>) {
 }
 
 fn Borrower.forget(edit self, reference: Reference) {
+  proved require not @is_held(reference)
+
   @handles.swap_remove(reference)
   @unconfirmed.swap_remove(reference)
 }
@@ -138,16 +190,19 @@ pub fn Borrower.on_grant(
   home: Address,
   edit out: Outbox,
 ) {
+  claim @has_answered_grant(old self, from, reference, task, home, out)
+  claim out.messages.size == old out.messages.size + 1
+
   if edit @handles.get(reference) is some(handle) {
     if home.version > handle.home.version { handle.home = home }
   } else if @give(task, reference, home) {
     out.log(:received(reference, task))
   } else {
-    out.send(from, :declined(reference))
+    @send(from, :declined(reference), edit out)
     return
   }
 
-  out.send(from, :accepted(reference, home.version))
+  @send(from, :accepted(reference, home.version), edit out)
 }
 
 pub fn Borrower.on_confirmed(edit self, reference: Reference, steps_taken: Int) {

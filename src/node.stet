@@ -67,6 +67,26 @@ pub fn Node.receive(edit self, from: Str, message: Message, edit out: Outbox) {
     @store.has_served(old @store, request)
   }
 
+  // No message takes a reference from a task, or brings back one that it has dropped.
+  claim @borrower.keeps_holds(old @borrower) and @borrower.brings_nothing_back(old @borrower)
+
+  // A loan reaches its task, and is never declined while that task holds it or is owed it.
+  claim if message is :grant(reference, task, home) and not (old @store.expelled).has(from) {
+    @borrower.has_answered_grant(old @borrower, from, reference, task, home, out)
+  }
+
+  claim before Outbox.send(_, _, said) {
+    if said is :declined(declined) {
+      message is :grant(reference, task, _)
+        and reference == declined
+        and not (old @borrower).holds(task, reference)
+        and not (old @borrower).would_take(task, reference)
+    }
+  }
+
+  // No message makes a node release anything. It only passes on a request as it came.
+  claim before Outbox.send(_, _, said) { said is not :request(_) or said == message }
+
   // A node counts as expelled only once that has been announced.
   claim every node in @store.expelled {
     (old @store.expelled).has(node) or message == :expelled(node)
@@ -98,6 +118,7 @@ pub fn Node.retry(edit self, edit out: Outbox) {
   // Waiting, however long, drops no claim and expels nobody.
   claim identical(@store.results, old @store.results)
     and identical(@store.expelled, old @store.expelled)
+  claim @borrower.keeps_holds(old @borrower)
 
   @borrower.forget_releases_to(@store.expelled)
   @borrower.retry(edit out)
