@@ -42,6 +42,19 @@ pub type Borrower {
 
   claim every task: Text, reference: Reference { @times_held(task, reference) <= 1 }
 
+  // A task that's using a result has asked for the pin, and has asked nothing since to end it.
+  claim every _, handle in @handles { handle.keeps_its_pin() }
+
+  // A retry misses no step.
+  claim every reference, handle in @handles {
+    handle.pending.is_empty() or @unconfirmed.has(reference)
+  }
+
+  // A step keeps its position until it's confirmed, so a release can't get ahead of a loan.
+  claim every pub method except [on_confirmed, on_closed, forget_releases_to] {
+    @keeps_steps(old self)
+  }
+
   // Only a task itself ends its hold.
   claim every pub method except [drop, end_task] { @keeps_holds(old self) }
 
@@ -64,9 +77,27 @@ pub fn Borrower.end_task(edit self, task: Str, edit out: Outbox) {
     @holds(other, reference) == (other != task and (old self).holds(other, reference))
   }
 
+  claim @releases_what_went(old self)
+
   ended = @tasks.swap_remove(task) else fail Refusal.not_running(task)
   for name, numbers in ended.held {
-    for number in numbers { @release(Reference { to: name, number }, edit out) }
+    invariant @keeps_steps(old self)
+    invariant every reference: Reference {
+      not (old self).holds(task, reference) or _rest.has(reference.to) or @has_released(reference)
+    }
+
+    spec before = self
+    for at, number in numbers {
+      invariant @keeps_steps(old self)
+      invariant every reference: Reference {
+        if before.has_released(reference)
+            or (reference.to == name and numbers[..at].has(reference.number)) {
+          @has_released(reference)
+        }
+      }
+
+      @add_step(Reference { to: name, number }, :release, edit out)
+    }
   }
 }
 
@@ -90,20 +121,29 @@ fn Borrower.first_reference(self, task: Str, name: Str) -> Reference {
 }
 
 pub fn Borrower.lend(edit self, task: Str, name: Str, borrower: Task, edit out: Outbox) {
+  claim fails == ((old self).first_held(task, name) is none)
+  claim fails or @has_queued(old self, task, name, :lend(borrower))
+
   @add_step(@first_reference(task, name), :lend(borrower), edit out)
 }
 
 pub fn Borrower.begin_use(edit self, task: Str, name: Str, edit out: Outbox) {
+  claim succeeds == ((old self).wants_to_use(task, name) == false)
+  claim fails
+    or (@has_queued(old self, task, name, :begin_use) and @wants_to_use(task, name) == true)
+
   reference = @first_reference(task, name)
-  edit handle = @handles[reference]
-  if handle.use_position is not none { fail Refusal.already_using(task, name) }
-  handle.use_position = handle.confirmed + handle.pending.size
+  if @handles[reference].use_position is not none { fail Refusal.already_using(task, name) }
   @add_step(reference, :begin_use, edit out)
 }
 
 pub fn Borrower.end_use(edit self, task: Str, name: Str, edit out: Outbox) {
+  claim succeeds == ((old self).wants_to_use(task, name) == true)
+  claim fails
+    or (@has_queued(old self, task, name, :end_use) and @wants_to_use(task, name) == false)
+
   reference = @first_reference(task, name)
-  if @handles[reference].use_position.take() is none { fail Refusal.not_using(task, name) }
+  if @handles[reference].use_position is none { fail Refusal.not_using(task, name) }
   @add_step(reference, :end_use, edit out)
 }
 
@@ -114,24 +154,25 @@ pub fn Borrower.drop(edit self, task: Str, name: Str, edit out: Outbox) {
       == ((old self).holds(other, reference) and (old self).last_held(task, name) != reference)
   }
 
+  claim @releases_what_went(old self)
+
   edit running = @tasks.get(task) else fail Refusal.not_running(task)
   edit numbers = running.held.get(name) else fail Refusal.not_held(task, name)
   number = numbers.pop() else panic("a task's list of references is never empty")
   if numbers.is_empty() { running.held.swap_remove(name) }
-  @release(Reference { to: name, number }, edit out)
-}
-
-fn Borrower.release(edit self, reference: Reference, edit out: Outbox) {
-  proved require not @is_held(reference)
-
-  @handles[reference].use_position = none
-  @add_step(reference, :release, edit out)
+  @add_step(Reference { to: name, number }, :release, edit out)
 }
 
 fn Borrower.add_step(edit self, reference: Reference, take step: Step, edit out: Outbox) {
   proved require step is not :release or not @is_held(reference)
 
   edit handle = @handles[reference]
+  match step {
+    :begin_use => handle.use_position = handle.confirmed + handle.pending.size
+    :end_use | :release => handle.use_position = none
+    :lend(_) => {}
+  }
+
   handle.pending.push(step)
   newest = handle.pending.size - 1
   @unconfirmed.add(reference)
@@ -162,7 +203,17 @@ fn Borrower.send(self, to: Str, take message: Message, edit out: Outbox) {
 // will send a grant, and declining that does as well. But a pending loan has to wait for that
 // grant.
 pub fn Borrower.forget_releases_to(edit self, expelled: Set<NodeName>) {
-  for reference in @unconfirmed.keys() {
+  claim every reference, handle in old @handles {
+    @handles.get(reference) == if handle.is_pointless(expelled) { none } else { handle }
+  }
+
+  references = @unconfirmed.keys()
+  for at, reference in references {
+    invariant every other, was in old @handles {
+      @handles.get(other)
+        == if was.is_pointless(expelled) and references[..at].has(other) { none } else { was }
+    }
+
     handle = @handles[reference]
     has_loan = handle.pending.any(step => step is :lend(_))
     if expelled.has(handle.home.node) and handle.is_released() and not has_loan {
@@ -179,7 +230,17 @@ fn Borrower.forget(edit self, reference: Reference) {
 }
 
 pub fn Borrower.retry(self, edit out: Outbox) {
-  for reference in @unconfirmed { @send_steps(reference, 0, edit out) }
+  claim every reference, handle in @handles {
+    handle.pending.is_empty() or @has_sent_all(reference, handle, out)
+  }
+
+  for reference in @unconfirmed {
+    invariant every other, handle in @handles {
+      handle.pending.is_empty() or _rest.has(other) or @has_sent_all(other, handle, out)
+    }
+
+    @send_steps(reference, 0, edit out)
+  }
 }
 
 pub fn Borrower.on_grant(
@@ -206,6 +267,11 @@ pub fn Borrower.on_grant(
 }
 
 pub fn Borrower.on_confirmed(edit self, reference: Reference, steps_taken: Int) {
+  claim @keeps_handles_but(old self, reference)
+  claim if (old @handles).get(reference) is some(was) {
+    @handles.get(reference) is some(now) and now.confirms(was, steps_taken)
+  }
+
   edit handle = @handles.get(reference) else return
   if steps_taken <= handle.confirmed { return }
   handle.pending.remove_range(0, steps_taken - handle.confirmed)
@@ -214,6 +280,11 @@ pub fn Borrower.on_confirmed(edit self, reference: Reference, steps_taken: Int) 
 }
 
 pub fn Borrower.on_closed(edit self, reference: Reference, asked: Address) {
+  claim @keeps_handles_but(old self, reference)
+  claim if (old @handles).get(reference) is some(was) {
+    @handles.get(reference) == if asked == was.home { none } else { was }
+  }
+
   handle = @handles.get(reference) else return
 
   // A former home that has cleared its forwarding entry says this of every reference.

@@ -15,6 +15,13 @@ spec fn Borrower.is_held(self, reference: Reference) -> Bool {
   any task: Text { @holds(task, reference) }
 }
 
+// The reference through which a task lends and uses a result.
+spec fn Borrower.first_held(self, task: Text, name: Text) -> Reference? {
+  running = try @tasks.get(task)
+  numbers = try running.held.get(name)
+  Reference { to: name, number: try numbers.first() }
+}
+
 // The reference that a `drop` gives up.
 spec fn Borrower.last_held(self, task: Text, name: Text) -> Reference? {
   running = try @tasks.get(task)
@@ -49,9 +56,89 @@ pub spec fn Borrower.brings_nothing_back(self, before: Borrower) -> Bool {
   }
 }
 
+pub spec fn Borrower.has_released(self, reference: Reference) -> Bool {
+  @handles.get(reference) is some(handle) and handle.pending.has(:release)
+}
+
+pub spec fn Borrower.releases_what_went(self, before: Borrower) -> Bool {
+  every task: Text, reference: Reference {
+    if before.holds(task, reference) and not @holds(task, reference) { @has_released(reference) }
+  }
+}
+
+spec fn Handle.step_at(self, position: Int) -> Step? {
+  if 0 <= position - @confirmed < @pending.size { @pending[position - @confirmed] } else { none }
+}
+
+spec fn Handle.keeps_its_pin(self) -> Bool {
+  position = @use_position else return true
+  (position < @confirmed or @step_at(position) == :begin_use) and every offset, step in @pending {
+    @confirmed + offset < position or step is not :end_use | :release
+  }
+}
+
+// This is none if the task doesn't hold the result.
+spec fn Borrower.wants_to_use(self, task: Text, name: Text) -> Bool? {
+  handle = try @handles.get(try @first_held(task, name))
+  handle.use_position is not none
+}
+
+spec fn Borrower.keeps_steps(self, before: Borrower) -> Bool {
+  every reference, was in before.handles {
+    @handles.get(reference) is some(now)
+      and now.confirmed == was.confirmed
+      and was.pending.is_prefix_of(now.pending)
+      and (now.home == was.home or now.home.version > was.home.version)
+  }
+}
+
+spec fn Borrower.keeps_handles_but(self, before: Borrower, reference: Reference) -> Bool {
+  every other: Reference {
+    other == reference or @handles.get(other) == before.handles.get(other)
+  }
+}
+
+spec fn Borrower.has_queued(self, before: Borrower, task: Text, name: Text, step: Step) -> Bool {
+  before.first_held(task, name) is some(reference)
+    and before.handles.get(reference) is some(was)
+    and @handles.get(reference) is some(now)
+    and now.pending == was.pending + [step]
+    and @keeps_handles_but(before, reference)
+}
+
+// Just the steps before position `steps_taken` have gone.
+spec fn Handle.confirms(self, was: Handle, steps_taken: Int) -> Bool {
+  @confirmed == max(was.confirmed, steps_taken)
+    and @home == was.home
+    and @use_position == was.use_position
+    and @confirmed - was.confirmed <= was.pending.size
+    and @pending == was.pending[@confirmed - was.confirmed..]
+}
+
+// It has a release for an expelled home, and no loan.
+spec fn Handle.is_pointless(self, expelled: Set<NodeName>) -> Bool {
+  expelled.has(@home.node)
+    and @pending.last() == :release
+    and every step in @pending { step is not :lend(_) }
+}
+
+spec fn Borrower.has_sent_all(self, reference: Reference, handle: Handle, out: Outbox) -> Bool {
+  request = Request {
+    reference,
+    origin: @node,
+    asked: handle.home,
+    first: handle.confirmed,
+    steps: handle.pending,
+  }
+
+  out.messages.has((handle.home.node, :request(request)))
+}
+
 spec fn Borrower.may_say(self, message: Message) -> Bool {
   match message {
     :request(request) => not (request.steps.has(:release) and @is_held(request.reference))
+      and @handles.get(request.reference) is some(handle)
+      and every offset, step in request.steps { handle.step_at(request.first + offset) == step }
     :declined(reference) => not @is_held(reference) and not @handles.has(reference)
     :accepted(reference, version) =>
       @handles.get(reference) is some(handle) and handle.home.version >= version

@@ -129,8 +129,13 @@ pub fn Node.retry(edit self, edit out: Outbox) {
 // Only the tasks die in a crash. Their references stay listed until the node is back to say so.
 pub fn Node.restart(edit self, edit out: Outbox) {
   claim identical(@store, old @store)
+  claim @borrower.tasks.is_empty() and @borrower.releases_what_went(old @borrower)
 
-  for task in @borrower.tasks.keys() {
+  running = @borrower.tasks.keys()
+  for at, task in running {
+    invariant every other, _ in @borrower.tasks { running[at..].has(other) }
+    invariant @borrower.releases_what_went(old @borrower)
+
     @borrower.end_task(task, edit out) catch _ { panic("a listed task is running") }
   }
 }
