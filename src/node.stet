@@ -39,7 +39,20 @@ spec fn hands_over(from: Str, message: Message, name: Text, kept: Kept) -> Bool 
   kept.stage is :leaving(move) and from == move.peer and message == :ready(name, move.number)
 }
 
+// The result stays here, since the other node has no room, has deleted its copy or is gone.
+spec fn settles(from: Str, message: Message, name: Text, kept: Kept, expelled: Set<Text>) -> Bool {
+  (peer, last_word) = match kept.stage {
+    :settled => return false
+    :leaving(move) => (move.peer, Message.no_room(name, move.number))
+    :arriving(move) => (move.peer, Message.commit(name, move.number))
+  }
+
+  (from == peer and message == last_word) or (message == :expelled(peer) and not expelled.has(peer))
+}
+
 pub fn Node.receive(edit self, from: Str, message: Message, edit out: Outbox) {
+  spec is_heard = not (old @store.expelled).has(from)
+
   // Whatever arrives, a result stays here with each of its references listed, unless that very
   // reference is given up, its holder's node is expelled, or a new home is ready with a copy.
   claim every name, kept in old @store.results {
@@ -63,15 +76,28 @@ pub fn Node.receive(edit self, from: Str, message: Message, edit out: Outbox) {
   }
 
   // A request takes effect: a use pins, its end unpins and a release removes the reference.
-  claim if message is :request(request) and not (old @store.expelled).has(from) {
-    @store.has_served(old @store, request)
+  claim if is_heard and message is :request(request) { @store.has_served(old @store, request) }
+
+  // A moving result is frozen, until the one message that ends its move.
+  claim every name, kept in old @store.results {
+    if is_heard and hands_over(from, message, name, kept) {
+      not @store.results.has(name)
+    } else if is_heard and settles(from, message, name, kept, old @store.expelled) {
+      @store.has_settled(name, kept)
+    } else {
+      kept.stage is :settled or @store.keeps_frozen(name, kept)
+    }
+  }
+
+  claim if is_heard and message is :transfer(transfer) {
+    @store.has_taken_in(old @store, from, transfer)
   }
 
   // No message takes a reference from a task, or brings back one that it has dropped.
   claim @borrower.keeps_holds(old @borrower) and @borrower.brings_nothing_back(old @borrower)
 
   // A loan reaches its task, and is never declined while that task holds it or is owed it.
-  claim if message is :grant(reference, task, home) and not (old @store.expelled).has(from) {
+  claim if is_heard and message is :grant(reference, task, home) {
     @borrower.has_answered_grant(old @borrower, from, reference, task, home, out)
   }
 

@@ -2,7 +2,9 @@
 part store_rules
 
 import ./ledger { Entry, Ledger, NodeName, Step, Task, is_using_after }
-import ./protocol { Address, Megabytes, Outbox, Reference, Refusal, Request, ResultName, Transfer }
+import ./protocol {
+  Address, Megabytes, Message, Outbox, Reference, Refusal, Request, ResultName, Transfer,
+}
 import ./seen { Seen }
 import ./spill { Candidate }
 
@@ -43,7 +45,29 @@ pub type Store {
 
   claim @used == @results.values().sum(kept => kept.size)
 
+  // Only the end of a move touches a moving result.
+  claim every pub method except [on_ready, on_no_room, on_commit, on_expelled] {
+    every name, kept in old @results { kept.stage is :settled or @keeps_frozen(name, kept) }
+  }
+
+  // A reference that has gone doesn't come back, and nor does a result.
+  claim every pub method { @reuses_no_number(old self) }
+  claim every pub method except [create, on_transfer] { @adds_no_result(old self) }
+
+  // An answer to one move can't be taken for an answer to another, and is never changed.
+  claim every pub method { @numbers_new_moves(old self) }
+  claim every pub method {
+    every move: Move { @has_decided(move) or not (old self).has_decided(move) }
+  }
+
 pub fn Store.new(node: Str, capacity: Megabytes) -> Store { Store { node, capacity } }
+
+// Every message goes through here, so that each has to be proved true of this node.
+fn Store.send(self, to: Str, take message: Message, edit out: Outbox) {
+  proved require @may_say(to, message)
+
+  out.send(to, message)
+}
 
 // A name must never be used for a second result.
 pub fn Store.create(edit self, name: Str, size: Megabytes, creator: Str, edit out: Outbox) {
@@ -67,8 +91,8 @@ pub fn Store.on_request(edit self, request: Request, edit out: Outbox) {
   reference = request.reference
   kept = @results.get(reference.to) else {
     match @forwardings.get(reference.to) {
-      some(forwarding) => out.send(forwarding.to.node, :request(request))
-      none => out.send(request.origin, :closed(reference, request.asked))
+      some(forwarding) => @send(forwarding.to.node, :request(request), edit out)
+      none => @send(request.origin, :closed(reference, request.asked), edit out)
     }
 
     return
@@ -89,11 +113,12 @@ pub fn Store.on_request(edit self, request: Request, edit out: Outbox) {
     @take_step(reference, request.first + offset, step, edit out)
   }
 
-  out.send(request.origin, match @results[reference.to].ledger.entries.get(reference.number) {
+  answer: Message = match @results[reference.to].ledger.entries.get(reference.number) {
     some(entry) => :confirmed(reference, entry.steps_taken)
     none => :closed(reference, request.asked)
-  })
+  }
 
+  @send(request.origin, answer, edit out)
   @free_if_unheld(reference.to, edit out)
 }
 
@@ -131,12 +156,12 @@ fn Store.take_step(edit self, reference: Reference, position: Int, step: Step, e
 }
 
 fn Store.send_grant(self, reference: Reference, edit out: Outbox) {
+  proved require @is_home_of(reference.to)
+
   kept = @results[reference.to]
   holder = kept.ledger.entries[reference.number].holder
-  out.send(holder.node, :grant(reference, holder.name, Address {
-    node: @node,
-    version: kept.version,
-  }))
+  home = Address { node: @node, version: kept.version }
+  @send(holder.node, :grant(reference, holder.name, home), edit out)
 }
 
 pub fn Store.on_accepted(edit self, reference: Reference, version: Int, edit out: Outbox) {
@@ -215,14 +240,14 @@ fn Store.begin_move(edit self, name: Str, to: Str, edit out: Outbox) {
   claim every other: Text { @is_idle(other) == (old self).is_idle(other) }
   claim @keeps_all(old self)
 
-  @moves_sent.increment(to)
+  @moves_sent.get_or_insert(to, 0) += 1
   @results[name].stage = :leaving(Move { peer: to, number: @moves_sent[to] })
   out.log(:move_begun(name, to))
   @start_waiting(name, edit out)
 }
 
 pub fn Store.on_need_room(self, from: Str, edit out: Outbox) {
-  if @used < @capacity { out.send(from, :has_room(@capacity - @used)) }
+  if @used < @capacity { @send(from, :has_room(@capacity - @used), edit out) }
 }
 
 pub fn Store.on_has_room(edit self, from: Str, room: Int, edit out: Outbox) {
@@ -231,7 +256,7 @@ pub fn Store.on_has_room(edit self, from: Str, room: Int, edit out: Outbox) {
   var excess = @used - @capacity, idle = List<Candidate>()
   if excess <= 0 { return }
   for name, kept in @results {
-    invariant every candidate in idle { @is_idle(candidate.name) }
+    invariant every candidate in idle { @is_idle(candidate.name) and @is_home_of(candidate.name) }
 
     if kept.stage is :leaving(_) { excess -= kept.size }
     if kept.size <= room and kept.move_refusal(name) is none {
@@ -242,6 +267,11 @@ pub fn Store.on_has_room(edit self, from: Str, room: Int, edit out: Outbox) {
   chosen = spill.choose(idle, excess, room)
   for candidate in chosen {
     invariant every other in chosen { @is_idle(other.name) }
+    invariant every name, kept in old @results {
+      kept.stage is :settled or @keeps_frozen(name, kept)
+    }
+
+    invariant @numbers_new_moves(old self)
 
     @begin_move(candidate.name, from, edit out)
   }
@@ -250,6 +280,7 @@ pub fn Store.on_has_room(edit self, from: Str, room: Int, edit out: Outbox) {
 pub fn Store.on_transfer(edit self, from: Str, transfer: Transfer, edit out: Outbox) {
   claim @keeps_all(old self)
   claim @used <= max(old @used, @capacity)
+  claim @has_taken_in(old self, from, transfer)
 
   name = transfer.name
   stage = Stage.arriving(Move { peer: from, number: transfer.number })
@@ -273,9 +304,10 @@ pub fn Store.on_transfer(edit self, from: Str, transfer: Transfer, edit out: Out
 
   // A copy that comes after the commit gets `no_room` too, and by then its sender isn't listening.
   is_ready = @results.get(name)?.stage == stage
-  out.send(
+  @send(
     from,
     if is_ready { :ready(name, transfer.number) } else { :no_room(name, transfer.number) },
+    edit out,
   )
 }
 
@@ -285,11 +317,15 @@ pub fn Store.on_ready(edit self, name: Str, move: Move, edit out: Outbox) {
     @results.get(other) == kept or (other == name and kept.stage == :leaving(move))
   }
 
-  // A live peer's move is never abandoned once it's ready, so if it's over, it was committed.
-  out.send(move.peer, :commit(name, move.number))
-  kept = @results.get(name) else return
-  if kept.stage != :leaving(move) { return }
+  claim (old @results).get(name)?.stage != :leaving(move) or not @results.has(name)
 
+  // A live peer's move is never abandoned once it's ready, so if it's over, it was committed.
+  if @results.get(name)?.stage != :leaving(move) {
+    @send(move.peer, :commit(name, move.number), edit out)
+    return
+  }
+
+  kept = @results[name]
   var untold = Map<Int, Task>()
   for number, entry in kept.ledger.entries { untold[number] = entry.holder }
   @forwardings[name] = Forwarding {
@@ -299,12 +335,14 @@ pub fn Store.on_ready(edit self, name: Str, move: Move, edit out: Outbox) {
 
   @used -= kept.size
   @results.swap_remove(name)
+  @send(move.peer, :commit(name, move.number), edit out)
   out.log(:handed_over(name, move.peer))
   @stop_forwarding_for_expelled(name, edit out)
   @start_waiting(name, edit out)
 }
 
 pub fn Store.on_no_room(edit self, name: Str, move: Move, edit out: Outbox) {
+  claim @settles_if_at(old self, name, :leaving(move))
   claim @used <= old @used
   claim @keeps_all_but_expelled(old self)
 
@@ -312,6 +350,7 @@ pub fn Store.on_no_room(edit self, name: Str, move: Move, edit out: Outbox) {
 }
 
 pub fn Store.on_commit(edit self, name: Str, move: Move, edit out: Outbox) {
+  claim @settles_if_at(old self, name, :arriving(move))
   claim @used <= old @used
   claim @keeps_all_but_expelled(old self)
 
@@ -319,6 +358,7 @@ pub fn Store.on_commit(edit self, name: Str, move: Move, edit out: Outbox) {
 }
 
 fn Store.abandon_move(edit self, name: Str, to: Str, edit out: Outbox) {
+  claim @settles_just(old self, name)
   claim @used <= old @used
   claim @keeps_all_but_expelled(old self)
 
@@ -327,6 +367,7 @@ fn Store.abandon_move(edit self, name: Str, to: Str, edit out: Outbox) {
 }
 
 fn Store.take_over(edit self, name: Str, from: Str, edit out: Outbox) {
+  claim @settles_just(old self, name)
   claim @used <= old @used
   claim @keeps_all_but_expelled(old self)
 
@@ -339,6 +380,7 @@ fn Store.take_over(edit self, name: Str, from: Str, edit out: Outbox) {
 
 // Ends a move, and catches up on the expulsions that the ledger had to ignore during it.
 fn Store.settle(edit self, name: Str, edit out: Outbox) {
+  claim @settles_just(old self, name)
   claim @used <= old @used
   claim @keeps_all_but_expelled(old self)
 
@@ -348,6 +390,8 @@ fn Store.settle(edit self, name: Str, edit out: Outbox) {
 }
 
 fn Store.write_off_expelled(edit self, name: Str, edit out: Outbox) {
+  proved require @is_home_of(name)
+  claim @settles_just(old self, name)
   claim @used <= old @used
   claim @keeps_all_but_expelled(old self)
 
@@ -361,6 +405,16 @@ fn Store.write_off_expelled(edit self, name: Str, edit out: Outbox) {
 }
 
 pub fn Store.on_expelled(edit self, node: Str, edit out: Outbox) {
+  claim every name, kept in old @results {
+    if kept.stage is :leaving(move) | :arriving(move) {
+      if move.peer == node and not (old @expelled).has(node) {
+        @has_settled(name, kept)
+      } else {
+        @keeps_frozen(name, kept)
+      }
+    }
+  }
+
   claim @used <= old @used
   claim @keeps_all_but_expelled(old self)
 
@@ -369,7 +423,20 @@ pub fn Store.on_expelled(edit self, node: Str, edit out: Outbox) {
   for name in @forwardings.keys() { @stop_forwarding_for_expelled(name, edit out) }
 
   // Neither copy of a moving result has changed, so the one that's left is complete.
-  for name in @results.keys() {
+  names = @results.keys()
+  for at, name in names {
+    invariant @reuses_no_number(old self) and @adds_no_result(old self)
+    invariant @numbers_new_moves(old self)
+    invariant every other, was in old @results {
+      if not names[..at].has(other) {
+        @keeps_frozen(other, was)
+      } else if was.stage is :leaving(move) | :arriving(move) and move.peer != node {
+        @keeps_frozen(other, was)
+      } else {
+        @has_settled(other, was)
+      }
+    }
+
     match @results[name].stage {
       :settled => @write_off_expelled(name, edit out)
       :leaving(move) => if move.peer == node { @abandon_move(name, node, edit out) }
@@ -386,21 +453,26 @@ fn Store.start_waiting(edit self, name: Str, edit out: Outbox) {
 fn Store.send_unanswered(self, name: Str, edit out: Outbox) {
   if @forwardings.get(name) is some(forwarding) {
     for number, holder in forwarding.untold {
-      out.send(holder.node, :grant(Reference { to: name, number }, holder.name, forwarding.to))
+      reference = Reference { to: name, number }
+      @send(holder.node, :grant(reference, holder.name, forwarding.to), edit out)
     }
   }
 
   kept = @results.get(name) else return
   match kept.stage {
     :settled => for number in kept.untold { @send_grant(Reference { to: name, number }, edit out) }
-    :leaving(move) => out.send(move.peer, :transfer(Transfer {
-      name,
-      number: move.number,
-      size: kept.size,
-      version: kept.version + 1,
-      ledger: kept.ledger,
-    }))
-    :arriving(move) => out.send(move.peer, :ready(name, move.number))
+    :leaving(move) => {
+      transfer = Transfer {
+        name,
+        number: move.number,
+        size: kept.size,
+        version: kept.version + 1,
+        ledger: kept.ledger,
+      }
+
+      @send(move.peer, :transfer(transfer), edit out)
+    }
+    :arriving(move) => @send(move.peer, :ready(name, move.number), edit out)
   }
 }
 

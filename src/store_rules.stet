@@ -57,3 +57,119 @@ pub spec fn Store.has_served(self, before: Store, request: Request) -> Bool {
   if before.results[name].stage is not :settled { return now == was }
   has_taken(now, was, new_steps(request, request.steps.size, was))
 }
+
+pub spec fn Store.keeps_frozen(self, name: Text, was: Kept) -> Bool {
+  @results.get(name) is some(kept) and identical(kept, Kept { ..was, untold: kept.untold })
+}
+
+// The move is over, and the result is here with every entry but those of expelled nodes. It may
+// only have gone if that leaves none.
+pub spec fn Store.has_settled(self, name: Text, was: Kept) -> Bool {
+  keeps_entries = every number, entry in was.ledger.entries {
+    @entry(name, number) == if @expelled.has(entry.holder.node) { none } else { entry }
+  }
+
+  kept = @results.get(name) else return keeps_entries
+  keeps_entries and kept.stage is :settled and kept.size == was.size and kept.version == was.version
+}
+
+spec fn Store.settles_just(self, before: Store, name: Text) -> Bool {
+  before.results.get(name) is some(was)
+    and @settles_if_at(before, name, was.stage)
+    and @reuses_no_number(before)
+    and @adds_no_result(before)
+}
+
+// The named result has settled if it was at this stage, and no other has changed.
+spec fn Store.settles_if_at(self, before: Store, name: Text, stage: Stage) -> Bool {
+  every other, was in before.results {
+    if other == name and was.stage == stage {
+      @has_settled(other, was)
+    } else {
+      @keeps_frozen(other, was)
+    }
+  }
+}
+
+spec fn Store.adds_no_result(self, before: Store) -> Bool {
+  every name, _ in @results { before.results.has(name) }
+}
+
+spec fn Store.reuses_no_number(self, before: Store) -> Bool {
+  every name, kept in @results {
+    if before.results.get(name) is some(was) {
+      kept.ledger.last_number >= was.ledger.last_number and every number, _ in kept.ledger.entries {
+        was.ledger.entries.has(number) or number > was.ledger.last_number
+      }
+    }
+  }
+}
+
+spec fn Store.last_move_to(self, peer: Text) -> Int { @moves_sent.get(peer) else 0 }
+
+spec fn Store.numbers_new_moves(self, before: Store) -> Bool {
+  (every peer: Text { @last_move_to(peer) >= before.last_move_to(peer) })
+    and every name, kept in @results {
+      if kept.stage is :leaving(move) and before.results.get(name)?.stage != kept.stage {
+        before.last_move_to(move.peer) < move.number <= @last_move_to(move.peer)
+      }
+    }
+}
+
+spec fn Store.has_decided(self, move: Move) -> Bool {
+  seen = @moves_seen.get(move.peer) else return move.number < 1
+  seen.has(move.number)
+}
+
+// A new transfer that fits is kept just as it was sent. Any other adds and changes no result.
+pub spec fn Store.has_taken_in(self, before: Store, from: Text, transfer: Transfer) -> Bool {
+  move = Move { peer: from, number: transfer.number }
+  if before.has_decided(move) or before.used + transfer.size > before.capacity {
+    return identical(@results, before.results)
+  }
+
+  @results.get(transfer.name) is some(kept)
+    and identical(kept.ledger, transfer.ledger)
+    and kept.size == transfer.size
+    and kept.version == transfer.version
+    and kept.stage == :arriving(move)
+    and @has_decided(move)
+}
+
+spec fn Store.is_home_of(self, name: Text) -> Bool { @results.get(name)?.stage == :settled }
+
+spec fn Store.may_say(self, to: Text, message: Message) -> Bool {
+  match message {
+    :request(request) => @forwardings.get(request.reference.to)?.to.node == to
+    :confirmed(reference, steps_taken) => @is_home_of(reference.to)
+      and @entry(reference.to, reference.number)?.steps_taken == steps_taken
+    :closed(reference, _) => if @is_home_of(reference.to) {
+      @entry(reference.to, reference.number) is none
+    } else {
+      not @results.has(reference.to) and not @forwardings.has(reference.to)
+    }
+    :grant(reference, name, home) => @may_grant(reference, Task { name, node: to }, home)
+    :transfer(transfer) => @results.get(transfer.name) is some(kept)
+      and kept.stage == :leaving(Move { peer: to, number: transfer.number })
+      and identical(transfer.ledger, kept.ledger)
+      and transfer.size == kept.size
+      and transfer.version == kept.version + 1
+    :ready(name, number) => @results.get(name)?.stage == :arriving(Move { peer: to, number })
+    :no_room(name, number) => @results.get(name)?.stage != :arriving(Move { peer: to, number })
+      and @has_decided(Move { peer: to, number })
+    :commit(name, number) => @results.get(name)?.stage != :leaving(Move { peer: to, number })
+    :has_room(megabytes) => megabytes == @capacity - @used
+    :accepted(_, _) | :declined(_) | :need_room | :expelled(_) => false
+  }
+}
+
+spec fn Store.may_grant(self, reference: Reference, holder: Task, home: Address) -> Bool {
+  as_home = @results.get(reference.to) is some(kept)
+    and kept.stage is :settled
+    and @lists(reference.to, reference.number, holder)
+    and home == Address { node: @node, version: kept.version }
+  as_former_home = @forwardings.get(reference.to) is some(forwarding)
+    and forwarding.untold.get(reference.number) == holder
+    and home == forwarding.to
+  as_home or as_former_home
+}
