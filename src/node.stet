@@ -81,7 +81,7 @@ pub fn Node.receive(edit self, from: Str, message: Message, edit out: Outbox) {
   // A moving result is frozen, until the one message that ends its move.
   claim every name, kept in old @store.results {
     if is_heard and hands_over(from, message, name, kept) {
-      not @store.results.has(name)
+      @store.has_handed_over(name, kept, from)
     } else if is_heard and settles(from, message, name, kept, old @store.expelled) {
       @store.has_settled(name, kept)
     } else {
@@ -92,6 +92,13 @@ pub fn Node.receive(edit self, from: Str, message: Message, edit out: Outbox) {
   claim if is_heard and message is :transfer(transfer) {
     @store.has_taken_in(old @store, from, transfer)
   }
+
+  // A former home forwards a borrower's requests until that borrower has answered.
+  claim @store.keeps_forwarding(
+    old @store,
+    if is_heard { (old @store).answered(message) } else { none },
+  )
+  claim if is_heard and message is :request(request) { (old @store).has_passed_on(request, out) }
 
   // No message takes a reference from a task, or brings back one that it has dropped.
   claim @borrower.keeps_holds(old @borrower) and @borrower.brings_nothing_back(old @borrower)
@@ -143,6 +150,7 @@ pub fn Node.receive(edit self, from: Str, message: Message, edit out: Outbox) {
 pub fn Node.retry(edit self, edit out: Outbox) {
   // Waiting, however long, drops no claim and expels nobody.
   claim identical(@store.results, old @store.results)
+    and identical(@store.forwardings, old @store.forwardings)
     and identical(@store.expelled, old @store.expelled)
   claim @borrower.keeps_holds(old @borrower)
 

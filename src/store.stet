@@ -44,6 +44,7 @@ pub type Store {
   }
 
   claim @used == @results.values().sum(kept => kept.size)
+  claim every name, _ in @forwardings { not @results.has(name) }
 
   // Only the end of a move touches a moving result.
   claim every pub method except [on_ready, on_no_room, on_commit, on_expelled] {
@@ -53,6 +54,9 @@ pub type Store {
   // A reference that has gone doesn't come back, and nor does a result.
   claim every pub method { @reuses_no_number(old self) }
   claim every pub method except [create, on_transfer] { @adds_no_result(old self) }
+
+  // Requests are forwarded until the borrower answers or is expelled, or the result comes back.
+  claim every pub method except [on_accepted, on_declined] { @keeps_forwarding(old self, none) }
 
   // An answer to one move can't be taken for an answer to another, and is never changed.
   claim every pub method { @numbers_new_moves(old self) }
@@ -71,7 +75,7 @@ fn Store.send(self, to: Str, take message: Message, edit out: Outbox) {
 
 // A name must never be used for a second result.
 pub fn Store.create(edit self, name: Str, size: Megabytes, creator: Str, edit out: Outbox) {
-  require not @results.has(name)
+  require not @results.has(name) and not @forwardings.has(name)
   claim @keeps_all(old self)
 
   @results[name] = Kept { size, ledger: Ledger(Task { name: creator, node: @node }) }
@@ -87,6 +91,7 @@ pub fn Store.on_request(edit self, request: Request, edit out: Outbox) {
   claim @used <= old @used
   claim @keeps_all_but(old self, request.reference)
   claim @has_served(old self, request)
+  claim (old self).has_passed_on(request, out)
 
   reference = request.reference
   kept = @results.get(reference.to) else {
@@ -166,6 +171,7 @@ fn Store.send_grant(self, reference: Reference, edit out: Outbox) {
 
 pub fn Store.on_accepted(edit self, reference: Reference, version: Int, edit out: Outbox) {
   claim @keeps_all(old self)
+  claim @keeps_forwarding(old self, (old self).answered(:accepted(reference, version)))
 
   if edit @results.get(reference.to) is some(kept) {
     if version >= kept.version { kept.untold.swap_remove(reference.number) }
@@ -176,6 +182,7 @@ pub fn Store.on_accepted(edit self, reference: Reference, version: Int, edit out
 }
 
 pub fn Store.on_declined(edit self, reference: Reference, edit out: Outbox) {
+  claim @keeps_forwarding(old self, reference)
   claim @used <= old @used
   claim @keeps_all_but(old self, reference)
 
@@ -317,7 +324,9 @@ pub fn Store.on_ready(edit self, name: Str, move: Move, edit out: Outbox) {
     @results.get(other) == kept or (other == name and kept.stage == :leaving(move))
   }
 
-  claim (old @results).get(name)?.stage != :leaving(move) or not @results.has(name)
+  claim if (old @results).get(name) is some(kept) and kept.stage == :leaving(move) {
+    @has_handed_over(name, kept, move.peer)
+  }
 
   // A live peer's move is never abandoned once it's ready, so if it's over, it was committed.
   if @results.get(name)?.stage != :leaving(move) {
@@ -327,7 +336,14 @@ pub fn Store.on_ready(edit self, name: Str, move: Move, edit out: Outbox) {
 
   kept = @results[name]
   var untold = Map<Int, Task>()
-  for number, entry in kept.ledger.entries { untold[number] = entry.holder }
+  for number, entry in kept.ledger.entries {
+    invariant every other, listed in kept.ledger.entries {
+      _rest.has(other) or untold.get(other) == listed.holder
+    }
+
+    untold[number] = entry.holder
+  }
+
   @forwardings[name] = Forwarding {
     to: Address { node: move.peer, version: kept.version + 1 },
     untold,

@@ -136,6 +136,54 @@ pub spec fn Store.has_taken_in(self, before: Store, from: Text, transfer: Transf
     and @has_decided(move)
 }
 
+// Where this reference's requests are passed on to, for as long as its holder hasn't answered.
+spec fn Store.forwards(self, name: Text, number: Int, holder: Task) -> Address? {
+  forwarding = try @forwardings.get(name)
+  if forwarding.untold.get(number) == holder { forwarding.to } else { none }
+}
+
+pub spec fn Store.has_handed_over(self, name: Text, was: Kept, peer: Text) -> Bool {
+  not @results.has(name) and every number, entry in was.ledger.entries {
+    @expelled.has(entry.holder.node)
+      or (@forwards(name, number, entry.holder) is some(to)
+        and to.node == peer
+        and to.version == was.version + 1)
+  }
+}
+
+// The reference whose holder won't ask here again, if the message says that. Accepting an older
+// address doesn't.
+pub spec fn Store.answered(self, message: Message) -> Reference? {
+  match message {
+    :accepted(reference, version) => {
+      forwarding = try @forwardings.get(reference.to)
+      if version >= forwarding.to.version { reference } else { none }
+    }
+    :declined(reference) => reference
+    else => none
+  }
+}
+
+// Forwarding has ended for the reference that answered. It goes on for each other one, unless that
+// one's node is expelled or its result is back.
+pub spec fn Store.keeps_forwarding(self, before: Store, answered: Reference?) -> Bool {
+  every name, was in before.forwardings {
+    every number, holder in was.untold {
+      to = @forwards(name, number, holder)
+      if answered == Reference { to: name, number } {
+        to is none
+      } else {
+        to == was.to or @expelled.has(holder.node) or @results.has(name)
+      }
+    }
+  }
+}
+
+pub spec fn Store.has_passed_on(self, request: Request, out: Outbox) -> Bool {
+  forwarding = @forwardings.get(request.reference.to) else return true
+  out.messages.last() == (forwarding.to.node, :request(request))
+}
+
 spec fn Store.is_home_of(self, name: Text) -> Bool { @results.get(name)?.stage == :settled }
 
 spec fn Store.may_say(self, to: Text, message: Message) -> Bool {
