@@ -1,7 +1,7 @@
 // One worker. It knows only its own state and the messages that reach it, and it has no clock, so
 // no amount of silence can make it give up on a borrower.
 import ./borrower { Borrower }
-import ./ledger { Entry, Step, first_number }
+import ./ledger { Entry, Step, Task, first_number }
 import ./protocol { Address, Megabytes, Message, Outbox, Reference, Refusal }
 import ./store { Kept, Move, Store, new_steps }
 
@@ -12,6 +12,11 @@ pub fn Node.new(name: Str, capacity: Megabytes) -> Node {
 }
 
 pub fn Node.create(edit self, task: Str, name: Str, size: Megabytes, edit out: Outbox) {
+  claim if succeeds {
+    @borrower.holds(task, Reference { to: name, number: first_number })
+      and @store.lists(name, first_number, Task { name: task, node: @store.node })
+  }
+
   reference = Reference { to: name, number: first_number }
   if not @borrower.give(task, reference, Address { node: @store.node }) {
     fail Refusal.not_running(task)
@@ -75,8 +80,18 @@ pub fn Node.receive(edit self, from: Str, message: Message, edit out: Outbox) {
     }
   }
 
-  // A request takes effect: a use pins, its end unpins and a release removes the reference.
-  claim if is_heard and message is :request(request) { @store.has_served(old @store, request) }
+  // A request takes effect: a loan is listed, a use pins, its end unpins and a release unlists.
+  claim if is_heard and message is :request(request) {
+    @store.has_served(old @store, request)
+      and @store.lists_loans(old @store, request, request.steps.size)
+  }
+
+  // So does a decline, and the news of an expulsion.
+  claim if is_heard and message is :declined(reference) {
+    @store.has_taken_back(old @store, reference)
+  }
+
+  claim if is_heard and message is :expelled(node) { @store.expelled.has(node) }
 
   // A moving result is frozen, until the one message that ends its move.
   claim every name, kept in old @store.results {

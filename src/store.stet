@@ -58,13 +58,19 @@ pub type Store {
   // Requests are forwarded until the borrower answers or is expelled, or the result comes back.
   claim every pub method except [on_accepted, on_declined] { @keeps_forwarding(old self, none) }
 
-  // An answer to one move can't be taken for an answer to another, and is never changed.
-  claim every pub method { @numbers_new_moves(old self) }
+  // A result is freed as its last reference goes, and a forwarding entry as its last borrower does.
   claim every pub method {
-    every move: Move { @has_decided(move) or not (old self).has_decided(move) }
+    @keeps_nothing_unneeded() or not (old self).keeps_nothing_unneeded()
   }
 
-pub fn Store.new(node: Str, capacity: Megabytes) -> Store { Store { node, capacity } }
+  // Whatever waits for an answer is on the list that a retry goes through.
+  claim every pub method { @overlooks_no_more(old self) }
+
+pub fn Store.new(node: Str, capacity: Megabytes) -> Store {
+  claim result.keeps_nothing_unneeded() and every name: Text { not result.is_overlooked(name) }
+
+  Store { node, capacity }
+}
 
 // Every message goes through here, so that each has to be proved true of this node.
 fn Store.send(self, to: Str, take message: Message, edit out: Outbox) {
@@ -91,6 +97,7 @@ pub fn Store.on_request(edit self, request: Request, edit out: Outbox) {
   claim @used <= old @used
   claim @keeps_all_but(old self, request.reference)
   claim @has_served(old self, request)
+  claim @lists_loans(old self, request, request.steps.size)
   claim (old self).has_passed_on(request, out)
 
   reference = request.reference
@@ -108,16 +115,7 @@ pub fn Store.on_request(edit self, request: Request, edit out: Outbox) {
     out.log(:repeat_ignored(reference))
   }
 
-  for offset, step in request.steps {
-    invariant @results.get(reference.to)?.stage == :settled
-    invariant @keeps_all_but(old self, reference)
-    invariant if (old self).entry(reference.to, reference.number) is some(was) {
-      has_taken(@entry(reference.to, reference.number), was, new_steps(request, offset, was))
-    }
-
-    @take_step(reference, request.first + offset, step, edit out)
-  }
-
+  @take_steps(request, edit out)
   answer: Message = match @results[reference.to].ledger.entries.get(reference.number) {
     some(entry) => :confirmed(reference, entry.steps_taken)
     none => :closed(reference, request.asked)
@@ -127,15 +125,52 @@ pub fn Store.on_request(edit self, request: Request, edit out: Outbox) {
   @free_if_unheld(reference.to, edit out)
 }
 
+fn Store.take_steps(edit self, request: Request, edit out: Outbox) {
+  proved require @is_home_of(request.reference.to)
+  claim @edits_just(old self, request.reference)
+  claim @has_served(old self, request) and @lists_loans(old self, request, request.steps.size)
+
+  reference = request.reference
+  for offset, step in request.steps {
+    invariant @edits_just(old self, reference)
+    invariant @lists_loans(old self, request, offset)
+    invariant if (old self).entry(reference.to, reference.number) is some(was) {
+      has_taken(@entry(reference.to, reference.number), was, new_steps(request, offset, was))
+    }
+
+    spec before = self
+    @take_step(reference, request.first + offset, step, edit out)
+    prove every borrower: Task {
+      if before.lists_new(old self, reference.to, borrower)
+          and (old self).entry(reference.to, reference.number) is not none {
+        @lists_new(old self, reference.to, borrower)
+      }
+    }
+
+    prove if (old self).entry(reference.to, reference.number) is some(was) {
+      new_steps(request, offset + 1, was)
+        == if 0 <= was.steps_taken - request.first <= offset {
+          new_steps(request, offset, was) + [step]
+        } else {
+          []
+        }
+    }
+  }
+}
+
 fn Store.take_step(edit self, reference: Reference, position: Int, step: Step, edit out: Outbox) {
-  proved require @results.get(reference.to)?.stage == :settled
-  claim @results.get(reference.to)?.stage == :settled
-  claim @keeps_all_but(old self, reference)
+  proved require @is_home_of(reference.to)
+  claim @edits_just(old self, reference)
   claim if (old self).entry(reference.to, reference.number) is some(was)
       and was.steps_taken == position {
     has_taken(@entry(reference.to, reference.number), was, [step])
   } else {
     @entry(reference.to, reference.number) == (old self).entry(reference.to, reference.number)
+  }
+
+  claim if step is :lend(borrower)
+      and (old self).entry(reference.to, reference.number)?.steps_taken == position {
+    @expelled.has(borrower.node) or @lists_new(old self, reference.to, borrower)
   }
 
   edit kept = @results[reference.to]
@@ -183,6 +218,7 @@ pub fn Store.on_accepted(edit self, reference: Reference, version: Int, edit out
 
 pub fn Store.on_declined(edit self, reference: Reference, edit out: Outbox) {
   claim @keeps_forwarding(old self, reference)
+  claim @has_taken_back(old self, reference)
   claim @used <= old @used
   claim @keeps_all_but(old self, reference)
 
@@ -213,6 +249,15 @@ fn Store.clear_if_unneeded(edit self, name: Str, edit out: Outbox) {
 }
 
 fn Store.free_if_unheld(edit self, name: Str, edit out: Outbox) {
+  claim @changes_just(old self, name)
+  claim if (old @results).get(name) is some(kept) {
+    if kept.ledger.entries.is_empty() {
+      not @results.has(name)
+    } else {
+      @leaves_alone(old self, name)
+    }
+  }
+
   claim @keeps_all(old self)
 
   kept = @results[name]
@@ -258,6 +303,7 @@ pub fn Store.on_need_room(self, from: Str, edit out: Outbox) {
 }
 
 pub fn Store.on_has_room(edit self, from: Str, room: Int, edit out: Outbox) {
+  proved require not @expelled.has(from)
   claim @keeps_all(old self)
 
   var excess = @used - @capacity, idle = List<Candidate>()
@@ -285,6 +331,7 @@ pub fn Store.on_has_room(edit self, from: Str, room: Int, edit out: Outbox) {
 }
 
 pub fn Store.on_transfer(edit self, from: Str, transfer: Transfer, edit out: Outbox) {
+  proved require not @expelled.has(from)
   claim @keeps_all(old self)
   claim @used <= max(old @used, @capacity)
   claim @has_taken_in(old self, from, transfer)
@@ -374,6 +421,7 @@ pub fn Store.on_commit(edit self, name: Str, move: Move, edit out: Outbox) {
 }
 
 fn Store.abandon_move(edit self, name: Str, to: Str, edit out: Outbox) {
+  claim @overlooks_no_more(old self)
   claim @settles_just(old self, name)
   claim @used <= old @used
   claim @keeps_all_but_expelled(old self)
@@ -383,6 +431,7 @@ fn Store.abandon_move(edit self, name: Str, to: Str, edit out: Outbox) {
 }
 
 fn Store.take_over(edit self, name: Str, from: Str, edit out: Outbox) {
+  claim @overlooks_no_more(old self)
   claim @settles_just(old self, name)
   claim @used <= old @used
   claim @keeps_all_but_expelled(old self)
@@ -396,6 +445,7 @@ fn Store.take_over(edit self, name: Str, from: Str, edit out: Outbox) {
 
 // Ends a move, and catches up on the expulsions that the ledger had to ignore during it.
 fn Store.settle(edit self, name: Str, edit out: Outbox) {
+  claim @overlooks_no_more(old self) and @waiting.has(name)
   claim @settles_just(old self, name)
   claim @used <= old @used
   claim @keeps_all_but_expelled(old self)
@@ -407,6 +457,7 @@ fn Store.settle(edit self, name: Str, edit out: Outbox) {
 
 fn Store.write_off_expelled(edit self, name: Str, edit out: Outbox) {
   proved require @is_home_of(name)
+  claim @overlooks_no_more(old self)
   claim @settles_just(old self, name)
   claim @used <= old @used
   claim @keeps_all_but_expelled(old self)
@@ -436,18 +487,25 @@ pub fn Store.on_expelled(edit self, node: Str, edit out: Outbox) {
 
   if not @expelled.add(node) { return }
   out.log(:heard_of_expulsion(node))
-  for name in @forwardings.keys() { @stop_forwarding_for_expelled(name, edit out) }
+  forwarded = @forwardings.keys()
+  for at, name in forwarded {
+    invariant @keeps_forwarding(old self, none) and @overlooks_no_more(old self)
+    invariant every other, forwarding in @forwardings {
+      forwarded[at..].has(other) or @needs_forwarding(forwarding)
+    }
+
+    @stop_forwarding_for_expelled(name, edit out)
+  }
 
   // Neither copy of a moving result has changed, so the one that's left is complete.
   names = @results.keys()
   for at, name in names {
     invariant @reuses_no_number(old self) and @adds_no_result(old self)
-    invariant @numbers_new_moves(old self)
+    invariant @overlooks_no_more(old self)
     invariant every other, was in old @results {
-      if not names[..at].has(other) {
-        @keeps_frozen(other, was)
-      } else if was.stage is :leaving(move) | :arriving(move) and move.peer != node {
-        @keeps_frozen(other, was)
+      if not names[..at].has(other)
+          or (was.stage is :leaving(move) | :arriving(move) and move.peer != node) {
+        @leaves_alone(old self, other)
       } else {
         @has_settled(other, was)
       }
@@ -467,6 +525,8 @@ fn Store.start_waiting(edit self, name: Str, edit out: Outbox) {
 }
 
 fn Store.send_unanswered(self, name: Str, edit out: Outbox) {
+  claim out.messages.size > old out.messages.size or not @is_unanswered(name)
+
   if @forwardings.get(name) is some(forwarding) {
     for number, holder in forwarding.untold {
       reference = Reference { to: name, number }
@@ -497,6 +557,8 @@ pub fn Store.retry(edit self, edit out: Outbox) {
 
   if @used > @capacity { out.broadcasts.push(:need_room) }
   for name in @waiting.keys() {
+    invariant @overlooks_no_more(old self)
+
     sent_before = out.messages.size
     @send_unanswered(name, edit out)
     if out.messages.size == sent_before { @waiting.swap_remove(name) }

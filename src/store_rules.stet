@@ -58,26 +58,72 @@ pub spec fn Store.has_served(self, before: Store, request: Request) -> Bool {
   has_taken(now, was, new_steps(request, request.steps.size, was))
 }
 
+spec fn Store.lists_new(self, before: Store, name: Text, holder: Task) -> Bool {
+  @results.get(name) is some(kept)
+    and before.results.get(name) is some(was)
+    and any number, entry in kept.ledger.entries {
+      number > was.ledger.last_number and entry.holder == holder
+    }
+}
+
+// Each loan among those steps has given its borrower a new reference, unless it follows a release.
+pub spec fn Store.lists_loans(self, before: Store, request: Request, count: Int) -> Bool {
+  name = request.reference.to
+  was = before.entry(name, request.reference.number) else return true
+  steps = new_steps(request, count, was)
+  every at, step in steps {
+    if step is :lend(borrower) and before.is_home_of(name) and not steps[..at].has(:release) {
+      @expelled.has(borrower.node) or @lists_new(before, name, borrower)
+    }
+  }
+}
+
+pub spec fn Store.has_taken_back(self, before: Store, reference: Reference) -> Bool {
+  not before.is_home_of(reference.to) or @entry(reference.to, reference.number) is none
+}
+
 pub spec fn Store.keeps_frozen(self, name: Text, was: Kept) -> Bool {
   @results.get(name) is some(kept) and identical(kept, Kept { ..was, untold: kept.untold })
 }
 
-// The move is over, and the result is here with every entry but those of expelled nodes. It may
-// only have gone if that leaves none.
+// The move is over, and the result is here with every entry but those of expelled nodes. It has
+// been freed just if that leaves none.
 pub spec fn Store.has_settled(self, name: Text, was: Kept) -> Bool {
   keeps_entries = every number, entry in was.ledger.entries {
     @entry(name, number) == if @expelled.has(entry.holder.node) { none } else { entry }
   }
 
   kept = @results.get(name) else return keeps_entries
-  keeps_entries and kept.stage is :settled and kept.size == was.size and kept.version == was.version
+  keeps_entries
+    and kept.stage is :settled
+    and kept.size == was.size
+    and kept.version == was.version
+    and @needs_result(kept)
+}
+
+spec fn Store.leaves_alone(self, before: Store, name: Text) -> Bool {
+  identical(@results.get(name), before.results.get(name))
+}
+
+spec fn Store.changes_just(self, before: Store, name: Text) -> Bool {
+  every other: Text { other == name or @leaves_alone(before, other) }
+}
+
+// What any step of this reference leaves true.
+spec fn Store.edits_just(self, before: Store, reference: Reference) -> Bool {
+  @is_home_of(reference.to)
+    and @changes_just(before, reference.to)
+    and @keeps_all_but(before, reference)
+    and @reuses_no_number(before)
+    and @overlooks_no_more(before)
+    and @adds_no_expelled(before, reference.to)
 }
 
 spec fn Store.settles_just(self, before: Store, name: Text) -> Bool {
-  before.results.get(name) is some(was)
-    and @settles_if_at(before, name, was.stage)
+  @changes_just(before, name)
+    and before.results.get(name) is some(was)
+    and @has_settled(name, was)
     and @reuses_no_number(before)
-    and @adds_no_result(before)
 }
 
 // The named result has settled if it was at this stage, and no other has changed.
@@ -182,6 +228,46 @@ pub spec fn Store.keeps_forwarding(self, before: Store, answered: Reference?) ->
 pub spec fn Store.has_passed_on(self, request: Request, out: Outbox) -> Bool {
   forwarding = @forwardings.get(request.reference.to) else return true
   out.messages.last() == (forwarding.to.node, :request(request))
+}
+
+pub spec fn Store.keeps_nothing_unneeded(self) -> Bool {
+  (every _, kept in @results { @needs_result(kept) })
+    and every _, forwarding in @forwardings { @needs_forwarding(forwarding) }
+}
+
+// It has a reference or is moving, and it waits for no other node that's known to be expelled.
+spec fn Store.needs_result(self, kept: Kept) -> Bool {
+  match kept.stage {
+    :settled => not kept.ledger.entries.is_empty() and every _, entry in kept.ledger.entries {
+      entry.holder.node == @node or not @expelled.has(entry.holder.node)
+    }
+    :leaving(move) | :arriving(move) => not @expelled.has(move.peer)
+  }
+}
+
+spec fn Store.adds_no_expelled(self, before: Store, name: Text) -> Bool {
+  kept = @results.get(name) else return true
+  every number, entry in kept.ledger.entries {
+    before.lists(name, number, entry.holder) or not @expelled.has(entry.holder.node)
+  }
+}
+
+spec fn Store.needs_forwarding(self, forwarding: Forwarding) -> Bool {
+  not forwarding.untold.is_empty()
+    and every _, holder in forwarding.untold { not @expelled.has(holder.node) }
+}
+
+spec fn Store.is_unanswered(self, name: Text) -> Bool {
+  if @forwardings.get(name) is some(forwarding) { return not forwarding.untold.is_empty() }
+  @results.get(name) is some(kept) and not (kept.stage is :settled and kept.untold.is_empty())
+}
+
+spec fn Store.is_overlooked(self, name: Text) -> Bool {
+  @is_unanswered(name) and not @waiting.has(name)
+}
+
+spec fn Store.overlooks_no_more(self, before: Store) -> Bool {
+  every name: Text { before.is_overlooked(name) or not @is_overlooked(name) }
 }
 
 spec fn Store.is_home_of(self, name: Text) -> Bool { @results.get(name)?.stage == :settled }
