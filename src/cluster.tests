@@ -1,4 +1,5 @@
 import ./network { Weather }
+import ./rehearsal { Rehearsal }
 
 const ann = Task { name: "ann", node: "a" }
 const bo = Task { name: "bo", node: "b" }
@@ -49,4 +50,39 @@ test "settling ends even if nearly everything is lost and a link is cut" (seed: 
   cluster.network.heal_all()
   cluster.settle()
   expect cluster.members["a"].node.store.forwardings.is_empty()
+}
+
+test "whenever a script settles, more time would change nothing" (seed: Int) {
+  var script = Rehearsal(seed)
+  for _ in 0..30 {
+    for _ in 0..4 { script.advance() }
+    var cluster = copy script.cluster
+    cluster.settle()
+    expect cluster.network.in_flight().is_empty()
+    expect cluster.network.weather == script.cluster.network.weather
+
+    settled = copy cluster.members
+    cluster.network.weather = Weather {}
+    cluster.run(50)
+    expect cluster.members == settled
+  }
+}
+
+test "`run` skips no tick at which something would happen" (seed: Int) {
+  var script = Rehearsal(seed)
+  for _ in 0..10 {
+    for _ in 0..10 { script.advance() }
+    var fast = copy script.cluster, slow = copy script.cluster
+    fast.run(60)
+    for tick in script.cluster.now + 1..=script.cluster.now + 60 {
+      slow.deliver_until(tick)
+      slow.now = tick
+      if tick % 10 != 0 { continue }
+      for envelope in slow.unanswered() { slow.send(envelope) }
+    }
+
+    expect fast.take_log() == slow.take_log()
+    expect fast.members == slow.members and fast.now == slow.now
+    expect fast.network.sent == slow.network.sent
+  }
 }

@@ -23,7 +23,7 @@ fn print_report<E>(cluster: Cluster, print: fn(Str) fails E) {
   for line in report.lines(cluster) { print(line) }
 }
 
-fn execute(edit cluster: Cluster, command: Command) {
+pub fn execute(edit cluster: Cluster, command: Command) {
   match command {
     :add_node(name, capacity) => cluster.add_node(name, capacity)
     :act(task, action) => cluster.act(task, action)

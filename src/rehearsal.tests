@@ -1,0 +1,175 @@
+// Draws a script a command at a time, and runs it on the simulator. It keeps a model of what a user
+// knows from the script and the log, so that most commands make sense and tests can judge a report.
+import random
+import ./cluster { Cluster, Status }
+import ./driver
+import ./ledger { Step, Task }
+import ./network { Kind, Weather }
+import ./script { Action, Command }
+
+pub const nodes: List<Text> = ["a", "b", "c", "d"]
+pub const capacity = 10
+
+const weathers: List<Weather> = [
+  Weather {},
+  Weather { loss: 25, repeats: 25, max_delay: 6 },
+  Weather { loss: 80, max_delay: 2 },
+  Weather { repeats: 50, max_delay: 25 },
+]
+
+// A reference that has reached its task, and all that the script has done with it since.
+pub data Hold { task: Task, name: Text, steps: List<Step> = [] }
+
+pub fn Hold.is_dropped(self) -> Bool { @steps.has(:release) }
+
+pub data Result { size: Int, home: Text, moving_to: Text? = none, is_freed: Bool = false }
+
+pub data Rehearsal {
+  cluster: Cluster,
+  rng: random.Rng,
+  // The model:
+  statuses: Map<Text, Status> = Map(),
+  cuts: List<(Text, Text)> = [],
+  tasks: List<Task> = [],
+  live: List<Task> = [],
+  holds: Map<Text, Hold> = Map(),  // By label, such as x#2, in the order of arrival.
+  results: Map<Text, Result> = Map(),
+  forwardings: Map<(Text, Text), Text> = Map(),  // From a node and a result to the next home.
+}
+
+pub fn Rehearsal.new(seed: Int) -> Rehearsal {
+  var rehearsal = Rehearsal { cluster: Cluster(seed, :events), rng: random.new(seed) }
+  for node in nodes {
+    rehearsal.execute(:add_node(node, capacity))
+    rehearsal.execute(rehearsal.new_task(node))
+  }
+
+  weather = weathers[rehearsal.rng.below(weathers.size)]
+  rehearsal.execute(:weather(weather))
+  rehearsal
+}
+
+pub fn Rehearsal.is_cut(self, a: Str, b: Str) -> Bool { @cuts.has((a, b)) or @cuts.has((b, a)) }
+
+pub fn Rehearsal.advance(edit self) {
+  command = @draw()
+  @execute(command)
+}
+
+fn Rehearsal.new_task(self, node: Str) -> Command {
+  :act(Task { name: "t{@tasks.size}", node }, :start)
+}
+
+fn Rehearsal.draw(edit self) -> Command {
+  node = nodes[@rng.below(nodes.size)]
+  other = nodes[@rng.below(nodes.size)]
+  kind = Kind.all[@rng.below(Kind.all.size)]
+  task = @rng.choice(@live) else return @new_task(node)
+  create = Command.act(task, :create("r{@results.size}", u32(@rng.between(1, 8))))
+  held = @holds.values().filter(hold => not hold.is_dropped())
+  hold = @rng.choice(held) else return create
+  match @rng.below(100) {
+    0..=3 => @new_task(node)
+    4..=8 => create
+    9..=24 => :act(hold.task, :lend(hold.name, task))
+    25..=26 => :act(hold.task, :lend(hold.name, @tasks[@rng.below(@tasks.size)]))
+    27..=33 => :act(hold.task, :use(hold.name))
+    34..=43 => :act(hold.task, :done(hold.name))
+    44..=51 => :act(hold.task, :drop(hold.name))
+    52 => :act(task, :finish)
+    53..=59 => :move(hold.name, node)
+    60..=62 => :crash(node)
+    63 => :restart(node)
+    64..=72 if @statuses[node] is :down => :restart(node)
+    73 if node != "a" => :expel(node)
+    74..=76 if node != other => :cut(node, other)
+    77..=78 => :heal(node, other)
+    79 => :heal_all
+    80 => :aim(kind, :lose)
+    81 => :aim(kind, :delay(40))
+    82 => :aim(kind, :repeat(40))
+    83..=87 => :settle
+    else => :run(u32(@rng.between(1, 6)))
+  }
+}
+
+// A command that's refused changes nothing in the model.
+pub fn Rehearsal.execute(edit self, command: Command) {
+  driver.execute(edit @cluster, command) catch _ { return }
+  match command {
+    :add_node(node, _) => @statuses[node] = :up
+    :act(task, action) => @note_action(task, action)
+    :crash(node) => @statuses[node] = :down
+    :expel(node) => @statuses[node] = :expelled
+    :restart(node) => {
+      @statuses[node] = :up
+      for task in @live.filter(task => task.node == node) { @note_action(task, :finish) }
+    }
+    :cut(a, b) => @cuts.push((a, b))
+    :heal(a, b) => @cuts.retain(cut => cut != (a, b) and cut != (b, a))
+    :heal_all => @cuts.clear()
+    else => {}
+  }
+
+  for line in @cluster.take_log() { @read_log(line.words().list()[1..]) }
+}
+
+fn Rehearsal.held_by(self, task: Task, name: Str) -> List<Text> {
+  @holds
+    .filter((_, hold) => hold.task == task and hold.name == name and not hold.is_dropped())
+    .keys()
+}
+
+// A task acts through its oldest reference, and drops its newest.
+fn Rehearsal.note_action(edit self, task: Task, action: Action) {
+  (name, step) = match action {
+    :lend(name, to) => (name, Step.lend(to))
+    :use(name) => (name, Step.begin_use)
+    :done(name) => (name, Step.end_use)
+    :drop(name) => (name, Step.release)
+    :start => {
+      @tasks.push(task)
+      @live.push(task)
+      return
+    }
+    :create(name, size) => {
+      @results[name] = Result { size, home: task.node }
+      @holds["{name}#1"] = Hold { task, name }
+      return
+    }
+    :finish => {
+      @live.retain(other => other != task)
+      for _, edit hold in @holds {
+        if hold.task == task { hold.steps.push_unique(:release) }
+      }
+
+      return
+    }
+  }
+
+  labels = @held_by(task, name)
+  @holds[labels[if step is :release { labels.size - 1 } else { 0 }]].steps.push(step)
+}
+
+fn Rehearsal.read_log(edit self, words: [Str]) {
+  match words {
+    [node, "hands", label, "to", task] => {
+      expect not @holds.has(label)
+      @holds[label] = Hold { task: Task { name: task, node }, name: label.cut('#').0 }
+    }
+    [_, "frees", name, ..] => @results[name].is_freed = true
+    [_, "starts", "moving", name, "to", to] => @results[name].moving_to = to
+    [_, "keeps", name, ..] => @results[name.trim_suffix(",")].moving_to = none
+    [node, "hands", name, "over", "to", to, ..] => {
+      @forwardings[(node, name)] = to.trim_suffix(",")
+    }
+    [node, "takes", "over", name, ..] => {
+      @results[name].home = node
+      @results[name].moving_to = none
+    }
+    [node, "clears", "its", "forwarding", "entry", "for", name] => {
+      @forwardings.swap_remove((node, name))
+    }
+    else => {}
+  }
+}
