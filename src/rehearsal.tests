@@ -114,7 +114,7 @@ pub fn Rehearsal.execute(edit self, command: Command) {
   for line in @cluster.take_log() { @read_log(line.words().list()[1..]) }
 }
 
-fn Rehearsal.held_by(self, task: Task, name: Str) -> List<Text> {
+pub fn Rehearsal.held_by(self, task: Task, name: Str) -> List<Text> {
   @holds
     .filter((_, hold) => hold.task == task and hold.name == name and not hold.is_dropped())
     .keys()

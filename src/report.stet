@@ -2,12 +2,33 @@
 // ledger's entry and the borrower's record, which no single node could do.
 import ./borrower { Handle }
 import ./cluster { Cluster }
-import ./ledger { Entry }
+import ./ledger { Entry, Step }
+import ./network { Kind, kinds }
 import ./protocol { Reference }
 import ./store { Kept, Store }
 import ./wording { label }
 
+// What nodes said of their references before they crashed, and that may still arrive.
+type LastWords = Set<(Reference, Kind)>
+
+fn find_last_words(cluster: Cluster) -> LastWords {
+  var words: LastWords = Set()
+  for flight in cluster.network.in_flight() {
+    (sender, reference) = match flight.envelope.message {
+      :request(request) => (request.origin, request.reference)
+      :declined(declined) => (flight.envelope.from, declined)
+      else => continue
+    }
+
+    if cluster.members[sender].status is not :down { continue }
+    for kind in kinds(flight.envelope.message) { words.add((reference, kind)) }
+  }
+
+  words
+}
+
 pub fn lines(cluster: Cluster) -> List<Text> {
+  last_words = find_last_words(cluster)
   var report: List<Text> = ["Report at tick {cluster.now}"], present = Set<Text>()
   for node, member in cluster.members {
     if member.status is :expelled {
@@ -20,7 +41,7 @@ pub fn lines(cluster: Cluster) -> List<Text> {
     report.push("Node {node}: {member.status.name}, {store.used} of {store.capacity} MB{excess}")
     for name in store.results.keys().sorted() {
       present.add(name)
-      report.append(result_lines(cluster, store, name))
+      report.append(result_lines(cluster, last_words, store, name))
     }
 
     for name in store.forwardings.keys().sorted() {
@@ -40,7 +61,7 @@ pub fn lines(cluster: Cluster) -> List<Text> {
   report
 }
 
-fn result_lines(cluster: Cluster, store: Store, name: Str) -> List<Text> {
+fn result_lines(cluster: Cluster, last_words: LastWords, store: Store, name: Str) -> List<Text> {
   kept = store.results[name]
   var report: List<Text> = ["  {name} ({kept.size} MB) {stage_text(cluster, store.node, kept)}"]
 
@@ -48,9 +69,8 @@ fn result_lines(cluster: Cluster, store: Store, name: Str) -> List<Text> {
   if kept.stage is :arriving(_) and cluster.home_of(name) != store.node { return report }
   for number in kept.ledger.entries.keys().sorted() {
     reference = Reference { to: name, number }
-    report.push(
-      "    {label(reference)}: {reason(cluster, store.node, reference, kept.ledger.entries[number])}"
-    )
+    text = reason(cluster, last_words, store.node, reference, kept.ledger.entries[number])
+    report.push("    {label(reference)}: {text}")
   }
 
   report
@@ -76,7 +96,13 @@ fn obstacle(cluster: Cluster, home: Str, other: Str) -> Text {
   }
 }
 
-fn reason(cluster: Cluster, home: Str, reference: Reference, entry: Entry) -> Text {
+fn reason(
+  cluster: Cluster,
+  last_words: LastWords,
+  home: Str,
+  reference: Reference,
+  entry: Entry,
+) -> Text {
   node = entry.holder.node
   who = "{entry.holder.name} on {node}"
   member = cluster.members[node]
@@ -84,11 +110,17 @@ fn reason(cluster: Cluster, home: Str, reference: Reference, entry: Entry) -> Te
   handle = borrower.handles.get(reference)
   match member.status {
     :expelled => "{who} is gone, since {node} was expelled, but {home} hasn't written it off yet"
-    :down => {
-      pin = if entry.is_using { " and its pin" } else { "" }
-      "{who} is silent, and keeps its claim{pin} until {node} restarts or is expelled"
+    :down
+        if not last_words.has((reference, :release))
+          and not last_words.has((reference, :declined)) => {
+      is_done = last_words.has((reference, :done))
+        and handle is some(known)
+        and unrecorded(known, entry).has(:end_use)
+      pin = if entry.is_using and not is_done { " and its pin" } else { "" }
+      done = if is_done { ", but its `done` is in flight" } else { "" }
+      "{who} is silent, and keeps its claim{pin} until {node} restarts or is expelled{done}"
     }
-    :up => {
+    :up | :down => {
       state = if handle is some(known) {
         holder_state(known, entry, home)
       } else if borrower.tasks.get(entry.holder.name) is some(task)
@@ -101,6 +133,10 @@ fn reason(cluster: Cluster, home: Str, reference: Reference, entry: Entry) -> Te
       "{who} {state}{obstacle(cluster, home, node)}"
     }
   }
+}
+
+fn unrecorded(handle: Handle, entry: Entry) -> [Step] {
+  handle.pending[entry.steps_taken - handle.confirmed..]
 }
 
 fn holder_state(handle: Handle, entry: Entry, home: Str) -> Text {
@@ -116,8 +152,8 @@ fn holder_state(handle: Handle, entry: Entry, home: Str) -> Text {
     "holds it"
   }
 
-  unrecorded = handle.pending[entry.steps_taken - handle.confirmed..]
-  borrowers = unrecorded.filter_map(step => if step is :lend(task) { task.name } else { none })
+  borrowers =
+    unrecorded(handle, entry).filter_map(step => if step is :lend(task) { task.name } else { none })
   if borrowers.is_empty() { state } else { "{state}, and is lending it to {borrowers.join(", ")}" }
 }
 

@@ -1,4 +1,6 @@
 import ./driver
+import ./ledger { Step }
+import ./rehearsal { Rehearsal, capacity, nodes }
 import ./script
 
 // ann has created x on a, and bo on b holds the only reference to it.
@@ -58,6 +60,23 @@ test why {
   "expel a; settle"                    => "Lost with an expelled node: x, still wanted by bo"
 }
 
+test "a crashed node isn't said to keep what a message in flight may end" {
+  silent = "x#2: bo on b is silent, and keeps its claim"
+  until = "until b restarts or is expelled"
+  expect why("drop x by bo; crash b")
+    == "x#2: bo on b has dropped it, but a hasn't recorded the release (b is down)"
+  expect why("drop x by bo; crash b; settle") == "Freed: x"
+  expect why("lose release; drop x by bo; crash b") == "{silent} {until}"
+  expect why("lend x from bo to cy; drop x by bo; finish cy; run 2; crash c")
+    == "x#3: cy on c has no use for it, but a hasn't recorded that (c is down)"
+
+  using = "use x by bo; settle"
+  expect why("{using}; done x by bo; crash b") == "{silent} {until}, but its `done` is in flight"
+  expect why("{using}; lose done; done x by bo; crash b") == "{silent} and its pin {until}"
+  expect why("{using}; repeat done 50; done x by bo; use x by bo; run 5; crash b")
+    == "{silent} and its pin {until}"
+}
+
 test "moves that are cut short" {
   holder = "x#2: bo on b holds it"
   expect why("crash c; move x to c; settle")
@@ -68,6 +87,8 @@ test "moves that are cut short" {
   expect why("move x to c; run 1; expel a")
     == "x (5 MB) is arriving from a (a was expelled) | {holder}"
   expect why("move x to c; run 1; expel a; settle") == holder
+  expect why("move x to c; run 1; drop x by bo; expel a; cut b c; settle")
+    == "x#2: bo on b has no use for it, but c hasn't recorded that (b is cut off from c)"
   expect why("move x to c; expel a; settle") == "Lost with an expelled node: x, still wanted by bo"
 }
 
@@ -97,4 +118,230 @@ test "a whole report" {
       "Freed: z",
       "Messages: 14 sent, 0 lost, 0 repeated, 5 in flight",
     ]
+}
+
+// The rest judges the reports of drawn scripts.
+
+// A reference's line, with the node and the result's line that it stands under.
+data Reason { home: Text, heading: Text, text: Text }
+
+fn reasons(cluster: Cluster) -> Map<Reference, Reason> {
+  var found = Map<Reference, Reason>(), home = "", heading = ""
+  for line in lines(cluster) {
+    if line.strip_prefix("Node ") is some(rest) {
+      home = rest.cut(':').0
+    } else if line.starts_with("    ") {
+      (name, some(rest)) = line.trim().cut('#') else panic("a reason has a label")
+      (digits, some(text)) = rest.cut_text(": ") else panic("a reason follows its label")
+      reference = Reference { to: name, number: digits.to_int() else panic("a label has a number") }
+      expect heading.starts_with("  {name} (") and not found.has(reference)
+      found[reference] = Reason { home, heading, text }
+    } else {
+      heading = line
+    }
+  }
+
+  found
+}
+
+fn Rehearsal.obstacle(self, home: Str, other: Str) -> Text {
+  causes = [
+    (@statuses[other] is :expelled, " ({other} was expelled)"),
+    (@statuses[other] is :down, " ({other} is down)"),
+    (@is_cut(home, other), " ({other} is cut off from {home})"),
+    (@statuses[home] is :down, " ({home} is down)"),
+  ]
+
+  causes.first_where(cause => cause.0)?.1 else ""
+}
+
+// What's true of a reference, going by the script and by how many steps its home has recorded. That
+// doesn't show whether a task has heard of its pin, so then there are two answers.
+fn Rehearsal.true_reasons(self, home: Str, reference: Reference) -> List<Text> {
+  entry = @cluster.members[home].node.store.results[reference.to].ledger.entries[reference.number]
+  hold = @holds.get(label(reference))
+  task = hold?.task else entry.holder
+  who = "{task.name} on {task.node}"
+  steps: List<Step> = hold?.steps else []
+  last_use = steps.find_last_where(step => step is :begin_use | :end_use)
+  is_pinned =
+    steps[..entry.steps_taken].last_where(step => step is :begin_use | :end_use) == :begin_use
+  if @statuses[task.node] is :expelled {
+    return ["{who} is gone, since {task.node} was expelled, but {home} hasn't written it off yet"]
+  }
+
+  // What a crashed node has in flight may end its claim or its pin. Another test looks at whether
+  // it does.
+  is_down = @statuses[task.node] is :down
+  is_quiet = @cluster.network.in_flight().is_empty()
+  has_let_go = steps.has(:release) or not @live.has(task)
+  until = "until {task.node} restarts or is expelled"
+  pin = if is_pinned { " and its pin" } else { "" }
+  var silences = List<Text>()
+  if is_down {
+    silences.push("{who} is silent, and keeps its claim{pin} {until}")
+    if not is_quiet and steps[entry.steps_taken..].has(:end_use) {
+      silences.push("{who} is silent, and keeps its claim {until}, but its `done` is in flight")
+    }
+
+    if is_quiet or not has_let_go { return silences }
+  }
+
+  // A node forgets a release that it sent to a home that's been expelled.
+  is_forgotten = steps.has(:release)
+    and @statuses.any((_, status) => status is :expelled)
+    and not @cluster.members[task.node].node.borrower.handles.has(reference)
+  states: List<Text> = if hold is none and @live.has(task) {
+    ["has been lent it, and the reference is in transit"]
+  } else if hold is none or is_forgotten {
+    ["has no use for it, but {home} hasn't recorded that"]
+  } else if steps.has(:release) {
+    ["has dropped it, but {home} hasn't recorded the release"]
+  } else if last_use is some(at) and steps[at] is :begin_use {
+    if at < entry.steps_taken {
+      ["is waiting to use it", "is using it"]
+    } else {
+      ["is waiting to use it"]
+    }
+  } else if is_pinned {
+    ["holds it and is done using it, but {home} hasn't unpinned it"]
+  } else {
+    ["holds it"]
+  }
+
+  loans =
+    steps[entry.steps_taken..].filter_map(step => if step is :lend(to) { to.name } else { none })
+  lending = if loans.is_empty() { "" } else { ", and is lending it to {loans.join(", ")}" }
+  silences + states.map(state => "{who} {state}{lending}{@obstacle(home, task.node)}")
+}
+
+test "each reason agrees with the script, and every holder has one" (seed: Int) {
+  var drawn = Rehearsal(seed)
+  for _ in 0..150 {
+    drawn.advance()
+    given = reasons(drawn.cluster)
+    for reference, why in given { expect drawn.true_reasons(why.home, reference).has(why.text) }
+
+    listed = given.map((reference, _) => label(reference))
+    for held, hold in drawn.holds {
+      if hold.is_dropped() or drawn.statuses[hold.task.node] is :expelled { continue }
+      expect listed.has(held) or drawn.is_lost(hold.name)
+    }
+  }
+}
+
+fn Rehearsal.has_copy(self, node: Str, name: Str) -> Bool {
+  @cluster.members[node].node.store.results.has(name)
+}
+
+fn Rehearsal.is_lost(self, name: Str) -> Bool {
+  keepers = nodes.filter(node => @has_copy(node, name))
+  not @results[name].is_freed
+    and not keepers.is_empty()
+    and keepers.all(node => @statuses[node] is :expelled)
+}
+
+// A node's lines, without the reasons or the names that a forwarding entry waits for.
+fn Rehearsal.outline(self, node: Str) -> List<Text> {
+  if @statuses[node] is :expelled { return ["Node {node}: expelled"] }
+  var outline = List<Text>(), used = 0
+  names = @results.keys().sorted()
+  for name in names.filter(name => @has_copy(node, name)) {
+    known = @results[name]
+    stage = if known.home != node {
+      "is arriving from {known.home}{@obstacle(node, known.home)}"
+    } else if known.moving_to is some(to) {
+      "is held until its move to {to} ends{@obstacle(node, to)}:"
+    } else {
+      "is held:"
+    }
+
+    used += known.size
+    outline.push("  {name} ({known.size} MB) {stage}")
+  }
+
+  for name in names {
+    if @forwardings.get((node, name)) is some(to) {
+      outline.push("  {name} is forwarded to {to}, until {node}")
+    }
+  }
+
+  excess = if used > capacity { ", which is over its limit" } else { "" }
+  outline.insert(0, "Node {node}: {@statuses[node].name}, {used} of {capacity} MB{excess}")
+  outline
+}
+
+test "each result is reported where the log left it, or as freed or lost" (seed: Int) {
+  var drawn = Rehearsal(seed)
+  for _ in 0..150 {
+    drawn.advance()
+    var expected = nodes.flat_map(node => drawn.outline(node))
+    freed = drawn.results.filter((_, known) => known.is_freed).keys()
+    if not freed.is_empty() { expected.push("Freed: {freed.join(", ")}") }
+    for name in drawn.results.keys().filter(name => drawn.is_lost(name)) {
+      holders = drawn.live
+        .filter(
+          task => drawn.statuses[task.node] is :up and not drawn.held_by(task, name).is_empty()
+        )
+        .map(task => task.name)
+      wanted = if holders.is_empty() {
+        ""
+      } else {
+        ", still wanted by {holders.sorted().join(", ")}"
+      }
+
+      expected.push("Lost with an expelled node: {name}{wanted}")
+    }
+
+    printed = lines(drawn.cluster).filter(line => not line.starts_with("    "))
+    expect printed[1..printed.size - 1].map(line => "{line.cut_text(" hears from").0}") == expected
+  }
+}
+
+fn names_obstacle(line: Str) -> Bool { line.trim_suffix(":").ends_with(")") }
+
+fn is_waiting(text: Str) -> Bool {
+  ["hasn't", "in transit", "is waiting", "is lending", "in flight"].any(
+    words => text.contains(words)
+  )
+}
+
+test "a holder that's said to keep a result still does after more time" (seed: Int) {
+  var drawn = Rehearsal(seed)
+  for _ in 0..100 {
+    drawn.advance()
+    var later = copy drawn
+    later.execute(:settle)
+    afterward = reasons(later.cluster)
+    for reference, why in reasons(drawn.cluster) {
+      for promise in ["holds it", "is using it", "keeps its claim", "and its pin"] {
+        if why.text.contains(promise) {
+          expect afterward.get(reference)?.text.contains(promise) == true
+        }
+      }
+    }
+  }
+}
+
+test "after `settle`, whatever still waits has something in its way" (seed: Int) {
+  var drawn = Rehearsal(seed)
+  for _ in 0..30 {
+    for _ in 0..5 { drawn.advance() }
+    var later = copy drawn
+    later.execute(:settle)
+    for _, why in reasons(later.cluster) {
+      if not is_waiting(why.text) or later.statuses[why.home] is :down { continue }
+      expect names_obstacle(why.text) or names_obstacle(why.heading)
+    }
+
+    for line in lines(later.cluster) {
+      if line.contains("its move to") or line.contains("is arriving") {
+        expect names_obstacle(line)
+      }
+
+      (start, some(awaited)) = line.cut_text(" hears from ") else continue
+      node = start.words().last() else panic("a forwarding line names its node")
+      for other in awaited.split_text(", ") { expect later.obstacle(node, other) != "" }
+    }
+  }
 }
