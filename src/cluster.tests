@@ -68,21 +68,48 @@ test "whenever a script settles, more time would change nothing" (seed: Int) {
   }
 }
 
+// Both nodes are still full after the first round, so only its events show that it did something.
+test "`settle` goes on after a full node loses a race for room" {
+  var cluster = Cluster(0, :reports)
+  for name in ["a", "b", "c", "d"] { cluster.add_node(name, 10) }
+  for task in [ann, bo] {
+    cluster.act(task, :start)
+    cluster.act(task, :create("{task.name}.huge", 20))
+  }
+
+  cluster.settle()
+  for task in [ann, bo] { cluster.act(task, :create("{task.name}.small", 6)) }
+  cluster.settle()
+  expect cluster.home_of("ann.small") == "c" and cluster.home_of("bo.small") == "d"
+}
+
+fn expect_run_like_single_ticks(start: Cluster) {
+  var fast = copy start, slow = copy start
+  fast.run(60)
+  for tick in start.now + 1..=start.now + 60 {
+    slow.deliver_until(tick)
+    slow.now = tick
+    if tick % 10 != 0 { continue }
+    for envelope in slow.unanswered() { slow.send(envelope) }
+  }
+
+  expect fast.take_log() == slow.take_log()
+  expect fast.members == slow.members and fast.now == slow.now
+  expect fast.network.sent == slow.network.sent
+}
+
 test "`run` skips no tick at which something would happen" (seed: Int) {
   var script = Rehearsal(seed)
   for _ in 0..10 {
     for _ in 0..10 { script.advance() }
-    var fast = copy script.cluster, slow = copy script.cluster
-    fast.run(60)
-    for tick in script.cluster.now + 1..=script.cluster.now + 60 {
-      slow.deliver_until(tick)
-      slow.now = tick
-      if tick % 10 != 0 { continue }
-      for envelope in slow.unanswered() { slow.send(envelope) }
-    }
-
-    expect fast.take_log() == slow.take_log()
-    expect fast.members == slow.members and fast.now == slow.now
-    expect fast.network.sent == slow.network.sent
+    expect_run_like_single_ticks(script.cluster)
   }
+}
+
+test "`run` skips no retry when a late message wakes a quiet cluster" {
+  var cluster = lent(0)
+  cluster.network.aim(:lend, :delay(u32(each(20..30))))
+  cluster.act(bo, :lend("x", bo))
+  cluster.crash("b")
+  expect_run_like_single_ticks(cluster)
 }

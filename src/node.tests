@@ -113,7 +113,9 @@ fn World.check(self) {
 
       // Rule 4.
       if handle.is_reading() {
-        expect @copies(reference.to).all(kept => kept.stage is :settled)
+        for kept in @copies(reference.to) {
+          expect kept.stage is :settled and kept.ledger.entries[reference.number].is_using
+        }
       }
     }
   }

@@ -241,7 +241,7 @@ fn Rehearsal.is_lost(self, name: Str) -> Bool {
     and keepers.all(node => @statuses[node] is :expelled)
 }
 
-// A node's lines, without the reasons or the names that a forwarding entry waits for.
+// A node's lines, without the reasons.
 fn Rehearsal.outline(self, node: Str) -> List<Text> {
   if @statuses[node] is :expelled { return ["Node {node}: expelled"] }
   var outline = List<Text>(), used = 0
@@ -261,9 +261,10 @@ fn Rehearsal.outline(self, node: Str) -> List<Text> {
   }
 
   for name in names {
-    if @forwardings.get((node, name)) is some(to) {
-      outline.push("  {name} is forwarded to {to}, until {node}")
-    }
+    to = @forwardings.get((node, name)) else continue
+    untold = @cluster.members[node].node.store.forwardings[name].untold
+    awaited = nodes.filter(other => untold.any((_, task) => task.node == other))
+    outline.push("  {name} is forwarded to {to}, until {node} hears from {awaited.join(", ")}")
   }
 
   excess = if used > capacity { ", which is over its limit" } else { "" }
@@ -294,7 +295,7 @@ test "each result is reported where the log left it, or as freed or lost" (seed:
     }
 
     printed = lines(drawn.cluster).filter(line => not line.starts_with("    "))
-    expect printed[1..printed.size - 1].map(line => "{line.cut_text(" hears from").0}") == expected
+    expect printed[1..printed.size - 1] == expected
   }
 }
 

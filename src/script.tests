@@ -17,6 +17,7 @@ test "commands" {
   expect command("lend x from ann to bo") == :act(ann, :lend("x", Task { name: "bo", node: "b" }))
   expect command("drop x by ann") == :act(ann, :drop("x"))
   expect command("move x to b") == :move("x", "b")
+  expect command("heal a b") == :heal("a", "b")
   expect command("repeat release 4") == :aim(:release, :repeat(4))
   expect command("faults delay 5 lose 20%") == :weather(Weather { loss: 20, max_delay: 5 })
   expect command("faults") == :weather(Weather {})
