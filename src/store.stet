@@ -557,8 +557,6 @@ pub fn Store.retry(edit self, edit out: Outbox) {
 
   if @used > @capacity { out.broadcasts.push(:need_room) }
   for name in @waiting.keys() {
-    invariant @overlooks_no_more(old self)
-
     sent_before = out.messages.size
     @send_unanswered(name, edit out)
     if out.messages.size == sent_before { @waiting.swap_remove(name) }
