@@ -67,12 +67,14 @@ pub fn Borrower.new(node: Str) -> Borrower { Borrower { node } }
 pub fn Borrower.start_task(edit self, task: Str) {
   require not @tasks.has(task)
   claim every reference: Reference { @would_take(task, reference) }
+  claim @leaves_others_alone(old self, task)
 
   @tasks[task] = RunningTask {}
 }
 
 pub fn Borrower.end_task(edit self, task: Str, edit out: Outbox) {
   claim fails == not (old @tasks).has(task)
+  claim not @tasks.has(task) and @leaves_others_alone(old self, task)
   claim every other: Text, reference: Reference {
     @holds(other, reference) == (other != task and (old self).holds(other, reference))
   }
@@ -149,6 +151,10 @@ pub fn Borrower.end_use(edit self, task: Str, name: Str, edit out: Outbox) {
 
 pub fn Borrower.drop(edit self, task: Str, name: Str, edit out: Outbox) {
   claim fails == ((old self).last_held(task, name) is none)
+  claim every other: Text, reference: Reference {
+    @would_take(other, reference) == (old self).would_take(other, reference)
+  }
+
   claim every other: Text, reference: Reference {
     @holds(other, reference)
       == ((old self).holds(other, reference) and (old self).last_held(task, name) != reference)

@@ -56,7 +56,16 @@ pub spec fn Borrower.brings_nothing_back(self, before: Borrower) -> Bool {
   }
 }
 
-pub spec fn Borrower.has_released(self, reference: Reference) -> Bool {
+spec fn Borrower.leaves_others_alone(self, before: Borrower, task: Text) -> Bool {
+  every other: Text, reference: Reference {
+    if other != task {
+      @holds(other, reference) == before.holds(other, reference)
+        and @would_take(other, reference) == before.would_take(other, reference)
+    }
+  }
+}
+
+spec fn Borrower.has_released(self, reference: Reference) -> Bool {
   @handles.get(reference) is some(handle) and handle.pending.has(:release)
 }
 
@@ -83,7 +92,7 @@ spec fn Borrower.wants_to_use(self, task: Text, name: Text) -> Bool? {
   handle.use_position is not none
 }
 
-spec fn Borrower.keeps_steps(self, before: Borrower) -> Bool {
+pub spec fn Borrower.keeps_steps(self, before: Borrower) -> Bool {
   every reference, was in before.handles {
     @handles.get(reference) is some(now)
       and now.confirmed == was.confirmed

@@ -12,7 +12,7 @@ import ./protocol
 import ./script
 import ./store
 
-// Those two have each message proved true of the node that sends it.
+// These two functions have each message proved true of the node that sends it.
 claim never uses protocol.Outbox.send except [borrower.Borrower.send, store.Store.send]
 
 // Runs a script on a simulated cluster, and reports why each result is still held.

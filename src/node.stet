@@ -118,6 +118,9 @@ pub fn Node.receive(edit self, from: Str, message: Message, edit out: Outbox) {
   // No message takes a reference from a task, or brings back one that it has dropped.
   claim @borrower.keeps_holds(old @borrower) and @borrower.brings_nothing_back(old @borrower)
 
+  // Only a home's answer ends the wait for a step.
+  claim message is :confirmed(_, _) | :closed(_, _) or @borrower.keeps_steps(old @borrower)
+
   // A loan reaches its task, and is never declined while that task holds it or is owed it.
   claim if is_heard and message is :grant(reference, task, home) {
     @borrower.has_answered_grant(old @borrower, from, reference, task, home, out)

@@ -46,6 +46,12 @@ pub type Store {
   claim @used == @results.values().sum(kept => kept.size)
   claim every name, _ in @forwardings { not @results.has(name) }
 
+  // Only a request, a decline, a hand-over or an expulsion changes a reference or its pin.
+  claim every pub method except [on_request, on_declined, on_ready] {
+    @keeps_all_but_expelled(old self)
+  }
+  claim every pub method except [on_expelled] { identical(@expelled, old @expelled) }
+
   // Only the end of a move touches a moving result.
   claim every pub method except [on_ready, on_no_room, on_commit, on_expelled] {
     every name, kept in old @results { kept.stage is :settled or @keeps_frozen(name, kept) }
