@@ -59,13 +59,48 @@ The kinds of message are `lend`, `use`, `done` and `release`, with the answers `
 src/cluster.stet and src/network.stet are the simulator. NOTES.md has the rules, and the choices that SPEC.md left open.
 
 ## What's proved, and what's tested
-These are proved of one node, for any message that it may get:
-- A result stays on the node with each of its references listed, unless a release or a decline names that very reference, its holder's node has been announced as expelled, or the result is handed to a new home that says it's ready. So a release never cancels someone else's reference.
-- Retrying and restarting remove no reference from a ledger, and expel nobody.
-- A result that its ledger shows in use is never on its way to another node.
+The numbers are those of the rules in NOTES.md. The claims are on `Node.receive`, and on `Store`, `Borrower` and their methods. src/store_rules.stet and src/borrower_rules.stet define their terms.
+
+### Proved of one node, whatever messages it gets
+**A borrower's node (1, 2)**
+- A task loses a reference only by dropping it or ending, and then the release is queued. The node never queues the release of a reference that one of its tasks holds.
+- It never declines a grant whose task holds that reference, or is running and has never had it. No grant gives a task back what it has dropped, or gives anything to one that has ended.
+- Each `lend`, `use` and `done` is queued in order, and is only ever sent with its own position. A step stays queued until it's answered. The exception is a dropped reference with no loan waiting, whose home has been expelled.
+
+**A result's home (1, 2, 3)**
+- A result stays on the node with each of its references listed, unless a release or a decline names that very reference, its holder's node has been announced as expelled, or the result is handed to a new home that says it's ready.
+- It takes a reference's steps once each and in order. It lists a borrower as it takes the loan, unless that borrower is expelled, and never reuses a reference's number.
+- Retrying and restarting change no ledger or forwarding entry, and expel nobody.
+
+**Pins (4)**
+- Taking a `use` sets the pin, and taking a `done` clears it. A pin stays until a new `done`, a release or a decline of that very reference, or its holder's expulsion.
+- A pinned result is never on its way to another node.
+- While a task is using a result, nothing is queued after its `use` that would end the pin.
+
+**Moves (5)**
+- A moving result's ledger is frozen at both ends, until the other node answers that very move or is expelled.
+- A transfer carries the whole ledger. The new home stores it just as it was sent if it's new and fits, and says `ready` only while it has it. When the move ends, every entry is kept but those of expelled nodes.
+- The old home says `commit` only once it has no copy waiting on that move.
 - No message takes a node over its memory limit, or further over it.
-- A ledger takes each step once and in order, lists a borrower as it takes the loan, and never reuses a reference's number.
 
-That the nodes together keep the rules in NOTES.md is only tested. That includes that a node only releases or declines what its tasks can't use, that a ledger survives a move, that forwarding lasts long enough, and that everything unneeded goes in the end. src/node.tests checks them after every turn against an adversary that loses, reorders and replays messages, and restarts and expels nodes. The simulator, the scripts and the report are tested by examples and by random scripts.
+**Forwarding (6)**
+- A hand-over leaves a forwarding entry for every borrower that isn't expelled, and requests are passed on unchanged.
+- A borrower stays in that entry until it accepts that address or a newer one, declines or is expelled, or the result comes back.
 
-A node checks at run time that a reference isn't closed while its task holds it, and that it isn't sent a result that it already has.
+**Freeing (7)**
+- A release that's taken, a decline or an expulsion removes its reference, and the result is freed in the same turn as its last reference goes. A moving result puts off expulsions until the move ends, and ignores releases and declines.
+- A forwarding entry goes in the same turn as its last borrower.
+
+### Where the proofs stop
+- **That the nodes together keep the seven rules is only tested.** A message is proved true of its sender as it's sent, and the proofs don't say that it's still true when it arrives. Nor do they say that a task starts reading only once its home has the pin, or that retries get everything through in the end.
+- They take it that no name is used for a second task. The script reader refuses that, which is only tested.
+- They cover what a node sends by `Outbox.send`, which is everything but its `need_room` broadcast. They don't cover its log, the simulator or the report.
+
+### Tested
+- src/node.tests checks the rules after every turn, and rule 7 once messages get through, against an adversary that loses, reorders and replays messages, and restarts and expels nodes.
+- src/rehearsal.tests draws scripts with every kind of fault, and runs them on the simulator. After each command, src/report.tests compares the report with what the script, the log and the nodes' records show, and checks that a holder who's said to keep a result still does after more time. After `settle`, whatever still waits has to have something in its way.
+- On those scripts, src/cluster.tests checks that more time after `settle` changes no node, and that `run` matches going a tick at a time.
+- Reading scripts, the network and the choice of results to spill have tests of their own. test/ runs the built program, with up to 40,000 results.
+
+### Checked at run time
+A node stops the program if a reference is closed while its task holds it, if a home confirms steps that were never queued, if it would store a result that it already has, or if a running task is started again.
