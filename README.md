@@ -93,7 +93,7 @@ The numbers are those of the rules in NOTES.md. The claims are on `Node.receive`
 
 ### Where the proofs stop
 - **That the nodes together keep the seven rules is only tested.** A message is proved true of its sender as it's sent, and the proofs don't say that it's still true when it arrives. Nor do they say that a task starts reading only once its home has the pin, or that retries get everything through in the end.
-- They take it that no name is used for a second task. The script reader refuses that, which is only tested.
+- They take it that no name is used for a second task or result. The script reader refuses that, which is only tested.
 - They cover what a node sends by `Outbox.send`, which is everything but its `need_room` broadcast. They don't cover its log, the simulator or the report.
 
 ### Tested
