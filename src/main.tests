@@ -112,6 +112,17 @@ test "a full node moves an idle result, and not one that's in use" with scenario
   })
 }
 
+test "a use that waited for a move pins its result as the move ends" with scenarios {
+  with_tool(() => {
+    turned_down = "node tiny 1\nmove x to tiny\nuse x by ann\nrun 2"
+    expect log("{turned_down}\ncreate y 6 by ann\nrun 2").ends_with("4  a starts moving y to b")
+
+    // This `use` comes after the move, but it's queued behind a loan that didn't.
+    arrived = "lend x from ann to bo\nsettle\nmove x to b\nlend x from bo to ann\nrun 3"
+    expect log("{arrived}\nuse x by bo\nmove x to c").ends_with("is refused: x is in use")
+  })
+}
+
 table Refused    | lines: Str                           | reason: Str {
   in_use         | "use x by ann\nmove x to b"          | "x is in use"
   moving         | "move x to b\nmove x to c"           | "x is already moving"
