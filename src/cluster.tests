@@ -68,6 +68,23 @@ test "whenever a script settles, more time would change nothing" (seed: Int) {
   }
 }
 
+// No network lies between a task and its own node, so only a move can make its requests wait.
+test "a home has recorded all that its own tasks did, unless the result is moving" (seed: Int) {
+  var script = Rehearsal(seed)
+  for _ in 0..300 {
+    script.advance()
+    for home, member in script.cluster.members {
+      for name, kept in member.node.store.results {
+        if kept.stage is not :settled { continue }
+        for number, entry in kept.ledger.entries {
+          if entry.holder.node != home { continue }
+          expect script.holds.get("{name}#{number}")?.steps.size == entry.steps_taken
+        }
+      }
+    }
+  }
+}
+
 // Both nodes are still full after the first round, so only its events show that it did something.
 test "`settle` goes on after a full node loses a race for room" {
   var cluster = Cluster(0, :reports)
