@@ -23,7 +23,7 @@ SPEC.md is a short brief. These are the answers that the program gives, and the 
 - Sizes and tick counts run from 1 to 4,294,967,295, and percentages from 0 to 99.
 - A task that's lent a result twice has two references, and has to drop both. Dropping the last one ends its use.
 - A loan to a task that has ended is taken back. A loan that its home hasn't recorded yet survives the lender's crash, but may not survive its expulsion.
-- A moving result can't be lent, pinned or freed until the move ends, and those requests wait. So `move` to a silent node holds it up until that node answers or is expelled.
+- A moving result can't be lent, pinned or freed until the move ends, and those requests wait. Its home takes those of its own tasks as the move ends, and the others at their next retry. A `move` to a silent node holds it up until that node answers or is expelled.
 - A full node only moves results to a node that has just offered room. It picks the largest that fit, and finishes with the smallest that's enough.
 - A node keeps a small record of a reference whose loan was last sent to a home that's been expelled, since the result may turn up elsewhere. It holds no result, and isn't reported.
 - `restart` also works on a node that's up, and ends its tasks.

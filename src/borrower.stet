@@ -258,10 +258,15 @@ pub fn Borrower.on_grant(
   edit out: Outbox,
 ) {
   claim @has_answered_grant(old self, from, reference, task, home, out)
-  claim out.messages.size == old out.messages.size + 1
+  claim out.messages.size == old out.messages.size + (if @waits_here(reference) { 2 } else { 1 })
 
   if edit @handles.get(reference) is some(handle) {
     if home.version > handle.home.version { handle.home = home }
+
+    // These steps waited for a move. By the next retry, the result might be moving again.
+    if handle.home.node == @node and not handle.pending.is_empty() {
+      @send_steps(reference, 0, edit out)
+    }
   } else if @give(task, reference, home) {
     out.log(:received(reference, task))
   } else {

@@ -131,6 +131,13 @@ spec fn Handle.is_pointless(self, expelled: Set<NodeName>) -> Bool {
     and every step in @pending { step is not :lend(_) }
 }
 
+// The reference has steps for a ledger on this very node.
+spec fn Borrower.waits_here(self, reference: Reference) -> Bool {
+  @handles.get(reference) is some(handle)
+    and handle.home.node == @node
+    and not handle.pending.is_empty()
+}
+
 spec fn Borrower.has_sent_all(self, reference: Reference, handle: Handle, out: Outbox) -> Bool {
   request = Request {
     reference,

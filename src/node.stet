@@ -135,8 +135,15 @@ pub fn Node.receive(edit self, from: Str, message: Message, edit out: Outbox) {
     }
   }
 
-  // No message makes a node release anything. It only passes on a request as it came.
-  claim before Outbox.send(_, _, said) { said is not :request(_) or said == message }
+  // No message makes a node release anything. It only passes on a request as it came, or follows a
+  // grant with the steps that were queued already.
+  claim before Outbox.send(_, _, said) {
+    if said is :request(request) and said != message {
+      message is :grant(reference, _, _)
+        and request.reference == reference
+        and (old @borrower.handles).get(reference)?.pending == request.steps
+    }
+  }
 
   // A node counts as expelled only once that has been announced.
   claim every node in @store.expelled {

@@ -432,6 +432,12 @@ fn Store.abandon_move(edit self, name: Str, to: Str, edit out: Outbox) {
   claim @used <= old @used
   claim @keeps_all_but_expelled(old self)
 
+  // A grant has this node's own tasks repeat at once what they asked during the move.
+  edit kept = @results[name]
+  for number, entry in kept.ledger.entries {
+    if entry.holder.node == @node { kept.untold.add(number) }
+  }
+
   out.log(:move_abandoned(name, to, @expelled.has(to)))
   @settle(name, edit out)
 }
