@@ -77,6 +77,13 @@ test "a crashed node isn't said to keep what a message in flight may end" {
     == "{silent} and its pin {until}"
 }
 
+test "a crashed node keeps its pin if the `done` in flight can't end it" {
+  pinned = "x#2: bo on b is silent, and keeps its claim and its pin until b restarts or is expelled"
+  spent = "repeat done 50; done x by bo; use x by bo; run 5; lose done"
+  early = "lose lend; lend x from bo to cy"
+  expect why("use x by bo; settle; {each(spent, early)}; done x by bo; crash b") == pinned
+}
+
 test "moves that are cut short" {
   holder = "x#2: bo on b holds it"
   expect why("crash c; move x to c; settle")
