@@ -84,6 +84,27 @@ test "a crashed node keeps its pin if the `done` in flight can't end it" {
   expect why("use x by bo; settle; {each(spent, early)}; done x by bo; crash b") == pinned
 }
 
+type Fate = arrives | lost | repeated
+data Turn { is_loan: Bool, fate: Fate, then_waits: Bool }
+
+test "a crashed node's `done` is reported just if it goes on to unpin" (turns: List<Turn>) {
+  var commands: List<Text> = ["use x by bo", "settle"], is_using = true
+  for turn in turns {
+    kind = if turn.is_loan { "lend" } else if is_using { "done" } else { "use" }
+    if turn.fate is :lost { commands.push("lose {kind}") }
+    if turn.fate is :repeated { commands.push("repeat {kind} 50") }
+    commands.push(if turn.is_loan { "lend x from bo to cy" } else { "{kind} x by bo" })
+    if turn.then_waits { commands.push("run 3") }
+    if not turn.is_loan { is_using = not is_using }
+  }
+
+  commands.append(["crash b", "report", "settle"])
+  var printed = ""
+  driver.run(script.parse(opening + commands.join("\n")), 0, :events, line => printed.add(line))
+  (so_far, some(later)) = printed.cut_text("Messages:") else panic("there's a report")
+  expect so_far.contains("`done` is in flight") == later.contains("unpins x")
+}
+
 test "moves that are cut short" {
   holder = "x#2: bo on b holds it"
   expect why("crash c; move x to c; settle")
