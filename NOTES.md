@@ -28,5 +28,5 @@ SPEC.md is a short brief. These are the answers that the program gives, and the 
 - A node keeps a small record of a reference whose loan was last sent to a home that's been expelled, since the result may turn up elsewhere. It holds no result, and isn't reported.
 - `restart` also works on a node that's up, and ends its tasks.
 - A cut link or a dead node stops a message when it arrives. The report's count of lost messages leaves those out, and counts only `lose` and `faults`. No cut stops the news of an expulsion.
-- What a node sent before it crashed still arrives. So the report doesn't say that it keeps a claim or a pin while its release, decline or `done` is in flight.
+- What a node sent before it crashed still arrives. So the report doesn't say that it keeps a claim or a pin while its release, decline or `done` is in flight. A `done` only counts if its home can still take it.
 - After a round of retries that loses messages and changes nothing, `settle` runs one with no random loss, so that it always ends.

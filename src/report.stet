@@ -3,28 +3,40 @@
 import ./borrower { Handle }
 import ./cluster { Cluster }
 import ./ledger { Entry, Step }
-import ./network { Kind, kinds }
 import ./protocol { Reference }
 import ./store { Kept, Store }
 import ./wording { label }
 
 // What nodes said of their references before they crashed, and that may still arrive.
-type LastWords = Set<(Reference, Kind)>
+data LastWords { given_up: Set<Reference> = Set(), positions: Set<(Reference, Int)> = Set() }
 
 fn find_last_words(cluster: Cluster) -> LastWords {
-  var words: LastWords = Set()
+  var words = LastWords {}
   for flight in cluster.network.in_flight() {
-    (sender, reference) = match flight.envelope.message {
-      :request(request) => (request.origin, request.reference)
-      :declined(declined) => (flight.envelope.from, declined)
-      else => continue
+    match flight.envelope.message {
+      :request(request) if cluster.members[request.origin].status is :down => {
+        for offset, step in request.steps {
+          words.positions.add((request.reference, request.first + offset))
+          if step is :release { words.given_up.add(request.reference) }
+        }
+      }
+      :declined(reference) if cluster.members[flight.envelope.from].status is :down =>
+        words.given_up.add(reference)
+      else => {}
     }
-
-    if cluster.members[sender].status is not :down { continue }
-    for kind in kinds(flight.envelope.message) { words.add((reference, kind)) }
   }
 
   words
+}
+
+// A ledger takes steps in order, so a `done` only counts if none before it has been lost.
+fn LastWords.has_done(self, reference: Reference, handle: Handle, entry: Entry) -> Bool {
+  for offset, step in unrecorded(handle, entry) {
+    if not @positions.has((reference, entry.steps_taken + offset)) { break }
+    if step is :end_use { return true }
+  }
+
+  false
 }
 
 pub fn lines(cluster: Cluster) -> List<Text> {
@@ -110,12 +122,8 @@ fn reason(
   handle = borrower.handles.get(reference)
   match member.status {
     :expelled => "{who} is gone, since {node} was expelled, but {home} hasn't written it off yet"
-    :down
-        if not last_words.has((reference, :release))
-          and not last_words.has((reference, :declined)) => {
-      is_done = last_words.has((reference, :done))
-        and handle is some(known)
-        and unrecorded(known, entry).has(:end_use)
+    :down if not last_words.given_up.has(reference) => {
+      is_done = handle is some(known) and last_words.has_done(reference, known, entry)
       pin = if entry.is_using and not is_done { " and its pin" } else { "" }
       done = if is_done { ", but its `done` is in flight" } else { "" }
       "{who} is silent, and keeps its claim{pin} until {node} restarts or is expelled{done}"
