@@ -29,5 +29,12 @@ expect_text err 'line 1'
 expect_exit 2 "$PROGRAM" missing
 expect_text err 'no such file or folder'
 
+# A long run prints as it goes, so it ends when its reader does.
+printf 'node a 1\nnode b 1\ntask ann on a\ncreate x 5 by ann\nrun 4294967295\n' > in
+{ timeout 5 "$PROGRAM" --show messages in 2> err || echo "exit code $?" > code; } | head -n 20 > out
+expect_text code 'exit code 3'
+expect_text out 'a -> b: need_room'
+expect_text err 'the output is incomplete'
+
 expect_exit 0 "$PROGRAM" --help
 expect_text out usage
