@@ -1,5 +1,6 @@
 // Runs a script's lines on a cluster, and prints what happens. It always ends with a report.
 import ./cluster { Cluster, Detail }
+import ./protocol { Refusal }
 import ./report
 import ./script { Command, Line }
 import ./wording { refusal_text }
@@ -8,11 +9,10 @@ pub fn run<E>(lines: [Line], seed: Int, detail: Detail, print: fn(Str) fails E) 
   var cluster = Cluster(seed, detail)
   for line in lines {
     if detail is not :reports { print("> {line.text}") }
-    execute(edit cluster, line.command) catch refusal {
+    execute(edit cluster, line.command, print) catch Refusal(refusal) {
       print("line {line.number} is refused: {refusal_text(refusal)}")
     }
 
-    for entry in cluster.take_log() { print(entry) }
     if line.command is :report { print_report(cluster, print) }
   }
 
@@ -23,7 +23,7 @@ fn print_report<E>(cluster: Cluster, print: fn(Str) fails E) {
   for line in report.lines(cluster) { print(line) }
 }
 
-pub fn execute(edit cluster: Cluster, command: Command) {
+pub fn execute<E>(edit cluster: Cluster, command: Command, print: fn(Str) fails E) {
   match command {
     :add_node(name, capacity) => cluster.add_node(name, capacity)
     :act(task, action) => cluster.act(task, action)
@@ -40,4 +40,6 @@ pub fn execute(edit cluster: Cluster, command: Command) {
     :settle => cluster.settle()
     :report => {}  // It changes nothing.
   }
+
+  for entry in cluster.take_log() { print(entry) }
 }

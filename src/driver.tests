@@ -1,6 +1,7 @@
 // Random scripts, from their text to their reports, on a network with every kind of fault.
 import random
 import ./network { Kind }
+import ./rehearsal { Rehearsal }
 import ./script
 
 const nodes: List<Text> = ["a", "b", "c", "d"]
@@ -79,4 +80,23 @@ test "every moment can be reported, and nothing outlasts the tasks" (seed: Int) 
   expect last_report.count(
     line => line.ends_with(": up, 0 of 10 MB") or line.ends_with(": expelled")
   ) == 4
+}
+
+data Stopped { tick: Int? }
+
+// Stopping a command at one of its lines shows what the time was when that was printed.
+test "each line of the log is printed before the clock moves on" (seed: Int) {
+  var drawn = Rehearsal(seed, :messages)
+  for _ in 0..60 {
+    drawn.advance()
+    for command in [Command.run(60), :settle] {
+      var cluster = copy drawn.cluster, lines_left = drawn.rng.below(20)
+      execute(edit cluster, command, line => {
+        if lines_left == 0 { fail Stopped { tick: line.trim().cut(' ').0.to_int() } }
+        lines_left -= 1
+      }) catch Stopped(stopped) {
+        expect stopped.tick == cluster.now
+      }
+    }
+  }
 }

@@ -1,7 +1,7 @@
 // Draws a script a command at a time, and runs it on the simulator. It keeps a model of what a user
 // knows from the script and the log, so that most commands make sense and tests can judge a report.
 import random
-import ./cluster { Cluster, Status }
+import ./cluster { Cluster, Detail, Status }
 import ./driver
 import ./ledger { Step, Task }
 import ./network { Kind, Weather }
@@ -37,8 +37,8 @@ pub data Rehearsal {
   forwardings: Map<(Text, Text), Text> = Map(),  // From a node and a result to the next home.
 }
 
-pub fn Rehearsal.new(seed: Int) -> Rehearsal {
-  var rehearsal = Rehearsal { cluster: Cluster(seed, :events), rng: random.new(seed) }
+pub fn Rehearsal.new(seed: Int, detail: Detail = :events) -> Rehearsal {
+  var rehearsal = Rehearsal { cluster: Cluster(seed, detail), rng: random.new(seed) }
   for node in nodes {
     rehearsal.execute(:add_node(node, capacity))
     rehearsal.execute(rehearsal.new_task(node))
@@ -95,7 +95,8 @@ fn Rehearsal.draw(edit self) -> Command {
 
 // A command that's refused changes nothing in the model.
 pub fn Rehearsal.execute(edit self, command: Command) {
-  driver.execute(edit @cluster, command) catch _ { return }
+  var log = List<Text>()
+  driver.execute(edit @cluster, command, line => log.push(line)) catch _ { return }
   match command {
     :add_node(node, _) => @statuses[node] = :up
     :act(task, action) => @note_action(task, action)
@@ -111,7 +112,7 @@ pub fn Rehearsal.execute(edit self, command: Command) {
     else => {}
   }
 
-  for line in @cluster.take_log() { @read_log(line.words().list()[1..]) }
+  for line in log { @read_log(line.words().list()[1..]) }
 }
 
 pub fn Rehearsal.held_by(self, task: Task, name: Str) -> List<Text> {
