@@ -25,7 +25,7 @@ The last command prints:
     Node b: up, 0 of 100 MB
     Messages: 2 sent, 0 lost, 0 repeated, 0 in flight
 
-`--show events` (the default) also logs what each node does, and `--show messages` adds each message. `--seed N` picks the random faults. The exit code is 1 for a mistake in the script, in which case nothing runs, 2 for a wrong option or a script that can't be read, and 3 if output was lost.
+`--show events` (the default) also logs what each node does, and `--show messages` adds each message. `--seed N` picks the random faults. The exit code is 1 for a mistake in the script, in which case nothing runs, 2 for a wrong option or a script that can't be read, and 3 if output was lost. A closed pipe, as after `| head`, ends it quietly with 141.
 
 ## Scripts
 There's one command on each line, and `#` starts a comment. A command acts on its own node at once, but **messages between nodes only travel during `run` and `settle`**. So a task on another node can't use a loan until one of those. A command that can't be done at that moment is refused with a reason, and the script goes on.

@@ -31,7 +31,10 @@ pub fn Cluster.new(seed: Int, detail: Detail) -> Cluster {
   Cluster { network: Network(seed), detail }
 }
 
-pub fn Cluster.take_log(edit self) -> List<Text> { replace(edit @log, []) }
+// `run` and `settle` call this before the clock moves on, since their logs can be of any length.
+pub fn Cluster.print_log<E>(edit self, print: fn(Str) fails E) {
+  for line in replace(edit @log, []) { print(line) }
+}
 
 pub fn Cluster.add_node(edit self, name: Str, capacity: Megabytes) {
   @members[name] = Member { node: Node(name, capacity) }
@@ -148,7 +151,7 @@ fn Cluster.hand_to_node(edit self, envelope: Envelope) {
   @dispatch(envelope.to, out)
 }
 
-fn Cluster.deliver_until(edit self, tick: Int) {
+fn Cluster.deliver_until<E>(edit self, tick: Int, print: fn(Str) fails E) {
   while @network.take_arrival(tick) is some(flight) {
     @now = flight.arrival
     envelope = flight.envelope
@@ -163,6 +166,8 @@ fn Cluster.deliver_until(edit self, tick: Int) {
       @write_message(envelope, "")
       @hand_to_node(envelope)
     }
+
+    @print_log(print)
   }
 }
 
@@ -186,35 +191,37 @@ fn Cluster.unanswered(edit self) -> List<Envelope> {
 
 fn Cluster.next_retry(self) -> Int { (@now + 1).round_up(retry_interval) }
 
-pub fn Cluster.run(edit self, ticks: Ticks) {
+pub fn Cluster.run<E>(edit self, ticks: Ticks, print: fn(Str) fails E) {
   end = @now + ticks
   while @next_retry() <= end {
     retry_tick = @next_retry()
-    @deliver_until(retry_tick)
+    @deliver_until(retry_tick, print)
     @now = retry_tick
     due = @unanswered()
     for envelope in due { @send(envelope) }
+    @print_log(print)
 
     // With nothing to retry, nothing happens before the next arrival.
     if due.is_empty() { @now = min(end, (@network.next_arrival() else end + 1) - 1) }
   }
 
-  @deliver_until(end)
+  @deliver_until(end, print)
   @now = end
 }
 
 // Runs until more time would change nothing, which is when a round of retries loses no message and
 // still has no effect. Some messages may never be answered, so it can't just wait for silence.
-pub fn Cluster.settle(edit self) {
+pub fn Cluster.settle<E>(edit self, print: fn(Str) fails E) {
   loss = @network.weather.loss
-  @deliver_until(Int.max_value())
+  @deliver_until(Int.max_value(), print)
   var due = @unanswered()
   while not due.is_empty() {
     changes_before = @changes
     lost_before = @network.lost
     @now = @next_retry()
     for envelope in due { @send(envelope) }
-    @deliver_until(Int.max_value())
+    @print_log(print)
+    @deliver_until(Int.max_value(), print)
 
     still_due = @unanswered()
     had_no_effect = @changes == changes_before and still_due == due

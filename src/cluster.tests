@@ -12,30 +12,28 @@ fn lent(seed: Int) -> Cluster {
   cluster.act(ann, :create("x", 5))
   cluster.act(ann, :lend("x", bo))
   cluster.act(ann, :drop("x"))
-  cluster.settle()
-  _ = cluster.take_log()
+  cluster.settle(_ => {})
   cluster
 }
 
 test "a lost release is sent again at the next tenth tick" {
-  var cluster = lent(0)
+  var cluster = lent(0), log = List<Text>()
   cluster.network.aim(:release, :lose)
   cluster.act(bo, :drop("x"))
-  cluster.run(8)
-  expect cluster.now == 10 and cluster.take_log().is_empty()
-  cluster.run(4_000_000_000)
-  expect cluster.take_log()
-    == ["    11  a records that bo has released x#2", "    11  a frees x (5 MB)"]
+  cluster.run(8, line => log.push(line))
+  expect cluster.now == 10 and log.is_empty()
+  cluster.run(4_000_000_000, line => log.push(line))
+  expect log == ["    11  a records that bo has released x#2", "    11  a frees x (5 MB)"]
   expect cluster.now == 4_000_000_010
 }
 
 test "a silent borrower keeps its claim until it restarts or is expelled" {
   var cluster = lent(0)
   cluster.crash("b")
-  cluster.run(1_000_000)
+  cluster.run(1_000_000, _ => {})
   expect not cluster.is_freed["x"]
   if each(true, false) { cluster.restart("b") } else { cluster.expel("b") }
-  cluster.settle()
+  cluster.settle(_ => {})
   expect cluster.is_freed["x"]
 }
 
@@ -44,11 +42,11 @@ test "settling ends even if nearly everything is lost and a link is cut" (seed: 
   cluster.network.weather = Weather { loss: 99, repeats: 99, max_delay: 50 }
   cluster.network.cut("a", "b")
   cluster.move("x", "c")
-  cluster.settle()
+  cluster.settle(_ => {})
   expect cluster.home_of("x") == "c" and cluster.members["a"].node.store.forwardings.has("x")
   expect cluster.network.weather.loss == 99
   cluster.network.heal_all()
-  cluster.settle()
+  cluster.settle(_ => {})
   expect cluster.members["a"].node.store.forwardings.is_empty()
 }
 
@@ -57,13 +55,13 @@ test "whenever a script settles, more time would change nothing" (seed: Int) {
   for _ in 0..30 {
     for _ in 0..4 { script.advance() }
     var cluster = copy script.cluster
-    cluster.settle()
+    cluster.settle(_ => {})
     expect cluster.network.in_flight().is_empty()
     expect cluster.network.weather == script.cluster.network.weather
 
     settled = copy cluster.members
     cluster.network.weather = Weather {}
-    cluster.run(50)
+    cluster.run(50, _ => {})
     expect cluster.members == settled
   }
 }
@@ -94,23 +92,25 @@ test "`settle` goes on after a full node loses a race for room" {
     cluster.act(task, :create("{task.name}.huge", 20))
   }
 
-  cluster.settle()
+  cluster.settle(_ => {})
   for task in [ann, bo] { cluster.act(task, :create("{task.name}.small", 6)) }
-  cluster.settle()
+  cluster.settle(_ => {})
   expect cluster.home_of("ann.small") == "c" and cluster.home_of("bo.small") == "d"
 }
 
 fn expect_run_like_single_ticks(start: Cluster) {
   var fast = copy start, slow = copy start
-  fast.run(60)
+  var fast_log = List<Text>(), slow_log = List<Text>()
+  fast.run(60, line => fast_log.push(line))
   for tick in start.now + 1..=start.now + 60 {
-    slow.deliver_until(tick)
+    slow.deliver_until(tick, line => slow_log.push(line))
     slow.now = tick
     if tick % 10 != 0 { continue }
     for envelope in slow.unanswered() { slow.send(envelope) }
   }
 
-  expect fast.take_log() == slow.take_log()
+  slow.print_log(line => slow_log.push(line))
+  expect fast_log == slow_log
   expect fast.members == slow.members and fast.now == slow.now
   expect fast.network.sent == slow.network.sent
 }

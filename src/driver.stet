@@ -36,10 +36,10 @@ pub fn execute<E>(edit cluster: Cluster, command: Command, print: fn(Str) fails 
     :heal_all => cluster.network.heal_all()
     :weather(weather) => cluster.network.weather = weather
     :aim(kind, fault) => cluster.network.aim(kind, fault)
-    :run(ticks) => cluster.run(ticks)
-    :settle => cluster.settle()
+    :run(ticks) => cluster.run(ticks, print)
+    :settle => cluster.settle(print)
     :report => {}  // It changes nothing.
   }
 
-  for entry in cluster.take_log() { print(entry) }
+  cluster.print_log(print)
 }

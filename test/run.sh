@@ -32,8 +32,10 @@ expect_text err 'no such file or folder'
 # A long run prints as it goes, so it ends when its reader does.
 printf 'node a 1\nnode b 1\ntask ann on a\ncreate x 5 by ann\nrun 4294967295\n' > in
 { timeout 5 "$PROGRAM" --show messages in 2> err || echo "exit code $?" > code; } | head -n 20 > out
-expect_text code 'exit code 3'
+expect_text code 'exit code 141'
 expect_text out 'a -> b: need_room'
+
+expect_exit 3 sh -c 'echo report | "$PROGRAM" > /dev/full'
 expect_text err 'the output is incomplete'
 
 expect_exit 0 "$PROGRAM" --help
