@@ -5,7 +5,7 @@ const at_c = Address { node: "c", version: 1 }
 
 // Node b, whose task ann holds x#1.
 fn holding() -> Borrower {
-  var borrower = Borrower("b"), out = Outbox {}
+  var borrower = Borrower("b"), out = Outbox()
   borrower.start_task("ann")
   borrower.on_grant("a", x1, "ann", at_a, edit out)
   borrower
@@ -13,7 +13,7 @@ fn holding() -> Borrower {
 
 // Each request that it would send again, as its node, first position and steps.
 fn Borrower.unanswered(self) -> List<(Text, Int, List<Step>)> {
-  var out = Outbox {}
+  var out = Outbox()
   @retry(edit out)
   out.messages.map(((to, message)) => {
     :request(request) = message else panic("a borrower only retries requests")
@@ -22,7 +22,7 @@ fn Borrower.unanswered(self) -> List<(Text, Int, List<Step>)> {
 }
 
 test "steps are sent again until they're confirmed" {
-  var borrower = holding(), out = Outbox {}
+  var borrower = holding(), out = Outbox()
   bo = Task { name: "bo", node: "c" }
   borrower.lend("ann", "x", bo, edit out)
   borrower.drop("ann", "x", edit out)
@@ -35,7 +35,7 @@ test "steps are sent again until they're confirmed" {
 }
 
 test "a late copy of a grant doesn't bring a dropped reference back" {
-  var borrower = holding(), out = Outbox {}
+  var borrower = holding(), out = Outbox()
   borrower.drop("ann", "x", edit out)
   borrower.on_closed(x1, at_a)
   borrower.on_grant("a", x1, "ann", at_a, edit out)
@@ -44,7 +44,7 @@ test "a late copy of a grant doesn't bring a dropped reference back" {
 }
 
 test "a task that ends releases each of its references, and takes no more" {
-  var borrower = holding(), out = Outbox {}
+  var borrower = holding(), out = Outbox()
   borrower.on_grant("a", x2, "ann", at_a, edit out)
   borrower.end_task("ann", edit out)
   expect borrower.unanswered() == [("a", 0, [:release]), ("a", 0, [:release])]
@@ -53,7 +53,7 @@ test "a task that ends releases each of its references, and takes no more" {
 }
 
 test "a task reads only between the home's confirmation and its own end of use" {
-  var borrower = holding(), out = Outbox {}
+  var borrower = holding(), out = Outbox()
   expect borrower.end_use("ann", "x", edit out) fails :not_using("ann", "x")
   borrower.begin_use("ann", "x", edit out)
   expect borrower.begin_use("ann", "x", edit out) fails :already_using("ann", "x")
@@ -65,7 +65,7 @@ test "a task reads only between the home's confirmation and its own end of use" 
 }
 
 test "only the newest address counts" {
-  var borrower = holding(), out = Outbox {}
+  var borrower = holding(), out = Outbox()
   borrower.drop("ann", "x", edit out)
   borrower.on_grant("c", x1, "ann", at_c, edit out)
   borrower.on_grant("a", x1, "ann", at_a, edit out)
@@ -74,7 +74,7 @@ test "only the newest address counts" {
 }
 
 test "a release to an expelled home is forgotten, unless a loan comes before it" {
-  var borrower = holding(), out = Outbox {}
+  var borrower = holding(), out = Outbox()
   bo = Task { name: "bo", node: "c" }
   borrower.on_grant("a", x2, "ann", at_a, edit out)
   borrower.lend("ann", "x", bo, edit out)

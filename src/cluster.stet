@@ -50,7 +50,7 @@ fn Cluster.check_up(self, name: Str) {
 
 pub fn Cluster.act(edit self, task: Task, action: Action) {
   @check_up(task.node)
-  var out = Outbox {}
+  var out = Outbox()
   edit node = @members[task.node].node
   match action {
     :start => node.borrower.start_task(task.name)
@@ -80,7 +80,7 @@ pub fn Cluster.home_of(self, name: Str) -> NodeName? {
 pub fn Cluster.move(edit self, name: Str, to: Str) {
   home = @home_of(name) else fail Refusal.nowhere(name)
   @check_up(home)
-  var out = Outbox {}
+  var out = Outbox()
   @members[home].node.store.move(name, to, edit out)
   @dispatch(home, out)
 }
@@ -93,7 +93,7 @@ pub fn Cluster.crash(edit self, name: Str) {
 pub fn Cluster.restart(edit self, name: Str) {
   edit member = @members[name]
   if member.status is :expelled { fail Refusal.expelled(name) }
-  var out = Outbox {}
+  var out = Outbox()
   member.status = :up
   member.node.restart(edit out)
   @dispatch(name, out)
@@ -112,7 +112,7 @@ fn news(expelled: Str, to: Str) -> Envelope {
   Envelope { from: operator, to, message: :expelled(expelled) }
 }
 
-fn Cluster.dispatch(edit self, from: Str, take out: Outbox) {
+fn Cluster.dispatch(edit self, from: Str, out: Outbox) {
   for event in out.events {
     if event is :created(name, _, _) { @is_freed[name] = false }
     if event is :freed(name, _) { @is_freed[name] = true }
@@ -123,9 +123,9 @@ fn Cluster.dispatch(edit self, from: Str, take out: Outbox) {
   for envelope in @envelopes(from, out) { @send(envelope) }
 }
 
-fn Cluster.envelopes(self, from: Str, take out: Outbox) -> List<Envelope> {
+fn Cluster.envelopes(self, from: Str, out: Outbox) -> List<Envelope> {
   var envelopes = List<Envelope>()
-  for (to, message) in take out.messages { envelopes.push(Envelope { from, to, message }) }
+  for (to, message) in out.messages { envelopes.push(Envelope { from, to, message }) }
   for message in out.broadcasts {
     for to, _ in @members {
       is_peer = to != from and not @members[from].node.store.expelled.has(to)
@@ -146,7 +146,7 @@ fn Cluster.send(edit self, envelope: Envelope) {
 }
 
 fn Cluster.hand_to_node(edit self, envelope: Envelope) {
-  var out = Outbox {}
+  var out = Outbox()
   @members[envelope.to].node.receive(envelope.from, envelope.message, edit out)
   @dispatch(envelope.to, out)
 }
@@ -181,7 +181,7 @@ fn Cluster.unanswered(edit self) -> List<Envelope> {
       if not member.node.store.expelled.has(other) { envelopes.push(news(other, name)) }
     }
 
-    var out = Outbox {}
+    var out = Outbox()
     member.node.retry(edit out)
     envelopes.append(@envelopes(name, out))
   }

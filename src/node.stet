@@ -182,7 +182,7 @@ pub fn Node.retry(edit self, edit out: Outbox) {
   @borrower.forget_releases_to(@store.expelled)
   @borrower.retry(edit out)
   @store.retry(edit out)
-  out.messages.retain(((to, _)) => not @store.expelled.has(to))
+  out.drop_messages_to(@store.expelled)
 }
 
 // Only the tasks die in a crash. Their references stay listed until the node is back to say so.

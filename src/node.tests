@@ -129,7 +129,7 @@ fn World.start_task(edit self, node: Str) {
 }
 
 fn World.end_task(edit self, task: Task) {
-  var out = Outbox {}
+  var out = Outbox()
   @nodes[task.node].borrower.end_task(task.name, edit out)
   @live.retain(other => other != task)
   @holds.retain(hold => hold.task != task)
@@ -142,7 +142,7 @@ fn World.forget_tasks_on(edit self, node: Str) {
 }
 
 fn World.restart(edit self, node: Str) {
-  var out = Outbox {}
+  var out = Outbox()
   @nodes[node].restart(edit out)
   @forget_tasks_on(node)
   @observe(node, out)
@@ -160,7 +160,7 @@ fn World.expel(edit self, node: Str) {
 }
 
 fn World.create(edit self, task: Task) {
-  var out = Outbox {}
+  var out = Outbox()
   name = "r{@created.size}"
   @nodes[task.node].create(task.name, name, u32(@rng.between(1, 8)), edit out)
   @created.push(name)
@@ -170,7 +170,7 @@ fn World.create(edit self, task: Task) {
 
 // Has a task do something with a result that it holds.
 fn World.act(edit self, hold: Hold) {
-  var out = Outbox {}
+  var out = Outbox()
   edit borrower = @nodes[hold.task.node].borrower
   match @rng.below(7) {
     0..=2 => {
@@ -193,7 +193,7 @@ fn World.act(edit self, hold: Hold) {
 }
 
 fn World.deliver(edit self, position: Int) {
-  var out = Outbox {}
+  var out = Outbox()
   envelope = @sent[position]
   if @is_fenced and @expelled.has(envelope.from) { return }
   edit node = @nodes.get(envelope.to) else return
@@ -204,7 +204,7 @@ fn World.deliver(edit self, position: Int) {
 }
 
 fn World.move(edit self, node: Str) {
-  var out = Outbox {}
+  var out = Outbox()
   name = @rng.choice(@nodes[node].store.results.keys()) else return
   to = node_names[@rng.below(node_names.size)]
   @nodes[node].store.move(name, to, edit out) catch _ { return }
@@ -212,7 +212,7 @@ fn World.move(edit self, node: Str) {
 }
 
 fn World.retry(edit self, node: Str) {
-  var out = Outbox {}
+  var out = Outbox()
   @nodes[node].retry(edit out)
   for other in @expelled {
     if not @nodes[node].store.expelled.has(other) { out.send(node, :expelled(other)) }

@@ -76,12 +76,25 @@ pub type Refusal =
   | already_there(ResultName, NodeName)
 
 // All that a node did in one turn. The rules do no input or output of their own.
-pub data Outbox {
-  messages: List<(NodeName, Message)> = [],
-  broadcasts: List<Message> = [],
-  events: List<Event> = [],
+pub type Outbox {
+  pub readonly messages: List<(NodeName, Message)> = [],
+  pub readonly broadcasts: List<Message> = [],
+  pub readonly events: List<Event> = [],
 }
+  // The claims on what a node says are about `send`, so there mustn't be a way around it.
+  claim every message in @broadcasts { message is :need_room }
+  claim every pub method except [send] {
+    every sent in @messages { (old @messages).has(sent) }
+  }
+
+pub fn Outbox.new() -> Outbox { Outbox {} }
 
 pub fn Outbox.send(edit self, to: Str, take message: Message) { @messages.push((to, message)) }
+
+pub fn Outbox.ask_for_room(edit self) { @broadcasts.push(:need_room) }
+
+pub fn Outbox.drop_messages_to(edit self, nodes: Set<NodeName>) {
+  @messages.retain(((to, _)) => not nodes.has(to))
+}
 
 pub fn Outbox.log(edit self, take event: Event) { @events.push(event) }

@@ -95,7 +95,7 @@ pub fn Store.create(edit self, name: Str, size: Megabytes, creator: Str, edit ou
   out.log(:created(name, size, creator))
   if @used - size <= @capacity < @used {
     out.log(:overfull(@used - @capacity))
-    out.broadcasts.push(:need_room)
+    out.ask_for_room()
   }
 }
 
@@ -567,7 +567,7 @@ fn Store.send_unanswered(self, name: Str, edit out: Outbox) {
 pub fn Store.retry(edit self, edit out: Outbox) {
   claim identical(@results, old @results)
 
-  if @used > @capacity { out.broadcasts.push(:need_room) }
+  if @used > @capacity { out.ask_for_room() }
   for name in @waiting.keys() {
     sent_before = out.messages.size
     @send_unanswered(name, edit out)
