@@ -55,6 +55,11 @@ pub type Borrower {
     @keeps_steps(old self)
   }
 
+  // Only a grant changes where a reference's requests go.
+  claim every pub method except [on_grant] {
+    every reference, was in old @handles { (@address_of(reference) else was.home) == was.home }
+  }
+
   // Only a task itself ends its hold.
   claim every pub method except [drop, end_task] { @keeps_holds(old self) }
 
@@ -200,7 +205,7 @@ fn Borrower.send_steps(self, reference: Reference, start: Int, edit out: Outbox)
 
 // Every message goes through here, so that each has to be proved true of this node.
 fn Borrower.send(self, to: Str, take message: Message, edit out: Outbox) {
-  proved require @may_say(message)
+  proved require @may_say(to, message)
 
   out.send(to, message)
 }

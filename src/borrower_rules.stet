@@ -101,6 +101,10 @@ pub spec fn Borrower.keeps_steps(self, before: Borrower) -> Bool {
   }
 }
 
+pub spec fn Borrower.address_of(self, reference: Reference) -> Address? {
+  @handles.get(reference)?.home
+}
+
 spec fn Borrower.keeps_handles_but(self, before: Borrower, reference: Reference) -> Bool {
   every other: Reference {
     other == reference or @handles.get(other) == before.handles.get(other)
@@ -150,10 +154,13 @@ spec fn Borrower.has_sent_all(self, reference: Reference, handle: Handle, out: O
   out.messages.has((handle.home.node, :request(request)))
 }
 
-spec fn Borrower.may_say(self, message: Message) -> Bool {
+spec fn Borrower.may_say(self, to: Text, message: Message) -> Bool {
   match message {
     :request(request) => not (request.steps.has(:release) and @is_held(request.reference))
       and @handles.get(request.reference) is some(handle)
+      and to == handle.home.node
+      and request.asked == handle.home
+      and request.origin == @node
       and every offset, step in request.steps { handle.step_at(request.first + offset) == step }
     :declined(reference) => not @is_held(reference) and not @handles.has(reference)
     :accepted(reference, version) =>
@@ -175,7 +182,9 @@ pub spec fn Borrower.has_answered_grant(
 ) -> Bool {
   is_known = before.handles.has(reference)
   if is_known or before.would_take(task, reference) {
+    known = before.address_of(reference) else home
     (is_known or @holds(task, reference))
+      and @address_of(reference) == (if home.version > known.version { home } else { known })
       and out.messages.last() == (from, :accepted(reference, home.version))
   } else {
     out.messages.last() == (from, :declined(reference))
