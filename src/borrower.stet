@@ -214,9 +214,7 @@ fn Borrower.send(self, to: Str, take message: Message, edit out: Outbox) {
 // will send a grant, and declining that does as well. But a pending loan has to wait for that
 // grant.
 pub fn Borrower.forget_releases_to(edit self, expelled: Set<NodeName>) {
-  claim every reference, handle in old @handles {
-    @handles.get(reference) == if handle.is_pointless(expelled) { none } else { handle }
-  }
+  claim @forgets_just_pointless(old self, expelled)
 
   references = @unconfirmed.keys()
   for at, reference in references {
@@ -283,10 +281,7 @@ pub fn Borrower.on_grant(
 }
 
 pub fn Borrower.on_confirmed(edit self, reference: Reference, steps_taken: Int) {
-  claim @keeps_handles_but(old self, reference)
-  claim if (old @handles).get(reference) is some(was) {
-    @handles.get(reference) is some(now) and now.confirms(was, steps_taken)
-  }
+  claim @has_taken_confirmation(old self, reference, steps_taken)
 
   edit handle = @handles.get(reference) else return
   if steps_taken <= handle.confirmed { return }
@@ -296,10 +291,7 @@ pub fn Borrower.on_confirmed(edit self, reference: Reference, steps_taken: Int) 
 }
 
 pub fn Borrower.on_closed(edit self, reference: Reference, asked: Address) {
-  claim @keeps_handles_but(old self, reference)
-  claim if (old @handles).get(reference) is some(was) {
-    @handles.get(reference) == if asked == was.home { none } else { was }
-  }
+  claim @has_closed(old self, reference, asked)
 
   handle = @handles.get(reference) else return
 

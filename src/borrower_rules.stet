@@ -128,6 +128,41 @@ spec fn Handle.confirms(self, was: Handle, steps_taken: Int) -> Bool {
     and @pending == was.pending[@confirmed - was.confirmed..]
 }
 
+pub spec fn Borrower.has_taken_confirmation(
+  self,
+  before: Borrower,
+  reference: Reference,
+  steps_taken: Int,
+) -> Bool {
+  @keeps_handles_but(before, reference)
+    and if before.handles.get(reference) is some(was) {
+      @handles.get(reference) is some(now) and now.confirms(was, steps_taken)
+    }
+}
+
+// An answer from an earlier address counts for nothing.
+pub spec fn Borrower.has_closed(
+  self,
+  before: Borrower,
+  reference: Reference,
+  asked: Address,
+) -> Bool {
+  @keeps_handles_but(before, reference)
+    and if before.handles.get(reference) is some(was) {
+      @handles.get(reference) == if asked == was.home { none } else { was }
+    }
+}
+
+pub spec fn Borrower.forgets_just_pointless(
+  self,
+  before: Borrower,
+  expelled: Set<NodeName>,
+) -> Bool {
+  every reference, handle in before.handles {
+    @handles.get(reference) == if handle.is_pointless(expelled) { none } else { handle }
+  }
+}
+
 // It has a release for an expelled home, and no loan.
 spec fn Handle.is_pointless(self, expelled: Set<NodeName>) -> Bool {
   expelled.has(@home.node)

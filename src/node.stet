@@ -118,8 +118,13 @@ pub fn Node.receive(edit self, from: Str, message: Message, edit out: Outbox) {
   // No message takes a reference from a task, or brings back one that it has dropped.
   claim @borrower.keeps_holds(old @borrower) and @borrower.brings_nothing_back(old @borrower)
 
-  // Only a home's answer ends the wait for a step.
-  claim message is :confirmed(_, _) | :closed(_, _) or @borrower.keeps_steps(old @borrower)
+  // Only a home's answer to that very step ends the wait for it.
+  claim match message {
+    :confirmed(reference, steps_taken) if is_heard =>
+      @borrower.has_taken_confirmation(old @borrower, reference, steps_taken)
+    :closed(reference, asked) if is_heard => @borrower.has_closed(old @borrower, reference, asked)
+    else => @borrower.keeps_steps(old @borrower)
+  }
 
   // A loan reaches its task, and is never declined while that task holds it or is owed it.
   claim if is_heard and message is :grant(reference, task, home) {
@@ -178,6 +183,7 @@ pub fn Node.retry(edit self, edit out: Outbox) {
     and identical(@store.forwardings, old @store.forwardings)
     and identical(@store.expelled, old @store.expelled)
   claim @borrower.keeps_holds(old @borrower)
+  claim @borrower.forgets_just_pointless(old @borrower, @store.expelled)
 
   @borrower.forget_releases_to(@store.expelled)
   @borrower.retry(edit out)
@@ -189,6 +195,7 @@ pub fn Node.retry(edit self, edit out: Outbox) {
 pub fn Node.restart(edit self, edit out: Outbox) {
   claim identical(@store, old @store)
   claim @borrower.tasks.is_empty() and @borrower.releases_what_went(old @borrower)
+  claim @borrower.keeps_steps(old @borrower)
 
   running = @borrower.tasks.keys()
   for at, task in running {
