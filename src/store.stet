@@ -57,6 +57,12 @@ pub type Store {
     every name, kept in old @results { kept.stage is :settled or @keeps_frozen(name, kept) }
   }
 
+  // An old message can't pass for a new one. No move's number is used twice, no decision on a move
+  // is forgotten, and an address keeps its version.
+  claim every pub method { @numbers_new_moves(old self) }
+  claim every pub method { @remembers_moves(old self) }
+  claim every pub method { @keeps_versions(old self) }
+
   // A reference that has gone doesn't come back, and nor does a result.
   claim every pub method { @reuses_no_number(old self) }
   claim every pub method except [create, on_transfer] { @adds_no_result(old self) }

@@ -167,6 +167,16 @@ spec fn Store.has_decided(self, move: Move) -> Bool {
   seen.has(move.number)
 }
 
+spec fn Store.remembers_moves(self, before: Store) -> Bool {
+  every move: Move { @has_decided(move) or not before.has_decided(move) }
+}
+
+spec fn Store.keeps_versions(self, before: Store) -> Bool {
+  every name, kept in @results {
+    if before.results.get(name) is some(was) { kept.version == was.version }
+  }
+}
+
 // A new transfer that fits is kept just as it was sent. Any other adds and changes no result.
 pub spec fn Store.has_taken_in(self, before: Store, from: Text, transfer: Transfer) -> Bool {
   move = Move { peer: from, number: transfer.number }
