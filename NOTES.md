@@ -6,7 +6,9 @@ SPEC.md is a short brief. These are the answers that the program gives, and the 
 - **What does a restart lose?** Only the node's tasks. Its results and its bookkeeping count as saved before any message leaves.
 - **What happens to the results on an expelled node?** They're lost, and the report says so, though their holders aren't told. There are no spare copies, except that a result in mid-move survives if the other node has it too.
 - **Who expels a node?** Only the script. The node stops for good at once, its messages in flight are dropped, and the others hear of it over the faulty network.
-- **When is a result "in use"?** From when its home grants a task's `use` until the home hears that the task has stopped. Just holding a reference doesn't keep a result from moving.
+- **Should a loan outlive its lender's expulsion?** It's only sure to once the home has recorded it. Before that it goes with the lender's reference, so the result may be freed though the borrowing task is alive, and even while a former home is still passing the loan on. To keep it, the lender would have to wait for the home before a loan counted as made.
+- **Should a full node spill more while a move is stuck?** It counts a leaving result as gone. So if the other node falls silent, it stays over its limit, even when a third has room. Otherwise it would need a timeout, and might move more than it has to.
+- **When is a result "in use"?** From when its home grants a task's `use` until the home hears that the task has stopped. Just holding a reference doesn't keep a result from moving, and nor does a `use` that the home hasn't heard yet.
 - **What does a full node do with a new result?** It keeps it, goes over its limit, and moves idle results to nodes with room.
 
 ## Rules that must always hold
@@ -26,6 +28,7 @@ SPEC.md is a short brief. These are the answers that the program gives, and the 
 - A moving result can't be lent, pinned or freed until the move ends, and those requests wait. Its home takes those of its own tasks as the move ends, and the others at their next retry. A `move` to a silent node holds it up until that node answers or is expelled.
 - A full node only moves results to a node that has just offered room. It picks the largest that fit, and finishes with the smallest that's enough.
 - A node keeps a small record of a reference whose loan was last sent to a home that's been expelled, since the result may turn up elsewhere. It holds no result, and isn't reported.
+- A lost result is "still wanted by" the tasks that hold it on nodes that are up. That leaves out loans in transit. Its holders can still `lend` and `use` it without a refusal, to no effect.
 - `restart` also works on a node that's up, and ends its tasks.
 - A cut link or a dead node stops a message when it arrives. The report's count of lost messages leaves those out, and counts only `lose` and `faults`. No cut stops the news of an expulsion.
 - What a node sent before it crashed still arrives. So the report doesn't say that it keeps a claim or a pin while its release, decline or `done` is in flight. A `done` only counts if its home can still take it.

@@ -66,6 +66,7 @@ The numbers are those of the rules in NOTES.md. The claims are on `Node.receive`
 - A task loses a reference only by dropping it or ending, and then the release is queued. The node never queues the release of a reference that one of its tasks holds.
 - It never declines a grant whose task holds that reference, or is running and has never had it. No grant gives a task back what it has dropped, or gives anything to one that has ended.
 - Each `lend`, `use` and `done` is queued in order, and is only ever sent with its own position. A step stays queued until it's answered. The exception is a dropped reference with no loan waiting, whose home has been expelled.
+- It sends a reference's steps to the newest address that it has been granted, and only a grant changes that address.
 
 **A result's home (1, 2, 3)**
 - A result stays on the node with each of its references listed, unless a release or a decline names that very reference, its holder's node has been announced as expelled, or the result is handed to a new home that says it's ready.
@@ -81,6 +82,7 @@ The numbers are those of the rules in NOTES.md. The claims are on `Node.receive`
 - A moving result's ledger is frozen at both ends, until the other node answers that very move or is expelled.
 - A transfer carries the whole ledger. The new home stores it just as it was sent if it's new and fits, and says `ready` only while it has it. When the move ends, every entry is kept but those of expelled nodes.
 - The old home says `commit` only once it has no copy waiting on that move.
+- A new move's number is above all that the node gave that peer in earlier turns. A node never forgets that it has decided on a move, so a late copy of a transfer stores nothing.
 - No message takes a node over its memory limit, or further over it.
 
 **Forwarding (6)**
@@ -94,12 +96,13 @@ The numbers are those of the rules in NOTES.md. The claims are on `Node.receive`
 ### Where the proofs stop
 - **That the nodes together keep the seven rules is only tested.** A message is proved true of its sender as it's sent, and the proofs don't say that it's still true when it arrives. Nor do they say that a task starts reading only once its home has the pin, or that retries get everything through in the end.
 - They take it that no name is used for a second task or result. The script reader refuses that, which is only tested.
-- They cover what a node sends by `Outbox.send`, which is everything but its `need_room` broadcast. They don't cover its log, the simulator or the report.
+- They cover all that a node sends, except for when it broadcasts `need_room`. They don't cover its log, the simulator or the report.
+- It's the simulator that drops an expelled node's messages in flight. Without that, a late `ready` could make an old home delete the last copy.
 
 ### Tested
 - src/node.tests checks the rules after every turn, and rule 7 once messages get through, against an adversary that loses, reorders and replays messages, and restarts and expels nodes.
 - src/rehearsal.tests draws scripts with every kind of fault, and runs them on the simulator. After each command, src/report.tests compares the report with what the script, the log and the nodes' records show, and checks that a holder who's said to keep a result still does after more time. After `settle`, whatever still waits has to have something in its way.
-- On those scripts, src/cluster.tests checks that more time after `settle` changes no node, and that `run` matches going a tick at a time.
+- On those scripts, src/cluster.tests checks that more time after `settle` changes no node, that `run` matches going a tick at a time, and that only a move makes a task wait for its own node. src/driver.tests checks that the log is printed as the run goes.
 - Reading scripts, the network and the choice of results to spill have tests of their own. test/ runs the built program, with up to 40,000 results.
 
 ### Checked at run time

@@ -57,8 +57,8 @@ pub type Store {
     every name, kept in old @results { kept.stage is :settled or @keeps_frozen(name, kept) }
   }
 
-  // An old message can't pass for a new one. No move's number is used twice, no decision on a move
-  // is forgotten, and an address keeps its version.
+  // An old message can't pass for a new one. The numbers of moves only go up, no decision on a
+  // move is forgotten, and an address keeps its version.
   claim every pub method { @numbers_new_moves(old self) }
   claim every pub method { @remembers_moves(old self) }
   claim every pub method { @keeps_versions(old self) }
