@@ -1,15 +1,7 @@
 # Notes
 
 ## Open questions
-SPEC.md is a short brief. These are the answers that the program gives, and the owner may want others.
-
-- **What does a restart lose?** Only the node's tasks. Its results and its bookkeeping count as saved before any message leaves.
-- **What happens to the results on an expelled node?** They're lost, and the report says so, though their holders aren't told. There are no spare copies, except that a result in mid-move survives if the other node has it too.
-- **Who expels a node?** Only the script. The node stops for good at once, its messages in flight are dropped, and the others hear of it over the faulty network.
-- **Should a loan outlive its lender's expulsion?** It's only sure to once the home has recorded it. Before that it goes with the lender's reference, so the result may be freed though the borrowing task is alive, and even while a former home is still passing the loan on. To keep it, the lender would have to wait for the home before a loan counted as made.
-- **Should a full node spill more while a move is stuck?** It counts a leaving result as gone. So if the other node falls silent, it stays over its limit, even when a third has room. Otherwise it would need a timeout, and might move more than it has to.
-- **When is a result "in use"?** From when its home grants a task's `use` until the home hears that the task has stopped. Just holding a reference doesn't keep a result from moving, and nor does a `use` that the home hasn't heard yet.
-- **What does a full node do with a new result?** It keeps it, goes over its limit, and moves idle results to nodes with room.
+None.
 
 ## Rules that must always hold
 1. A result is never freed while a live task or an undelivered message can still use it.
@@ -21,6 +13,16 @@ SPEC.md is a short brief. These are the answers that the program gives, and the 
 7. Once messages get through, nothing unneeded is left: no result without a holder, and no forwarding entry.
 
 ## Other rules
+### Decided by the owner
+- A restart loses only the node's tasks. Its results and its bookkeeping count as saved before any message leaves.
+- The results on an expelled node are lost, and the report says so, though their holders aren't told. There are no spare copies, except that a result in mid-move survives if the other node has it too.
+- Only the script expels a node. The node stops for good at once, its messages in flight are dropped, and the others hear of it over the faulty network.
+- A loan needn't outlive its lender's expulsion until the home has recorded it. Before that it goes with the lender's reference, so the result may be freed though the borrowing task is alive, and even while a former home is still passing the loan on.
+- A full node needn't spill more while a move is stuck. It counts a leaving result as gone, so if the other node falls silent, it stays over its limit, even when a third has room.
+- A result is "in use" from when its home grants a task's `use` until the home hears that the task has stopped. Just holding a reference doesn't keep a result from moving, and nor does a `use` that the home hasn't heard yet.
+- A full node keeps a new result, goes over its limit, and moves idle results to nodes with room.
+
+### The rest
 - A name is never reused for another node, task or result. Names have ASCII letters, digits, `_`, `-` and `.`.
 - Sizes and tick counts run from 1 to 4,294,967,295, and percentages from 0 to 99.
 - A task that's lent a result twice has two references, and has to drop both. Dropping the last one ends its use.
