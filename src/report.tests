@@ -18,16 +18,13 @@ const opening = """
 
   """
 
-fn report_after(commands: Str) -> List<Text> {
+fn printed_by(commands: Str) -> List<Text> {
   var printed = List<Text>()
-  driver.run(
-    script.parse(opening + commands.replace("; ", "\n")),
-    0,
-    :reports,
-    line => printed.push(line),
-  )
+  driver.run(script.parse(commands.replace("; ", "\n")), 0, :reports, line => printed.push(line))
   printed
 }
+
+fn report_after(commands: Str) -> List<Text> { printed_by(opening + commands) }
 
 // The lines about results, without those about the time, the nodes and the network.
 fn why(commands: Str) -> Text {
@@ -145,6 +142,72 @@ test "a whole report" {
       "Node d: expelled",
       "Freed: z",
       "Messages: 14 sent, 0 lost, 0 repeated, 5 in flight",
+    ]
+}
+
+// All that's printed by a script that starts with ann on a, bo on b and cy on c.
+fn reports_of(commands: Str) -> List<Text> {
+  cast = "node a 100; node b 100; node c 100; task ann on a; task bo on b; task cy on c"
+  printed_by("{cast}; {commands}")
+}
+
+const only_bo_holds_x = "create x 40 by ann; lend x from ann to bo; drop x by ann; settle"
+
+test "a silent lender's line names the loans that an expulsion would cancel" {
+  expect why("cut a b; lend x from bo to cy; settle; crash b")
+    == "x#2: bo on b is silent, and keeps its claim until b restarts or is expelled; a hasn't recorded its loan to cy"
+  expect reports_of("""
+    task di on c; {only_bo_holds_x}; use x by bo; settle
+    cut a b; lend x from bo to di; lend x from bo to cy; settle; crash b; heal; report
+    restart b; settle
+    """)
+    == [
+      "Report at tick 11",
+      "Node a: up, 40 of 100 MB",
+      "  x (40 MB) is held:",
+      "    x#2: bo on b is silent, and keeps its claim and its pin until b restarts or is expelled; a hasn't recorded its loans to di, cy",
+      "Node b: down, 0 of 100 MB",
+      "Node c: up, 0 of 100 MB",
+      "Messages: 7 sent, 0 lost, 0 repeated, 0 in flight",
+      "Report at tick 23",
+      "Node a: up, 40 of 100 MB",
+      "  x (40 MB) is held:",
+      "    x#3: di on c holds it",
+      "    x#4: cy on c holds it",
+      "Node b: up, 0 of 100 MB",
+      "Node c: up, 0 of 100 MB",
+      "Messages: 15 sent, 0 lost, 0 repeated, 0 in flight",
+    ]
+}
+
+test "an expelled lender's line names its loans, and the node that it's listed under" {
+  expect why("lend x from bo to cy; expel b")
+    == "x#2: bo on b is gone, since b was expelled, but a hasn't written it off yet; a hasn't recorded its loan to cy"
+  expect why("cut a b; cut b c; move x to c; settle; lend x from bo to cy; expel b")
+    .ends_with("but c hasn't written it off yet; c hasn't recorded its loan to cy")
+}
+
+test "a recorded loan outlives its lender, who needn't have heard so" {
+  expect reports_of("""
+    {only_bo_holds_x}; lose confirmed; lend x from bo to cy; run 1; crash b; report
+    expel b; settle
+    """)
+    == [
+      "Report at tick 3",
+      "Node a: up, 40 of 100 MB",
+      "  x (40 MB) is held:",
+      "    x#2: bo on b is silent, and keeps its claim until b restarts or is expelled",
+      "    x#3: cy on c has been lent it, and the reference is in transit",
+      "Node b: down, 0 of 100 MB",
+      "Node c: up, 0 of 100 MB",
+      "Messages: 5 sent, 1 lost, 0 repeated, 1 in flight",
+      "Report at tick 5",
+      "Node a: up, 40 of 100 MB",
+      "  x (40 MB) is held:",
+      "    x#3: cy on c holds it",
+      "Node b: expelled",
+      "Node c: up, 0 of 100 MB",
+      "Messages: 8 sent, 1 lost, 0 repeated, 0 in flight",
     ]
 }
 
