@@ -257,8 +257,19 @@ fn Rehearsal.true_reasons(self, home: Str, reference: Reference) -> List<Text> {
   last_use = steps.find_last_where(step => step is :begin_use | :end_use)
   is_pinned =
     steps[..entry.steps_taken].last_where(step => step is :begin_use | :end_use) == :begin_use
+
+  // Whatever has become of the holder, its line names each loan that the home doesn't know of.
+  loans =
+    steps[entry.steps_taken..].filter_map(step => if step is :lend(to) { to.name } else { none })
+  warning = match loans {
+    [] => ""
+    [only] => "; {home} hasn't recorded its loan to {only}"
+    else => "; {home} hasn't recorded its loans to {loans.join(", ")}"
+  }
+
   if @statuses[task.node] is :expelled {
-    return ["{who} is gone, since {task.node} was expelled, but {home} hasn't written it off yet"]
+    gone = "{who} is gone, since {task.node} was expelled"
+    return ["{gone}, but {home} hasn't written it off yet{warning}"]
   }
 
   // What a crashed node has in flight may end its claim or its pin. Another test looks at whether
@@ -270,9 +281,10 @@ fn Rehearsal.true_reasons(self, home: Str, reference: Reference) -> List<Text> {
   pin = if is_pinned { " and its pin" } else { "" }
   var silences = List<Text>()
   if is_down {
-    silences.push("{who} is silent, and keeps its claim{pin} {until}")
+    silences.push("{who} is silent, and keeps its claim{pin} {until}{warning}")
     if not is_quiet and steps[entry.steps_taken..].has(:end_use) {
-      silences.push("{who} is silent, and keeps its claim {until}, but its `done` is in flight")
+      done = "but its `done` is in flight"
+      silences.push("{who} is silent, and keeps its claim {until}, {done}{warning}")
     }
 
     if is_quiet or not has_let_go { return silences }
@@ -300,8 +312,6 @@ fn Rehearsal.true_reasons(self, home: Str, reference: Reference) -> List<Text> {
     ["holds it"]
   }
 
-  loans =
-    steps[entry.steps_taken..].filter_map(step => if step is :lend(to) { to.name } else { none })
   lending = if loans.is_empty() { "" } else { ", and is lending it to {loans.join(", ")}" }
   silences + states.map(state => "{who} {state}{lending}{@obstacle(home, task.node)}")
 }
