@@ -4,6 +4,8 @@
 None.
 
 ## Rules that must always hold
+A task is *live* if it's running on a node that's up.
+
 1. A result is never freed while a live task or an undelivered message can still use it.
 2. A repeated message never cancels someone else's reference, and never brings a dropped one back.
 3. A silent borrower keeps its claim until it's expelled, however long that takes.
@@ -27,6 +29,7 @@ None.
 - Sizes and tick counts run from 1 to 4,294,967,295, and percentages from 0 to 99.
 - A task that's lent a result twice has two references, and has to drop both. Dropping the last one ends its use.
 - A loan to a task that has ended is taken back. A loan that its home hasn't recorded yet survives the lender's crash, but may not survive its expulsion.
+- A holder's "is silent" or "is gone" line ends with all of that reference's loans that the home hasn't recorded, in flight or not, in the order they were made. That includes loans to tasks that aren't live. The node that it names is the one that the line is listed under.
 - A moving result can't be lent, pinned or freed until the move ends, and those requests wait. Its home takes those of its own tasks as the move ends, and the others at their next retry. A `move` to a silent node holds it up until that node answers or is expelled.
 - A full node only moves results to a node that has just offered room. It picks the largest that fit, and finishes with the smallest that's enough.
 - A node keeps a small record of a reference whose loan was last sent to a home that's been expelled, since the result may turn up elsewhere. It holds no result, and isn't reported.

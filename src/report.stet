@@ -122,11 +122,13 @@ fn reason(
   handle = borrower.handles.get(reference)
   match member.status {
     :expelled => "{who} is gone, since {node} was expelled, but {home} hasn't written it off yet"
+      + loan_warning(handle, entry, home)
     :down if not last_words.given_up.has(reference) => {
       is_done = handle is some(known) and last_words.has_done(reference, known, entry)
       pin = if entry.is_using and not is_done { " and its pin" } else { "" }
       done = if is_done { ", but its `done` is in flight" } else { "" }
       "{who} is silent, and keeps its claim{pin} until {node} restarts or is expelled{done}"
+        + loan_warning(handle, entry, home)
     }
     :up | :down => {
       state = if handle is some(known) {
@@ -147,6 +149,19 @@ fn unrecorded(handle: Handle, entry: Entry) -> [Step] {
   handle.pending[entry.steps_taken - handle.confirmed..]
 }
 
+// The borrower of each loan that the ledger hasn't taken, in the order that they were made.
+fn unrecorded_borrowers(handle: Handle, entry: Entry) -> List<Text> {
+  unrecorded(handle, entry).filter_map(step => if step is :lend(task) { task.name } else { none })
+}
+
+// Names the loans that writing this reference off would cancel, if there are any.
+fn loan_warning(handle: read Handle?, entry: Entry, home: Str) -> Text {
+  borrowers = unrecorded_borrowers(handle else return "", entry)
+  if borrowers.is_empty() { return "" }
+  noun = if borrowers.size == 1 { "loan" } else { "loans" }
+  "; {home} hasn't recorded its {noun} to {borrowers.join(", ")}"
+}
+
 fn holder_state(handle: Handle, entry: Entry, home: Str) -> Text {
   state = if handle.is_released() {
     "has dropped it, but {home} hasn't recorded the release"
@@ -160,8 +175,7 @@ fn holder_state(handle: Handle, entry: Entry, home: Str) -> Text {
     "holds it"
   }
 
-  borrowers =
-    unrecorded(handle, entry).filter_map(step => if step is :lend(task) { task.name } else { none })
+  borrowers = unrecorded_borrowers(handle, entry)
   if borrowers.is_empty() { state } else { "{state}, and is lending it to {borrowers.join(", ")}" }
 }
 

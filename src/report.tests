@@ -78,7 +78,9 @@ test "a crashed node keeps its pin if the `done` in flight can't end it" {
   pinned = "x#2: bo on b is silent, and keeps its claim and its pin until b restarts or is expelled"
   spent = "repeat done 50; done x by bo; use x by bo; run 5; lose done"
   early = "lose lend; lend x from bo to cy"
-  expect why("use x by bo; settle; {each(spent, early)}; done x by bo; crash b") == pinned
+  expect why("use x by bo; settle; {spent}; done x by bo; crash b") == pinned
+  expect why("use x by bo; settle; {early}; done x by bo; crash b")
+    == "{pinned}; a hasn't recorded its loan to cy"
 }
 
 type Fate = arrives | lost | repeated
@@ -156,6 +158,8 @@ const only_bo_holds_x = "create x 40 by ann; lend x from ann to bo; drop x by an
 test "a silent lender's line names the loans that an expulsion would cancel" {
   expect why("cut a b; lend x from bo to cy; settle; crash b")
     == "x#2: bo on b is silent, and keeps its claim until b restarts or is expelled; a hasn't recorded its loan to cy"
+  expect why("use x by bo; settle; lend x from bo to cy; done x by bo; crash b")
+    .ends_with("is expelled, but its `done` is in flight; a hasn't recorded its loan to cy")
   expect reports_of("""
     task di on c; {only_bo_holds_x}; use x by bo; settle
     cut a b; lend x from bo to di; lend x from bo to cy; settle; crash b; heal; report
@@ -432,7 +436,8 @@ test "after `settle`, whatever still waits has something in its way" (seed: Int)
     var later = copy drawn
     later.execute(:settle)
     for _, why in reasons(later.cluster) {
-      if not is_waiting(why.text) or later.statuses[why.home] is :down { continue }
+      // The loans after a semicolon wait for a node that the line has called silent or gone.
+      if not is_waiting(why.text.cut(';').0) or later.statuses[why.home] is :down { continue }
       expect names_obstacle(why.text) or names_obstacle(why.heading)
     }
 
