@@ -215,6 +215,68 @@ test "a recorded loan outlives its lender, who needn't have heard so" {
     ]
 }
 
+test "a cancelled loan is reported" {
+  expect reports_of("{only_bo_holds_x}; lend x from bo to cy; expel b; settle") == [
+    "Report at tick 3",
+    "Node a: up, 0 of 100 MB",
+    "Node b: expelled",
+    "Node c: up, 0 of 100 MB",
+    "Freed: x",
+    "Cancelled by an expulsion: bo's loan of x to cy",
+    "Messages: 5 sent, 0 lost, 0 repeated, 0 in flight",
+  ]
+}
+
+test "a cancelled loan is reported for just as long as its borrower is live" {
+  cancelled = "Cancelled by an expulsion: bo's loan of x to cy"
+  start = "task al on a; lend x from bo to al; settle; lend x from bo to cy; expel b; settle"
+  expect why("{start}; lend x from al to cy; drop x by al; settle")
+    == "x#4: cy on c holds it | {cancelled}"
+  expect why("{start}; {each("finish cy", "crash c", "restart c", "expel c")}")
+    == "x#3: al on a holds it"
+}
+
+test "cancelled loans are sorted by result, then lender, then borrower" {
+  loans = "lend x from bo to cy; lend x from al to di; lend x from al to cy; lend w from bo to di"
+  expect why("""
+    task al on b; task di on c; task ed on a; create w 1 by ed
+    lend w from ed to bo; finish ed; lend x from bo to al; settle; {loans}; expel b; settle
+    """)
+      .split_text(" | Cancelled by an expulsion: ")
+      .list()
+    == [
+      "Freed: x, w",
+      "bo's loan of w to di",
+      "al's loan of x to cy",
+      "al's loan of x to di",
+      "bo's loan of x to cy",
+    ]
+}
+
+test "a forwarded loan is cancelled only if the news of the expulsion overtakes it" {
+  moved = "node d 100; {only_bo_holds_x}; cut b d; cut a b; move x to d; settle; heal a b"
+  expect reports_of("{moved}; lend x from bo to cy; delay lend 50; run 1; expel b; settle") == [
+    "Report at tick 64",
+    "Node a: up, 0 of 100 MB",
+    "Node b: expelled",
+    "Node c: up, 0 of 100 MB",
+    "Node d: up, 0 of 100 MB",
+    "Freed: x",
+    "Cancelled by an expulsion: bo's loan of x to cy",
+    "Messages: 15 sent, 0 lost, 0 repeated, 0 in flight",
+  ]
+  expect reports_of("{moved}; lend x from bo to cy; run 1; expel b; settle") == [
+    "Report at tick 15",
+    "Node a: up, 0 of 100 MB",
+    "Node b: expelled",
+    "Node c: up, 0 of 100 MB",
+    "Node d: up, 40 of 100 MB",
+    "  x (40 MB) is held:",
+    "    x#3: cy on c holds it",
+    "Messages: 17 sent, 0 lost, 0 repeated, 0 in flight",
+  ]
+}
+
 // The rest judges the reports of drawn scripts.
 
 // A reference's line, with the node and the result's line that it stands under.
