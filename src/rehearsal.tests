@@ -22,6 +22,10 @@ pub data Hold { task: Task, name: Text, steps: List<Step> = [] }
 
 pub fn Hold.is_dropped(self) -> Bool { @steps.has(:release) }
 
+// A `lend` that wasn't refused, and what the log says that the result's home did with it.
+pub data Lending { name: Text, lender: Text, borrower: Task, outcome: Outcome = :unrecorded }
+pub type Outcome = unrecorded | recorded(label: Text) | cancelled
+
 pub data Result { size: Int, home: Text, moving_to: Text? = none, is_freed: Bool = false }
 
 pub data Rehearsal {
@@ -33,6 +37,7 @@ pub data Rehearsal {
   tasks: List<Task> = [],
   live: List<Task> = [],
   holds: Map<Text, Hold> = Map(),  // By label, such as x#2, in the order of arrival.
+  loans: List<Lending> = [],
   results: Map<Text, Result> = Map(),
   forwardings: Map<(Text, Text), Text> = Map(),  // From a node and a result to the next home.
 }
@@ -50,6 +55,20 @@ pub fn Rehearsal.new(seed: Int, detail: Detail = :events) -> Rehearsal {
 }
 
 pub fn Rehearsal.is_cut(self, a: Str, b: Str) -> Bool { @cuts.has((a, b)) or @cuts.has((b, a)) }
+
+// `live` keeps a crashed node's tasks until it restarts, and an expelled one's for good.
+pub fn Rehearsal.is_up_and_running(self, task: Task) -> Bool {
+  @live.has(task) and @statuses[task.node] is :up
+}
+
+pub fn Rehearsal.has_arrived(self, loan: Lending) -> Bool {
+  loan.outcome is :recorded(label) and @holds.has(label)
+}
+
+// The loans that live tasks have yet to receive.
+pub fn Rehearsal.awaited_loans(self) -> List<Lending> {
+  @loans.filter(loan => @is_up_and_running(loan.borrower) and not @has_arrived(loan))
+}
 
 pub fn Rehearsal.advance(edit self) {
   command = @draw()
@@ -124,7 +143,10 @@ pub fn Rehearsal.held_by(self, task: Task, name: Str) -> List<Text> {
 // A task acts through its oldest reference, and drops its newest.
 fn Rehearsal.note_action(edit self, task: Task, action: Action) {
   (name, step) = match action {
-    :lend(name, to) => (name, Step.lend(to))
+    :lend(name, to) => {
+      @loans.push(Lending { name, lender: task.name, borrower: to })
+      (name, Step.lend(to))
+    }
     :use(name) => (name, Step.begin_use)
     :done(name) => (name, Step.end_use)
     :drop(name) => (name, Step.release)
@@ -157,6 +179,22 @@ fn Rehearsal.read_log(edit self, words: [Str]) {
     [node, "hands", label, "to", task] => {
       expect not @holds.has(label)
       @holds[label] = Hold { task: Task { name: task, node }, name: label.cut('#').0 }
+    }
+    [_, "records", "that", lender, "lends", name, "to", borrower] => {
+      // The creator's reference is the first, and each recorded loan gets the next.
+      number = 2 + @loans.count(loan => loan.name == name and loan.outcome is :recorded(_))
+      at = @loans.find_where(
+        loan => loan.name == name
+          and loan.lender == lender
+          and loan.borrower.name == borrower
+          and loan.outcome is :unrecorded
+      ) else panic("a home only records a loan that was made, and hasn't been cancelled")
+      @loans[at].outcome = :recorded("{name}#{number}")
+    }
+    [_, "writes", "off", owner, label, ..] => for edit loan in @loans {
+      // A home writes off all of a task's references to a result at once.
+      is_affected = "{loan.lender}'s" == owner and loan.name == label.cut('#').0
+      if is_affected and loan.outcome is :unrecorded { loan.outcome = :cancelled }
     }
     [_, "frees", name, ..] => @results[name].is_freed = true
     [_, "starts", "moving", name, "to", to] => @results[name].moving_to = to

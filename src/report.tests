@@ -1,6 +1,6 @@
 import ./driver
 import ./ledger { Step }
-import ./rehearsal { Rehearsal, capacity, nodes }
+import ./rehearsal { Lending, Rehearsal, capacity, nodes }
 import ./script
 
 // ann has created x on a, and bo on b holds the only reference to it.
@@ -439,6 +439,10 @@ fn Rehearsal.outline(self, node: Str) -> List<Text> {
   outline
 }
 
+fn Lending.cancelled_line(self) -> Text {
+  "Cancelled by an expulsion: {@lender}'s loan of {@name} to {@borrower.name}"
+}
+
 test "each result is reported where the log left it, or as freed or lost" (seed: Int) {
   var drawn = Rehearsal(seed)
   for _ in 0..150 {
@@ -461,8 +465,77 @@ test "each result is reported where the log left it, or as freed or lost" (seed:
       expected.push("Lost with an expelled node: {name}{wanted}")
     }
 
+    cancelled = drawn.awaited_loans().filter(loan => loan.outcome is :cancelled)
+    for loan in cancelled.sorted_by(loan => (loan.name, loan.lender, loan.borrower.name)) {
+      expected.push(loan.cancelled_line())
+    }
+
     printed = lines(drawn.cluster).filter(line => not line.starts_with("    "))
     expect printed[1..printed.size - 1] == expected
+  }
+}
+
+// The result and the borrower of each loan that a report names, in any of its wordings.
+fn named_loans(cluster: Cluster) -> List<(Text, Text)> {
+  var named = List<(Text, Text)>()
+  for reference, why in reasons(cluster) {
+    text = why.text.cut_text(" (").0
+    if text.ends_with("in transit") { named.push((reference.to, text.cut(' ').0)) }
+    for words in ["is lending it to ", "its loan to ", "its loans to "] {
+      borrowers = text.cut_text(words).1 else continue
+      for borrower in borrowers.split_text(", ") { named.push((reference.to, borrower)) }
+    }
+  }
+
+  for line in lines(cluster) {
+    if line.words().list() is ["Cancelled", .., name, "to", borrower] {
+      named.push((name, borrower))
+    }
+  }
+
+  named
+}
+
+test "each loan that a live task has yet to receive is named exactly once" (seed: Int) {
+  var drawn = Rehearsal(seed)
+  for _ in 0..150 {
+    drawn.advance()
+    live = drawn.tasks.filter(task => drawn.is_up_and_running(task)).map(task => task.name)
+    awaited = drawn.awaited_loans().filter(loan => not drawn.is_lost(loan.name))
+    expect named_loans(drawn.cluster).filter(((_, borrower)) => live.has(borrower)).sorted()
+      == awaited.map(loan => (loan.name, loan.borrower.name)).sorted()
+  }
+}
+
+// Drawn scripts seldom expel a node, so this tries it at many moments.
+test "once all else gets through, just the loans reported as cancelled haven't arrived" (
+  seed: Int,
+) {
+  var drawn = Rehearsal(seed)
+  for _ in 0..30 {
+    for _ in 0..4 { drawn.advance() }
+    var later = copy drawn
+    later.execute(:expel(nodes[drawn.rng.below(nodes.size)]))
+    later.execute(:run(u32(drawn.rng.between(1, 12))))
+    early = lines(later.cluster).filter(line => line.starts_with("Cancelled"))
+
+    later.execute(:heal_all)
+    for node in nodes {
+      if later.statuses[node] is :down { later.execute(:restart(node)) }
+    }
+
+    later.execute(:settle)
+    last = lines(later.cluster).filter(line => line.starts_with("Cancelled"))
+    missing = later.awaited_loans()
+    for line in early + last {
+      expect early.count(other => other == line)
+        <= last.count(other => other == line)
+        <= missing.count(loan => loan.cancelled_line() == line)
+    }
+
+    for loan in missing {
+      expect last.has(loan.cancelled_line()) or later.is_lost(loan.name)
+    }
   }
 }
 
