@@ -13,6 +13,8 @@ A task is *live* if it's running on a node that's up.
 5. A move loses no borrower, never leaves a result with two homes, and never overfills the node that takes it.
 6. A forwarding entry stays for as long as a borrower may still ask there.
 7. Once messages get through, nothing unneeded is left: no result without a holder, and no forwarding entry.
+8. In every report, each loan that a live task has yet to receive, of a result that isn't lost, is named exactly once: as in transit, on its lender's line, or as cancelled.
+9. A loan that's reported as cancelled never arrives.
 
 ## Other rules
 ### Decided by the owner
@@ -29,6 +31,7 @@ A task is *live* if it's running on a node that's up.
 - Sizes and tick counts run from 1 to 4,294,967,295, and percentages from 0 to 99.
 - A task that's lent a result twice has two references, and has to drop both. Dropping the last one ends its use.
 - A loan to a task that has ended is taken back. A loan that its home hasn't recorded yet survives the lender's crash, but may not survive its expulsion.
+- A loan is cancelled when the home writes off the lender's reference without having recorded that loan. From then on, each report has a line for it while its borrower is live, whether the result is freed, lost or held, and even if the borrower gets it by another loan. The same loan made twice has two lines. They come just before `Messages:`, sorted by result, then lender, then borrower.
 - A holder's "is silent" or "is gone" line ends with all of that reference's loans that the home hasn't recorded, in flight or not, in the order they were made. That includes loans to tasks that aren't live. The node that it names is the one that the line is listed under.
 - A moving result can't be lent, pinned or freed until the move ends, and those requests wait. Its home takes those of its own tasks as the move ends, and the others at their next retry. A `move` to a silent node holds it up until that node answers or is expelled.
 - A full node only moves results to a node that has just offered room. It picks the largest that fit, and finishes with the smallest that's enough.

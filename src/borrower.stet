@@ -17,6 +17,14 @@ pub fn Handle.is_released(self) -> Bool { @pending.last() is some(:release) }
 // A task may touch the data only once the home has confirmed that it won't move it.
 pub fn Handle.is_reading(self) -> Bool { @use_position is some(position) and position < @confirmed }
 
+// The steps that a ledger lacks, if it has taken this many.
+pub fn Handle.unrecorded(self, steps_taken: Int) -> [Step] { @pending[steps_taken - @confirmed..] }
+
+// The borrower of each loan among those steps, in the order that the loans were made.
+pub fn Handle.unrecorded_borrowers(self, steps_taken: Int) -> List<Task> {
+  @unrecorded(steps_taken).filter_map(step => if step is :lend(task) { task } else { none })
+}
+
 pub data RunningTask {
   // The numbers of its references to each result. It acts through the first, and drops the last.
   held: Map<Text, List<Int>> = Map(),

@@ -3,7 +3,7 @@
 import ./ledger { NodeName, Task }
 import ./network { Network, Ticks }
 import ./node { Node }
-import ./protocol { Envelope, Megabytes, Outbox, Refusal, ResultName }
+import ./protocol { Envelope, Megabytes, Outbox, Reference, Refusal, ResultName }
 import ./script { Action }
 import ./wording { event_text, message_text }
 
@@ -15,12 +15,14 @@ const operator = "(operator)"
 pub type Status = up | down | expelled
 pub data Member { node: Node, status: Status = :up }
 pub type Detail = reports | events | messages
+pub data Loan { name: ResultName, lender: Text, borrower: Task }
 
 pub type Cluster {
   pub network: Network,
   pub readonly now: Int = 0,
   pub readonly members: Map<NodeName, Member> = Map(),
   pub readonly is_freed: Map<ResultName, Bool> = Map(),  // Every result, in the order of creation.
+  pub readonly cancelled_loans: List<Loan> = [],
   expelled: List<NodeName> = [],
   changes: Int = 0,  // How many events have changed a node's state.
   detail: Detail,
@@ -46,6 +48,11 @@ fn Cluster.check_up(self, name: Str) {
     :down => fail Refusal.down(name)
     :expelled => fail Refusal.expelled(name)
   }
+}
+
+pub fn Cluster.is_live(self, task: Task) -> Bool {
+  member = @members[task.node]
+  member.status is :up and member.node.borrower.tasks.has(task.name)
 }
 
 pub fn Cluster.act(edit self, task: Task, action: Action) {
@@ -114,13 +121,28 @@ fn news(expelled: Str, to: Str) -> Envelope {
 
 fn Cluster.dispatch(edit self, from: Str, out: Outbox) {
   for event in out.events {
-    if event is :created(name, _, _) { @is_freed[name] = false }
-    if event is :freed(name, _) { @is_freed[name] = true }
+    match event {
+      :created(name, _, _) => @is_freed[name] = false
+      :freed(name, _) => @is_freed[name] = true
+      :written_off(reference, holder, steps_taken) =>
+        @note_write_off(reference, holder, steps_taken)
+      else => {}
+    }
+
     if event is not :repeat_ignored(_) { @changes += 1 }
     if @detail is not :reports { @write("{from} {event_text(event)}") }
   }
 
   for envelope in @envelopes(from, out) { @send(envelope) }
+}
+
+// The home never heard of the loans that it has just cancelled. But the expelled node's record of
+// the reference still has them, since that node has stopped.
+fn Cluster.note_write_off(edit self, reference: Reference, holder: Task, steps_taken: Int) {
+  handle = @members[holder.node].node.borrower.handles.get(reference) else return
+  for borrower in handle.unrecorded_borrowers(steps_taken) {
+    @cancelled_loans.push(Loan { name: reference.to, lender: holder.name, borrower })
+  }
 }
 
 fn Cluster.envelopes(self, from: Str, out: Outbox) -> List<Envelope> {

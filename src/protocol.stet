@@ -60,7 +60,7 @@ pub type Event =
   | took_over(ResultName, from: NodeName, references: Int)
   | forwarding_cleared(ResultName)
   | heard_of_expulsion(NodeName)
-  | written_off(Reference, Task)
+  | written_off(Reference, Task, steps_taken: Int)
 
 // Why a node won't do what the script asks.
 pub type Refusal =

@@ -2,7 +2,7 @@
 // ledger's entry and the borrower's record, which no single node could do.
 import ./borrower { Handle }
 import ./cluster { Cluster }
-import ./ledger { Entry, Step }
+import ./ledger { Entry }
 import ./protocol { Reference }
 import ./store { Kept, Store }
 import ./wording { label }
@@ -31,7 +31,7 @@ fn find_last_words(cluster: Cluster) -> LastWords {
 
 // A ledger takes steps in order, so a `done` only counts if none before it has been lost.
 fn LastWords.has_done(self, reference: Reference, handle: Handle, entry: Entry) -> Bool {
-  for offset, step in unrecorded(handle, entry) {
+  for offset, step in handle.unrecorded(entry.steps_taken) {
     if not @positions.has((reference, entry.steps_taken + offset)) { break }
     if step is :end_use { return true }
   }
@@ -66,6 +66,7 @@ pub fn lines(cluster: Cluster) -> List<Text> {
   freed = cluster.is_freed.filter((_, is_freed) => is_freed).keys()
   if not freed.is_empty() { report.push("Freed: {freed.join(", ")}") }
   report.append(lost_lines(cluster, present))
+  report.append(cancelled_lines(cluster))
 
   network = cluster.network
   faults = "{network.lost} lost, {network.repeated} repeated"
@@ -145,18 +146,10 @@ fn reason(
   }
 }
 
-fn unrecorded(handle: Handle, entry: Entry) -> [Step] {
-  handle.pending[entry.steps_taken - handle.confirmed..]
-}
-
-// The borrower of each loan that the ledger hasn't taken, in the order that they were made.
-fn unrecorded_borrowers(handle: Handle, entry: Entry) -> List<Text> {
-  unrecorded(handle, entry).filter_map(step => if step is :lend(task) { task.name } else { none })
-}
-
 // Names the loans that writing this reference off would cancel, if there are any.
 fn loan_warning(handle: read Handle?, entry: Entry, home: Str) -> Text {
-  borrowers = unrecorded_borrowers(handle else return "", entry)
+  known = handle else return ""
+  borrowers = known.unrecorded_borrowers(entry.steps_taken).map(task => task.name)
   if borrowers.is_empty() { return "" }
   noun = if borrowers.size == 1 { "loan" } else { "loans" }
   "; {home} hasn't recorded its {noun} to {borrowers.join(", ")}"
@@ -175,7 +168,7 @@ fn holder_state(handle: Handle, entry: Entry, home: Str) -> Text {
     "holds it"
   }
 
-  borrowers = unrecorded_borrowers(handle, entry)
+  borrowers = handle.unrecorded_borrowers(entry.steps_taken).map(task => task.name)
   if borrowers.is_empty() { state } else { "{state}, and is lending it to {borrowers.join(", ")}" }
 }
 
@@ -199,4 +192,13 @@ fn lost_lines(cluster: Cluster, present: Set<Text>) -> List<Text> {
     if not tasks.is_empty() { line.add(", still wanted by {tasks.sorted().join(", ")}") }
     line
   })
+}
+
+fn cancelled_lines(cluster: Cluster) -> List<Text> {
+  cluster.cancelled_loans
+    .filter(loan => cluster.is_live(loan.borrower))
+    .sorted_by(loan => (loan.name[..], loan.lender[..], loan.borrower.name[..]))
+    .map(
+      loan => "Cancelled by an expulsion: {loan.lender}'s loan of {loan.name} to {loan.borrower.name}"
+    )
 }

@@ -194,7 +194,7 @@ fn Store.take_step(edit self, reference: Reference, position: Int, step: Step, e
     :lend(borrower) if @expelled.has(borrower.node) => {
       loan = Reference { to: reference.to, number: kept.ledger.last_number }
       _ = kept.ledger.cancel(loan.number)
-      out.log(:written_off(loan, borrower))
+      out.log(:written_off(loan, borrower, steps_taken: 0))
     }
     :lend(_) => {
       loan = Reference { to: reference.to, number: kept.ledger.last_number }
@@ -483,7 +483,7 @@ fn Store.write_off_expelled(edit self, name: Str, edit out: Outbox) {
   edit kept = @results[name]
   for number, entry in kept.ledger.write_off(@expelled) {
     kept.untold.swap_remove(number)
-    out.log(:written_off(Reference { to: name, number }, entry.holder))
+    out.log(:written_off(Reference { to: name, number }, entry.holder, entry.steps_taken))
   }
 
   @free_if_unheld(name, edit out)

@@ -27,7 +27,7 @@ pub fn event_text(event: Event) -> Text {
       "takes over {name} from {from}, with {count.with_noun("reference", "references")}"
     :forwarding_cleared(name) => "clears its forwarding entry for {name}"
     :heard_of_expulsion(node) => "hears that {node} was expelled"
-    :written_off(reference, task) =>
+    :written_off(reference, task, _) =>
       "writes off {task.name}'s {label(reference)}, since {task.node} was expelled"
   }
 }
