@@ -277,6 +277,85 @@ test "a forwarded loan is cancelled only if the news of the expulsion overtakes 
   ]
 }
 
+test "a lost result is still wanted by a task that never received its loan" {
+  expect reports_of("create x 40 by ann; lend x from ann to bo; expel a; settle") == [
+    "Report at tick 1",
+    "Node a: expelled",
+    "Node b: up, 0 of 100 MB",
+    "Node c: up, 0 of 100 MB",
+    "Lost with an expelled node: x, still wanted by bo",
+    "Messages: 3 sent, 0 lost, 0 repeated, 0 in flight",
+  ]
+}
+
+test "a lost result names each live holder or borrower once, even if it was lent after the loss" {
+  expect reports_of("""
+    task al on b; task di on b; task ed on b; create x 40 by ann
+    lend x from ann to bo; lend x from ann to di; settle; drop x by di
+    lend x from ann to bo; lend x from ann to cy; lend x from ann to ed; expel a; settle
+    lend x from bo to al; finish ed; crash c; settle
+    """)
+    == [
+      "Report at tick 4",
+      "Node a: expelled",
+      "Node b: up, 0 of 100 MB",
+      "Node c: down, 0 of 100 MB",
+      "Lost with an expelled node: x, still wanted by al, bo",
+      "Messages: 11 sent, 0 lost, 0 repeated, 0 in flight",
+    ]
+}
+
+test "a lost result is still wanted for a second loan, but not for a refused one" {
+  lost = "Lost with an expelled node: x, still wanted by"
+  second = "lend x from bo to cy; run 1; lose grant; lend x from bo to cy; run 2; drop x by cy"
+  expect why("{second}; expel a") == "{lost} bo, cy"
+  expect why("expel a; lend x from cy to cy").ends_with("{lost} bo")
+}
+
+test "cancelled loans are warned of, then reported, and still count once their result is lost" {
+  expect reports_of("""
+    task di on c; create y 10 by ann; create x 40 by ann
+    lend y from ann to bo; lend x from ann to bo; settle
+    lend y from bo to cy; lend x from bo to di; lend x from bo to cy; lend x from bo to di
+    expel b; report; settle; report; finish di; expel a; settle
+    """)
+    == [
+      "Report at tick 2",
+      "Node a: up, 50 of 100 MB",
+      "  x (40 MB) is held:",
+      "    x#1: ann on a holds it",
+      "    x#2: bo on b is gone, since b was expelled, but a hasn't written it off yet; a hasn't recorded its loans to di, cy, di",
+      "  y (10 MB) is held:",
+      "    y#1: ann on a holds it",
+      "    y#2: bo on b is gone, since b was expelled, but a hasn't written it off yet; a hasn't recorded its loan to cy",
+      "Node b: expelled",
+      "Node c: up, 0 of 100 MB",
+      "Messages: 10 sent, 0 lost, 0 repeated, 6 in flight",
+      "Report at tick 3",
+      "Node a: up, 50 of 100 MB",
+      "  x (40 MB) is held:",
+      "    x#1: ann on a holds it",
+      "  y (10 MB) is held:",
+      "    y#1: ann on a holds it",
+      "Node b: expelled",
+      "Node c: up, 0 of 100 MB",
+      "Cancelled by an expulsion: bo's loan of x to cy",
+      "Cancelled by an expulsion: bo's loan of x to di",
+      "Cancelled by an expulsion: bo's loan of x to di",
+      "Cancelled by an expulsion: bo's loan of y to cy",
+      "Messages: 10 sent, 0 lost, 0 repeated, 0 in flight",
+      "Report at tick 4",
+      "Node a: expelled",
+      "Node b: expelled",
+      "Node c: up, 0 of 100 MB",
+      "Lost with an expelled node: y, still wanted by cy",
+      "Lost with an expelled node: x, still wanted by cy",
+      "Cancelled by an expulsion: bo's loan of x to cy",
+      "Cancelled by an expulsion: bo's loan of y to cy",
+      "Messages: 11 sent, 0 lost, 0 repeated, 0 in flight",
+    ]
+}
+
 // The rest judges the reports of drawn scripts.
 
 // A reference's line, with the node and the result's line that it stands under.
