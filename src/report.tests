@@ -1,5 +1,5 @@
 import ./driver
-import ./ledger { Step }
+import ./ledger { Step, Task }
 import ./rehearsal { Lending, Rehearsal, capacity, nodes }
 import ./script
 
@@ -518,6 +518,12 @@ fn Rehearsal.outline(self, node: Str) -> List<Text> {
   outline
 }
 
+fn Rehearsal.wants(self, task: Task, name: Str) -> Bool {
+  is_owed =
+    @loans.any(loan => loan.name == name and loan.borrower == task and not @has_arrived(loan))
+  @is_up_and_running(task) and (is_owed or not @held_by(task, name).is_empty())
+}
+
 fn Lending.cancelled_line(self) -> Text {
   "Cancelled by an expulsion: {@lender}'s loan of {@name} to {@borrower.name}"
 }
@@ -530,17 +536,8 @@ test "each result is reported where the log left it, or as freed or lost" (seed:
     freed = drawn.results.filter((_, known) => known.is_freed).keys()
     if not freed.is_empty() { expected.push("Freed: {freed.join(", ")}") }
     for name in drawn.results.keys().filter(name => drawn.is_lost(name)) {
-      holders = drawn.live
-        .filter(
-          task => drawn.statuses[task.node] is :up and not drawn.held_by(task, name).is_empty()
-        )
-        .map(task => task.name)
-      wanted = if holders.is_empty() {
-        ""
-      } else {
-        ", still wanted by {holders.sorted().join(", ")}"
-      }
-
+      tasks = drawn.tasks.filter(task => drawn.wants(task, name)).map(task => task.name)
+      wanted = if tasks.is_empty() { "" } else { ", still wanted by {tasks.sorted().join(", ")}" }
       expected.push("Lost with an expelled node: {name}{wanted}")
     }
 
