@@ -13,7 +13,7 @@ A task is *live* if it's running on a node that's up.
 5. A move loses no borrower, never leaves a result with two homes, and never overfills the node that takes it.
 6. A forwarding entry stays for as long as a borrower may still ask there.
 7. Once messages get through, nothing unneeded is left: no result without a holder, and no forwarding entry.
-8. In every report, each loan that a live task has yet to receive, of a result that isn't lost, is named exactly once: as in transit, on its lender's line, or as cancelled.
+8. In every report, each loan that a live task has yet to receive, of a result that isn't lost, is named exactly once: as in transit, on its lender's line, or as cancelled. If the result is lost, the task is among those that still want it.
 9. A loan that's reported as cancelled never arrives.
 
 ## Other rules
@@ -36,7 +36,7 @@ A task is *live* if it's running on a node that's up.
 - A moving result can't be lent, pinned or freed until the move ends, and those requests wait. Its home takes those of its own tasks as the move ends, and the others at their next retry. A `move` to a silent node holds it up until that node answers or is expelled.
 - A full node only moves results to a node that has just offered room. It picks the largest that fit, and finishes with the smallest that's enough.
 - A node keeps a small record of a reference whose loan was last sent to a home that's been expelled, since the result may turn up elsewhere. It holds no result, and isn't reported.
-- A lost result is "still wanted by" the tasks that hold it on nodes that are up. That leaves out loans in transit. Its holders can still `lend` and `use` it without a refusal, to no effect.
+- A lost result is "still wanted by" each live task that holds it, or has a loan of it that it never received. That includes a cancelled loan and one made after the loss, but not a `lend` that was refused. The names are sorted, once each. Its holders can still `lend` and `use` it without a refusal, though no such loan arrives and nothing is pinned.
 - `restart` also works on a node that's up, and ends its tasks.
 - A cut link or a dead node stops a message when it arrives. The report's count of lost messages leaves those out, and counts only `lose` and `faults`. No cut stops the news of an expulsion.
 - What a node sent before it crashed still arrives. So the report doesn't say that it keeps a claim or a pin while its release, decline or `done` is in flight. A `done` only counts if its home can still take it.

@@ -22,6 +22,8 @@ pub type Cluster {
   pub readonly now: Int = 0,
   pub readonly members: Map<NodeName, Member> = Map(),
   pub readonly is_freed: Map<ResultName, Bool> = Map(),  // Every result, in the order of creation.
+  // How many loans of each result a task has yet to receive. No node knows, once a result is lost.
+  unreceived_loans: Map<ResultName, Map<Task, Int>> = Map(),
   pub readonly cancelled_loans: List<Loan> = [],
   expelled: List<NodeName> = [],
   changes: Int = 0,  // How many events have changed a node's state.
@@ -55,6 +57,12 @@ pub fn Cluster.is_live(self, task: Task) -> Bool {
   member.status is :up and member.node.borrower.tasks.has(task.name)
 }
 
+// The tasks, live or not, that have a loan of this result that never reached them.
+pub fn Cluster.tasks_owed(self, name: Str) -> List<Task> {
+  counts = @unreceived_loans.get(name) else return []
+  counts.keys()
+}
+
 pub fn Cluster.act(edit self, task: Task, action: Action) {
   @check_up(task.node)
   var out = Outbox()
@@ -62,7 +70,10 @@ pub fn Cluster.act(edit self, task: Task, action: Action) {
   match action {
     :start => node.borrower.start_task(task.name)
     :create(name, size) => node.create(task.name, name, size, edit out)
-    :lend(name, to) => node.borrower.lend(task.name, name, to, edit out)
+    :lend(name, to) => {
+      node.borrower.lend(task.name, name, to, edit out)
+      @unreceived_loans.get_or_insert(name, Map()).increment(to)
+    }
     :use(name) => node.borrower.begin_use(task.name, name, edit out)
     :done(name) => node.borrower.end_use(task.name, name, edit out)
     :drop(name) => node.borrower.drop(task.name, name, edit out)
@@ -124,6 +135,7 @@ fn Cluster.dispatch(edit self, from: Str, out: Outbox) {
     match event {
       :created(name, _, _) => @is_freed[name] = false
       :freed(name, _) => @is_freed[name] = true
+      :received(reference, task) => @note_receipt(reference.to, Task { name: task, node: from })
       :written_off(reference, holder, steps_taken) =>
         @note_write_off(reference, holder, steps_taken)
       else => {}
@@ -136,7 +148,14 @@ fn Cluster.dispatch(edit self, from: Str, out: Outbox) {
   for envelope in @envelopes(from, out) { @send(envelope) }
 }
 
-// The home never heard of the loans that it has just cancelled. But the expelled node's record of
+fn Cluster.note_receipt(edit self, name: Str, borrower: Task) {
+  edit counts = @unreceived_loans[name]
+  counts[borrower] -= 1
+  if counts[borrower] == 0 { counts.swap_remove(borrower) }
+  if counts.is_empty() { @unreceived_loans.swap_remove(name) }
+}
+
+// The home never recorded the loans that it has just cancelled. But the expelled node's record of
 // the reference still has them, since that node has stopped.
 fn Cluster.note_write_off(edit self, reference: Reference, holder: Task, steps_taken: Int) {
   handle = @members[holder.node].node.borrower.handles.get(reference) else return

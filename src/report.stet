@@ -173,23 +173,28 @@ fn holder_state(handle: Handle, entry: Entry, home: Str) -> Text {
 }
 
 fn lost_lines(cluster: Cluster, present: Set<Text>) -> List<Text> {
-  var holders = Map<Text, List<Text>>()
+  var wanted_by = Map<Text, Set<Text>>()
   for name, is_freed in cluster.is_freed {
-    if not is_freed and not present.has(name) { holders[name] = [] }
+    if is_freed or present.has(name) { continue }
+    waiting = cluster.tasks_owed(name).filter(task => cluster.is_live(task))
+    wanted_by[name] = Set.of(waiting.map(task => task.name))
   }
 
   for _, member in cluster.members {
     if member.status is not :up { continue }
     for task_name, task in member.node.borrower.tasks {
       for name, _ in task.held {
-        if edit holders.get(name) is some(names) { names.push(task_name) }
+        if edit wanted_by.get(name) is some(names) { names.add(task_name) }
       }
     }
   }
 
-  holders.map((name, tasks) => {
+  wanted_by.map((name, tasks) => {
     var line = "Lost with an expelled node: {name}"
-    if not tasks.is_empty() { line.add(", still wanted by {tasks.sorted().join(", ")}") }
+    if not tasks.is_empty() {
+      line.add(", still wanted by {tasks.keys().sorted().join(", ")}")
+    }
+
     line
   })
 }
