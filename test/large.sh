@@ -34,3 +34,14 @@ awk 'BEGIN {
 }' | "$PROGRAM" --show reports > out
 expect_count 20000 'on c holds it'
 expect_count 1 'Node b: up, 1 of 1 MB'
+
+# A lender crashes with 40,000 loans unrecorded. Then it's expelled, and so is the result's home.
+awk 'BEGIN {
+  print "node a 1\nnode b 1\nnode c 1\ntask owner on a\ntask lender on b\ncreate x 1 by owner"
+  print "lend x from owner to lender\nsettle\ncut a b"
+  for (i = 0; i < 40000; i++) print "task t" i, "on c\nlend x from lender to t" i
+  print "crash b\nreport\nexpel b\nsettle\nexpel a"
+}' | "$PROGRAM" --show reports > out
+expect_count 1 "a hasn't recorded its loans to t0, t1, t2, .*, t39999$"
+expect_count 1 'still wanted by t0, t1, t10, .*, t9999$'
+expect_count 40000 '^Cancelled by an expulsion'
