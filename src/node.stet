@@ -93,6 +93,11 @@ pub fn Node.receive(edit self, from: Str, message: Message, edit out: Outbox) {
 
   claim if is_heard and message is :expelled(node) { @store.expelled.has(node) }
 
+  // Once a reference has gone, a late loan through it gives nobody a reference.
+  claim if message is :request(request) {
+    @store.ignores_if_unlisted(old @store, request.reference)
+  }
+
   // A moving result is frozen, until the one message that ends its move.
   claim every name, kept in old @store.results {
     if is_heard and hands_over(from, message, name, kept) {

@@ -110,6 +110,7 @@ pub fn Store.on_request(edit self, request: Request, edit out: Outbox) {
   claim @keeps_all_but(old self, request.reference)
   claim @has_served(old self, request)
   claim @lists_loans(old self, request, request.steps.size)
+  claim @ignores_if_unlisted(old self, request.reference)
   claim (old self).has_passed_on(request, out)
 
   reference = request.reference
@@ -141,11 +142,13 @@ fn Store.take_steps(edit self, request: Request, edit out: Outbox) {
   proved require @is_home_of(request.reference.to)
   claim @edits_just(old self, request.reference)
   claim @has_served(old self, request) and @lists_loans(old self, request, request.steps.size)
+  claim @ignores_if_unlisted(old self, request.reference)
 
   reference = request.reference
   for offset, step in request.steps {
     invariant @edits_just(old self, reference)
     invariant @lists_loans(old self, request, offset)
+    invariant @ignores_if_unlisted(old self, reference)
     invariant if (old self).entry(reference.to, reference.number) is some(was) {
       has_taken(@entry(reference.to, reference.number), was, new_steps(request, offset, was))
     }
@@ -173,6 +176,7 @@ fn Store.take_steps(edit self, request: Request, edit out: Outbox) {
 fn Store.take_step(edit self, reference: Reference, position: Int, step: Step, edit out: Outbox) {
   proved require @is_home_of(reference.to)
   claim @edits_just(old self, reference)
+  claim @ignores_if_unlisted(old self, reference)
   claim if (old self).entry(reference.to, reference.number) is some(was)
       and was.steps_taken == position {
     has_taken(@entry(reference.to, reference.number), was, [step])

@@ -78,6 +78,12 @@ pub spec fn Store.lists_loans(self, before: Store, request: Request, count: Int)
   }
 }
 
+// If this reference wasn't listed, no ledger has gained, lost or changed an entry.
+pub spec fn Store.ignores_if_unlisted(self, before: Store, reference: Reference) -> Bool {
+  before.entry(reference.to, reference.number) is not none
+    or every name: Text, number: Int { @entry(name, number) == before.entry(name, number) }
+}
+
 pub spec fn Store.has_taken_back(self, before: Store, reference: Reference) -> Bool {
   not before.is_home_of(reference.to) or @entry(reference.to, reference.number) is none
 }
