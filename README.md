@@ -50,6 +50,18 @@ There's one command on each line, and `#` starts a comment. A command acts on it
 
 The kinds of message are `lend`, `use`, `done` and `release`, with the answers `confirmed` and `closed`; `grant`, with `accepted` and `declined`; `transfer`, `ready`, `no_room` and `commit` for a move; `need_room` and `has_room`; and `expelled`.
 
+## Loans and expulsions in the report
+Expelling a lender's node can cancel the loans that the result's home hasn't recorded. So the lender's line names them, as "is lending it to cy", or like this once its node is silent or gone:
+
+    x#2: bo on b is silent, and keeps its claim until b restarts or is expelled; a hasn't recorded its loan to cy
+
+After an expulsion, these lines say who's left without an input. They name only tasks that are running on a node that's up.
+
+    Lost with an expelled node: y, still wanted by cy, di
+    Cancelled by an expulsion: bo's loan of x to cy
+
+A lost result is wanted by the tasks that hold it, and by those whose loan of it never arrived. A cancelled loan keeps its line even if the borrower gets the result by another loan.
+
 ## How the nodes do it
 - **Borrowing.** A result's home keeps a ledger of numbered references (src/ledger.stet). A loan goes through the home, which lists the new reference and then grants it. The ledger takes a reference's steps once each and in order, so the lender's reference covers a loan until it's listed.
 - **Moving.** The ledger is frozen and sent with the data. The old home deletes its copy once the new one is ready, and the new one takes over when it hears that (src/store.stet).
@@ -68,9 +80,10 @@ The numbers are those of the rules in NOTES.md. The claims are on `Node.receive`
 - Each `lend`, `use` and `done` is queued in order, and is only ever sent with its own position. A step stays queued until it's answered. The exception is a dropped reference with no loan waiting, whose home has been expelled.
 - It sends a reference's steps to the newest address that it has been granted, and only a grant changes that address.
 
-**A result's home (1, 2, 3)**
+**A result's home (1, 2, 3, 9)**
 - A result stays on the node with each of its references listed, unless a release or a decline names that very reference, its holder's node has been announced as expelled, or the result is handed to a new home that says it's ready.
 - It takes a reference's steps once each and in order. It lists a borrower as it takes the loan, unless that borrower is expelled, and never reuses a reference's number.
+- A request for a reference that isn't listed changes no ledger's entries. So a loan that comes after its lender was written off lists nobody.
 - Retrying and restarting change no ledger or forwarding entry, and expel nobody.
 
 **Pins (4)**
@@ -94,14 +107,15 @@ The numbers are those of the rules in NOTES.md. The claims are on `Node.receive`
 - A forwarding entry goes in the same turn as its last borrower.
 
 ### Where the proofs stop
-- **That the nodes together keep the seven rules is only tested.** A message is proved true of its sender as it's sent, and the proofs don't say that it's still true when it arrives. Nor do they say that a task starts reading only once its home has the pin, or that retries get everything through in the end.
+- **That the nodes together keep rules 1 to 7 is only tested.** A message is proved true of its sender as it's sent, and the proofs don't say that it's still true when it arrives. Nor do they say that a task starts reading only once its home has the pin, or that retries get everything through in the end.
 - They take it that no name is used for a second task or result. The script reader refuses that, which is only tested.
-- They cover all that a node sends, except for when it broadcasts `need_room`. They don't cover its log, the simulator or the report.
+- They cover all that a node sends, except for when it broadcasts `need_room`. They don't cover its log, the simulator or the report, so what rules 8 and 9 say of the report is only tested.
 - It's the simulator that drops an expelled node's messages in flight. Without that, a late `ready` could make an old home delete the last copy.
 
 ### Tested
-- src/node.tests checks the rules after every turn, and rule 7 once messages get through, against an adversary that loses, reorders and replays messages, and restarts and expels nodes.
+- src/node.tests checks rules 1 to 6 after every turn, and rule 7 once messages get through, against an adversary that loses, reorders and replays messages, and restarts and expels nodes.
 - src/rehearsal.tests draws scripts with every kind of fault, and runs them on the simulator. After each command, src/report.tests compares the report with what the script, the log and the nodes' records show, and checks that a holder who's said to keep a result still does after more time. After `settle`, whatever still waits has to have something in its way.
+- src/report.tests also follows each of those scripts' loans through the log. It checks that each awaited loan is named exactly once (8), and that one reported as cancelled still hasn't arrived once all messages get through (9).
 - On those scripts, src/cluster.tests checks that more time after `settle` changes no node, that `run` matches going a tick at a time, and that only a move makes a task wait for its own node. src/driver.tests checks that the log is printed as the run goes.
 - Reading scripts, the network and the choice of results to spill have tests of their own. test/ runs the built program, with up to 40,000 results.
 
