@@ -1,7 +1,13 @@
 # Notes
 
 ## Open questions
-None.
+Each has the answer that the program gives today.
+
+- Is a move "unanswered" once the old home has handed the result over, if its `commit` was lost? No. A retiring node may leave then, and the new home takes over when it hears that.
+- Is a crashed node's task "Still running"? Yes, until the restart ends it.
+- Which refusal does a `task` get on a node that's down and retiring? `a is down`, as `retire` does.
+- Who does a request await, if its result has moved since it was sent? The node that has the result now, since only that one can answer.
+- May the hints for a mistake in a script change, though it has none of the new commands? They do: they list `retire`, `resume` and `report [NODE]`, and `retired` as a kind of message.
 
 ## Rules that must always hold
 A task is *live* if it's running on a node that's up.
@@ -15,6 +21,8 @@ A task is *live* if it's running on a node that's up.
 7. Once messages get through, nothing unneeded is left: no result without a holder, and no forwarding entry.
 8. In every report, each loan that a live task has yet to receive, of a result that isn't lost, is named exactly once: as in transit, on its lender's line, or as cancelled. If the result is lost, the task is among those that still want it.
 9. A loan that's reported as cancelled never arrives.
+10. Retiring loses nothing. Whatever the faults, crashes and restarts, in a script with no `expel`, no result is lost, no loan is cancelled, and once messages get through, every live holder can still lend, use and release what it holds.
+11. After `settle`, a retiring node that's up has left, or its report names what's in the way: a running task, a result in use, a lack of room, or an answer that a cut link or a down node keeps from coming.
 
 ## Other rules
 ### Decided by the owner
@@ -35,9 +43,17 @@ A task is *live* if it's running on a node that's up.
 - A holder's "is silent" or "is gone" line ends with all of that reference's loans that the home hasn't recorded, in flight or not, in the order they were made. That includes loans to tasks that aren't live. The node that it names is the one that the line is listed under.
 - A moving result can't be lent, pinned or freed until the move ends, and those requests wait. Its home takes those of its own tasks as the move ends, and the others at their next retry. A `move` to a silent node holds it up until that node answers or is expelled.
 - A full node only moves results to a node that has just offered room. It picks the largest that fit, and finishes with the smallest that's enough.
-- A node keeps a small record of a reference whose loan was last sent to a home that's been expelled, since the result may turn up elsewhere. It holds no result, and isn't reported.
+- A node keeps a small record of a reference whose loan was last sent to a home that's been expelled, since the result may turn up elsewhere. It does the same if that home has retired. It holds no result, and isn't reported.
 - A lost result is "still wanted by" each live task that holds it, or has a loan of it that it never received. That includes a cancelled loan and one made after the loss, but not a `lend` that was refused. The names are sorted, once each. Its holders can still `lend` and `use` it without a refusal, though no such loan arrives and nothing is pinned.
 - `restart` also works on a node that's up, and ends its tasks.
-- A cut link or a dead node stops a message when it arrives. The report's count of lost messages leaves those out, and counts only `lose` and `faults`. No cut stops the news of an expulsion.
+- A cut link or a dead node stops a message when it arrives. The report's count of lost messages leaves those out, and counts only `lose` and `faults`. No cut stops the news of an expulsion or a retirement.
 - What a node sent before it crashed still arrives. So the report doesn't say that it keeps a claim or a pin while its release, decline or `done` is in flight. A `done` only counts if its home can still take it.
 - After a round of retries that loses messages and changes nothing, `settle` runs one with no random loss, so that it always ends.
+
+### Retiring
+- A retiring node that has an idle result asks for room at the `retire`, and then at each retry. So a result that's created or unpinned later waits for the next tenth tick. Each offer gets the largest results that fit.
+- It still takes over a result that reached it before the `retire`, and then moves it on. Until then that's "Not moved yet".
+- It leaves at the end of the command or the tick that clears its way. What it sent before still arrives, and is ignored by a node that has heard the news.
+- A request holds nothing up if its result is lost, if it was all recorded and its repeats end at a node that has gone, or if it's a release with no loan before it, to a node that has gone. But a loan that was sent to an expelled home holds its node up while the result lives on elsewhere.
+- "Awaiting answers from" names a node that has gone for as long as a move or a forwarding entry waits for the news of that.
+- Until a home hears of a retirement, a loan to that node's task, or a move to or from it, has `(a has retired)` on its line.
