@@ -13,14 +13,17 @@ pub fn run<E>(lines: [Line], seed: Int, detail: Detail, print: fn(Str) fails E) 
       print("line {line.number} is refused: {refusal_text(refusal)}")
     }
 
-    if line.command is :report { print_report(cluster, print) }
+    if line.command is :report { print_all(report.lines(cluster), print) }
+    if line.command is :report_node(node) { print_all(report.lines_of(cluster, node), print) }
   }
 
-  if lines.last()?.command != :report { print_report(cluster, print) }
+  if lines.last()?.command is not some(:report | :report_node(_)) {
+    print_all(report.lines(cluster), print)
+  }
 }
 
-fn print_report<E>(cluster: Cluster, print: fn(Str) fails E) {
-  for line in report.lines(cluster) { print(line) }
+fn print_all<E>(lines: [Text], print: fn(Str) fails E) {
+  for line in lines { print(line) }
 }
 
 pub fn execute<E>(edit cluster: Cluster, command: Command, print: fn(Str) fails E) {
@@ -38,7 +41,7 @@ pub fn execute<E>(edit cluster: Cluster, command: Command, print: fn(Str) fails 
     :aim(kind, fault) => cluster.network.aim(kind, fault)
     :run(ticks) => cluster.run(ticks, print)
     :settle => cluster.settle(print)
-    :report => {}  // It changes nothing.
+    :report | :report_node(_) => {}  // They change nothing.
   }
 
   cluster.print_log(print)

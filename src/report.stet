@@ -43,24 +43,8 @@ pub fn lines(cluster: Cluster) -> List<Text> {
   last_words = find_last_words(cluster)
   var report: List<Text> = ["Report at tick {cluster.now}"], present = Set<Text>()
   for node, member in cluster.members {
-    if member.status is :expelled {
-      report.push("Node {node}: expelled")
-      continue
-    }
-
-    store = member.node.store
-    excess = if store.used > store.capacity { ", which is over its limit" } else { "" }
-    report.push("Node {node}: {member.status.name}, {store.used} of {store.capacity} MB{excess}")
-    for name in store.results.keys().sorted() {
-      present.add(name)
-      report.append(result_lines(cluster, last_words, store, name))
-    }
-
-    for name in store.forwardings.keys().sorted() {
-      forwarding = store.forwardings[name]
-      untold = Set.of(forwarding.untold.map((_, task) => task.node)).keys().sorted().join(", ")
-      report.push("  {name} is forwarded to {forwarding.to.node}, until {node} hears from {untold}")
-    }
+    report.append(node_lines(cluster, last_words, node))
+    if member.status is not :expelled { present.extend(member.node.store.results.keys()) }
   }
 
   freed = cluster.is_freed.filter((_, is_freed) => is_freed).keys()
@@ -71,6 +55,32 @@ pub fn lines(cluster: Cluster) -> List<Text> {
   network = cluster.network
   faults = "{network.lost} lost, {network.repeated} repeated"
   report.push("Messages: {network.sent} sent, {faults}, {network.in_flight().size} in flight")
+  report
+}
+
+// Just one node's part of the report.
+pub fn lines_of(cluster: Cluster, node: Str) -> List<Text> {
+  node_lines(cluster, find_last_words(cluster), node)
+}
+
+fn node_lines(cluster: Cluster, last_words: LastWords, node: Str) -> List<Text> {
+  member = cluster.members[node]
+  if member.status is :expelled { return ["Node {node}: expelled"] }
+
+  store = member.node.store
+  excess = if store.used > store.capacity { ", which is over its limit" } else { "" }
+  var report = List<Text>()
+  report.push("Node {node}: {member.status.name}, {store.used} of {store.capacity} MB{excess}")
+  for name in store.results.keys().sorted() {
+    report.append(result_lines(cluster, last_words, store, name))
+  }
+
+  for name in store.forwardings.keys().sorted() {
+    forwarding = store.forwardings[name]
+    untold = Set.of(forwarding.untold.map((_, task) => task.node)).keys().sorted().join(", ")
+    report.push("  {name} is forwarded to {forwarding.to.node}, until {node} hears from {untold}")
+  }
+
   report
 }
 

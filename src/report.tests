@@ -147,6 +147,14 @@ test "a whole report" {
     ]
 }
 
+test "`report NODE` prints one node's part, and stands in for the closing report" {
+  expect report_after("report a")
+    == ["Node a: up, 5 of 10 MB", "  x (5 MB) is held:", "    x#2: bo on b holds it"]
+  expect report_after("expel a; crash b; report a; report b")
+    == ["Node a: expelled", "Node b: down, 0 of 10 MB"]
+  expect report_after("report c; heal")[..2] == ["Node c: up, 0 of 10 MB", "Report at tick 2"]
+}
+
 // All that's printed by a script that starts with ann on a, bo on b and cy on c.
 fn reports_of(commands: Str) -> List<Text> {
   cast = "node a 100; node b 100; node c 100; task ann on a; task bo on b; task cy on c"

@@ -28,6 +28,7 @@ pub type Command =
   | run(Ticks)
   | settle
   | report
+  | report_node(NodeName)
 
 pub data Line { number: Int, text: Text, command: Command }
 pub data Mistake { line_number: Int, message: Text }
@@ -53,7 +54,7 @@ table Form | usage: Str {
   repeat   | "repeat KIND TICKS"
   run      | "run TICKS"
   settle   | "settle"
-  report   | "report"
+  report   | "report [NODE]"
 }
 
 data Problem { message: Text }
@@ -112,6 +113,7 @@ fn Names.read_command(edit self, words: [Str]) -> Command {
     ["run", ticks] => :run(positive(ticks))
     ["settle"] => :settle
     ["report"] => :report
+    ["report", node] => :report_node(@node(node))
     else => fail misuse(words[0])
   }
 }
