@@ -17,6 +17,8 @@ pub data Member { node: Node, status: Status = :up }
 pub type Detail = reports | events | messages
 pub data Loan { name: ResultName, lender: Text, borrower: Task }
 
+pub fn Member.is_retiring(self) -> Bool { @node.store.is_retiring and @status is :up | :down }
+
 pub type Cluster {
   pub network: Network,
   pub readonly now: Int = 0,
@@ -68,6 +70,7 @@ pub fn Cluster.act(edit self, task: Task, action: Action) {
   var out = Outbox()
   edit node = @members[task.node].node
   match action {
+    :start if node.store.is_retiring => fail Refusal.retiring(task.node)
     :start => node.borrower.start_task(task.name)
     :create(name, size) => node.create(task.name, name, size, edit out)
     :lend(name, to) => {
@@ -98,6 +101,8 @@ pub fn Cluster.home_of(self, name: Str) -> NodeName? {
 pub fn Cluster.move(edit self, name: Str, to: Str) {
   home = @home_of(name) else fail Refusal.nowhere(name)
   @check_up(home)
+  @members[home].node.store.check_move(name, to)
+  if @members[to].is_retiring() { fail Refusal.retiring(to) }
   var out = Outbox()
   @members[home].node.store.move(name, to, edit out)
   @dispatch(home, out)
@@ -124,6 +129,18 @@ pub fn Cluster.expel(edit self, name: Str) {
   for other in @members.keys() {
     if @members[other].status is :up { @send(news(name, other)) }
   }
+}
+
+pub fn Cluster.retire(edit self, name: Str) {
+  @check_up(name)
+  var out = Outbox()
+  @members[name].node.store.retire(edit out)
+  @dispatch(name, out)
+}
+
+pub fn Cluster.resume(edit self, name: Str) {
+  @check_up(name)
+  @members[name].node.store.resume()
 }
 
 fn news(expelled: Str, to: Str) -> Envelope {

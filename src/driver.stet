@@ -34,6 +34,8 @@ pub fn execute<E>(edit cluster: Cluster, command: Command, print: fn(Str) fails 
     :crash(node) => cluster.crash(node)
     :restart(node) => cluster.restart(node)
     :expel(node) => cluster.expel(node)
+    :retire(node) => cluster.retire(node)
+    :resume(node) => cluster.resume(node)
     :cut(a, b) => cluster.network.cut(a, b)
     :heal(a, b) => cluster.network.heal(a, b)
     :heal_all => cluster.network.heal_all()

@@ -38,7 +38,8 @@ pub type Message =
   | ready(ResultName, number: Int)
   | no_room(ResultName, number: Int)
   | commit(ResultName, number: Int)
-  // A full node asks everyone. An answer is only a hint, but it shows that its sender is there.
+  // A full or retiring node asks everyone. An answer is only a hint, but it shows that its sender
+  // is there.
   | need_room
   | has_room(megabytes: Int)
   // From outside the cluster. By the time that anyone hears this, the node has stopped for good.
@@ -70,6 +71,8 @@ pub type Refusal =
   | not_using(task: Text, ResultName)
   | down(NodeName)
   | expelled(NodeName)
+  | retiring(NodeName)
+  | not_retiring(NodeName)
   | nowhere(ResultName)
   | in_use(ResultName)
   | already_moving(ResultName)

@@ -69,8 +69,8 @@ fn node_lines(cluster: Cluster, last_words: LastWords, node: Str) -> List<Text> 
 
   store = member.node.store
   excess = if store.used > store.capacity { ", which is over its limit" } else { "" }
-  var report = List<Text>()
-  report.push("Node {node}: {member.status.name}, {store.used} of {store.capacity} MB{excess}")
+  state = member.status.name + if member.is_retiring() { " and retiring" } else { "" }
+  var report: List<Text> = ["Node {node}: {state}, {store.used} of {store.capacity} MB{excess}"]
   for name in store.results.keys().sorted() {
     report.append(result_lines(cluster, last_words, store, name))
   }

@@ -20,6 +20,8 @@ pub type Command =
   | crash(NodeName)
   | restart(NodeName)
   | expel(NodeName)
+  | retire(NodeName)
+  | resume(NodeName)
   | cut(NodeName, NodeName)
   | heal(NodeName, NodeName)
   | heal_all
@@ -46,6 +48,8 @@ table Form | usage: Str {
   crash    | "crash NODE"
   restart  | "restart NODE"
   expel    | "expel NODE"
+  retire   | "retire NODE"
+  resume   | "resume NODE"
   cut      | "cut NODE NODE"
   heal     | "heal [NODE NODE]"
   faults   | "faults [lose PERCENT] [repeat PERCENT] [delay TICKS]"
@@ -102,6 +106,8 @@ fn Names.read_command(edit self, words: [Str]) -> Command {
     ["crash", node] => :crash(@node(node))
     ["restart", node] => :restart(@node(node))
     ["expel", node] => :expel(@node(node))
+    ["retire", node] => :retire(@node(node))
+    ["resume", node] => :resume(@node(node))
     ["cut", a, b] if a == b => fail Problem { message: "a node can't be cut off from itself" }
     ["cut", a, b] => :cut(@node(a), @node(b))
     ["heal", a, b] => :heal(@node(a), @node(b))

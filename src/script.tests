@@ -35,6 +35,8 @@ test mistake {
   "create x 1 by bo"          => "6: there's already a result named 'x'"
   "node (c) 1"                => "6: a name may only have ASCII letters, digits, '_', '-' and '.'"
   "crash c"                   => "6: no earlier line introduces a node named 'c'"
+  "retire c"                  => "6: no earlier line introduces a node named 'c'"
+  "resume c"                  => "6: no earlier line introduces a node named 'c'"
   "report c"                  => "6: no earlier line introduces a node named 'c'"
   "report a b"                => "6: expected: report [NODE]"
   "finish cy"                 => "6: no earlier line introduces a task named 'cy'"

@@ -32,6 +32,7 @@ pub type Store {
   pub readonly results: Map<ResultName, Kept> = Map(),
   pub readonly forwardings: Map<ResultName, Forwarding> = Map(),
   pub readonly expelled: Set<NodeName> = Set(),
+  pub readonly is_retiring: Bool = false,
   moves_sent: Map<NodeName, Int> = Map(),
   moves_seen: Map<NodeName, Seen> = Map(),
   waiting: Set<ResultName> = Set(),  // Every result that waits for an answer, so a retry is quick.
@@ -287,10 +288,14 @@ pub fn Store.move(edit self, name: Str, to: Str, edit out: Outbox) {
   require @results.has(name)
   claim @keeps_all(old self)
 
+  @check_move(name, to)
+  @begin_move(name, to, edit out)
+}
+
+pub fn Store.check_move(self, name: Str, to: Str) {
   if @results[name].move_refusal(name) is some(refusal) { fail refusal }
   if to == @node { fail Refusal.already_there(name, to) }
   if @expelled.has(to) { fail Refusal.expelled(to) }
-  @begin_move(name, to, edit out)
 }
 
 fn Kept.move_refusal(self, name: Str) -> Refusal? {
@@ -314,15 +319,36 @@ fn Store.begin_move(edit self, name: Str, to: Str, edit out: Outbox) {
   @start_waiting(name, edit out)
 }
 
+pub fn Store.retire(edit self, edit out: Outbox) {
+  if @is_retiring { fail Refusal.retiring(@node) }
+  @is_retiring = true
+  if @needs_room() { out.ask_for_room() }
+}
+
+pub fn Store.resume(edit self) {
+  if not @is_retiring { fail Refusal.not_retiring(@node) }
+  @is_retiring = false
+}
+
+fn Store.needs_room(self) -> Bool {
+  @used > @capacity
+    or (@is_retiring and @results.any((name, kept) => kept.move_refusal(name) is none))
+}
+
+pub fn Store.would_take(self, size: Megabytes) -> Bool {
+  not @is_retiring and @used + size <= @capacity
+}
+
 pub fn Store.on_need_room(self, from: Str, edit out: Outbox) {
-  if @used < @capacity { @send(from, :has_room(@capacity - @used), edit out) }
+  if @would_take(1) { @send(from, :has_room(@capacity - @used), edit out) }
 }
 
 pub fn Store.on_has_room(edit self, from: Str, room: Int, edit out: Outbox) {
   proved require not @expelled.has(from)
   claim @keeps_all(old self)
 
-  var excess = @used - @capacity, idle = List<Candidate>()
+  limit = if @is_retiring { 0 } else { @capacity }
+  var excess = @used - limit, idle = List<Candidate>()
   if excess <= 0 { return }
   for name, kept in @results {
     invariant every candidate in idle { @is_idle(candidate.name) and @is_home_of(candidate.name) }
@@ -358,7 +384,7 @@ pub fn Store.on_transfer(edit self, from: Str, transfer: Transfer, edit out: Out
   // Each move is decided once. If a late copy of one that was turned down were let in, its ledger
   // would be out of date.
   is_new = @moves_seen.get_or_insert(from, Seen()).add(transfer.number)
-  if is_new and @used + transfer.size <= @capacity {
+  if is_new and @would_take(transfer.size) {
     if @results.has(name) { panic("a result was sent to a node that has it") }
     @results[name] = Kept {
       size: transfer.size,
@@ -577,7 +603,7 @@ fn Store.send_unanswered(self, name: Str, edit out: Outbox) {
 pub fn Store.retry(edit self, edit out: Outbox) {
   claim identical(@results, old @results)
 
-  if @used > @capacity { out.ask_for_room() }
+  if @needs_room() { out.ask_for_room() }
   for name in @waiting.keys() {
     sent_before = out.messages.size
     @send_unanswered(name, edit out)

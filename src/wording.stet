@@ -57,6 +57,8 @@ pub fn refusal_text(refusal: Refusal) -> Text {
     :not_using(task, name) => "{task} isn't using {name}"
     :down(node) => "{node} is down"
     :expelled(node) => "{node} was expelled"
+    :retiring(node) => "{node} is retiring"
+    :not_retiring(node) => "{node} isn't retiring"
     :nowhere(name) => "no node has {name}"
     :in_use(name) => "{name} is in use"
     :already_moving(name) => "{name} is already moving"
