@@ -218,22 +218,22 @@ fn Borrower.send(self, to: Str, take message: Message, edit out: Outbox) {
   out.send(to, message)
 }
 
-// An expelled home will never confirm a release. If the result lives on elsewhere, its new home
+// A departed home will never confirm a release. If the result lives on elsewhere, its new home
 // will send a grant, and declining that does as well. But a pending loan has to wait for that
 // grant.
-pub fn Borrower.forget_releases_to(edit self, expelled: Set<NodeName>) {
-  claim @forgets_just_pointless(old self, expelled)
+pub fn Borrower.forget_releases_to(edit self, departed: Set<NodeName>) {
+  claim @forgets_just_pointless(old self, departed)
 
   references = @unconfirmed.keys()
   for at, reference in references {
     invariant every other, was in old @handles {
       @handles.get(other)
-        == if was.is_pointless(expelled) and references[..at].has(other) { none } else { was }
+        == if was.is_pointless(departed) and references[..at].has(other) { none } else { was }
     }
 
     handle = @handles[reference]
     has_loan = handle.pending.any(step => step is :lend(_))
-    if expelled.has(handle.home.node) and handle.is_released() and not has_loan {
+    if departed.has(handle.home.node) and handle.is_released() and not has_loan {
       @forget(reference)
     }
   }

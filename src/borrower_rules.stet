@@ -156,16 +156,16 @@ pub spec fn Borrower.has_closed(
 pub spec fn Borrower.forgets_just_pointless(
   self,
   before: Borrower,
-  expelled: Set<NodeName>,
+  departed: Set<NodeName>,
 ) -> Bool {
   every reference, handle in before.handles {
-    @handles.get(reference) == if handle.is_pointless(expelled) { none } else { handle }
+    @handles.get(reference) == if handle.is_pointless(departed) { none } else { handle }
   }
 }
 
-// It has a release for an expelled home, and no loan.
-spec fn Handle.is_pointless(self, expelled: Set<NodeName>) -> Bool {
-  expelled.has(@home.node)
+// It has a release for a departed home, and no loan.
+spec fn Handle.is_pointless(self, departed: Set<NodeName>) -> Bool {
+  departed.has(@home.node)
     and @pending.last() == :release
     and every step in @pending { step is not :lend(_) }
 }

@@ -186,7 +186,7 @@ fn Cluster.envelopes(self, from: Str, out: Outbox) -> List<Envelope> {
   for (to, message) in out.messages { envelopes.push(Envelope { from, to, message }) }
   for message in out.broadcasts {
     for to, _ in @members {
-      is_peer = to != from and not @members[from].node.store.expelled.has(to)
+      is_peer = to != from and not @members[from].node.store.departed.has(to)
       if is_peer { envelopes.push(Envelope { from, to, message }) }
     }
   }
@@ -236,7 +236,7 @@ fn Cluster.unanswered(edit self) -> List<Envelope> {
     edit member = @members[name]
     if member.status is not :up { continue }
     for other in @expelled {
-      if not member.node.store.expelled.has(other) { envelopes.push(news(other, name)) }
+      if not member.node.store.departed.has(other) { envelopes.push(news(other, name)) }
     }
 
     var out = Outbox()

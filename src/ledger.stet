@@ -97,16 +97,16 @@ pub fn Ledger.cancel(edit self, number: Int) -> Entry? {
   @entries.swap_remove(number)
 }
 
-// Removes the references of tasks on expelled nodes, and returns them.
-pub fn Ledger.write_off(edit self, expelled: Set<NodeName>) -> Map<Int, Entry> {
+// Removes the references of tasks on departed nodes, and returns them.
+pub fn Ledger.write_off(edit self, departed: Set<NodeName>) -> Map<Int, Entry> {
   claim every number, entry in old @entries {
-    @entries.get(number) == if expelled.has(entry.holder.node) { none } else { entry }
+    @entries.get(number) == if departed.has(entry.holder.node) { none } else { entry }
   }
 
   claim every number, _ in @entries { (old @entries).has(number) }
   claim @last_number == old @last_number
 
-  removed = @entries.filter((_, entry) => expelled.has(entry.holder.node))
-  @entries.retain((_, entry) => not expelled.has(entry.holder.node))
+  removed = @entries.filter((_, entry) => departed.has(entry.holder.node))
+  @entries.retain((_, entry) => not departed.has(entry.holder.node))
   removed
 }

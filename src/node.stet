@@ -45,38 +45,38 @@ spec fn hands_over(from: Str, message: Message, name: Text, kept: Kept) -> Bool 
 }
 
 // The result stays here, since the other node has no room, has deleted its copy or is gone.
-spec fn settles(from: Str, message: Message, name: Text, kept: Kept, expelled: Set<Text>) -> Bool {
+spec fn settles(from: Str, message: Message, name: Text, kept: Kept, departed: Set<Text>) -> Bool {
   (peer, last_word) = match kept.stage {
     :settled => return false
     :leaving(move) => (move.peer, Message.no_room(name, move.number))
     :arriving(move) => (move.peer, Message.commit(name, move.number))
   }
 
-  (from == peer and message == last_word) or (message == :expelled(peer) and not expelled.has(peer))
+  (from == peer and message == last_word) or (message == :expelled(peer) and not departed.has(peer))
 }
 
 pub fn Node.receive(edit self, from: Str, message: Message, edit out: Outbox) {
-  spec is_heard = not (old @store.expelled).has(from)
+  spec is_heard = not (old @store.departed).has(from)
 
   // Whatever arrives, a result stays here with each of its references listed, unless that very
-  // reference is given up, its holder's node is expelled, or a new home is ready with a copy.
+  // reference is given up, its holder's node has departed, or a new home is ready with a copy.
   claim every name, kept in old @store.results {
     every number, entry in kept.ledger.entries {
       @store.lists(name, number, entry.holder)
         or gives_up(message, Reference { to: name, number })
-        or @store.expelled.has(entry.holder.node)
+        or @store.departed.has(entry.holder.node)
         or hands_over(from, message, name, kept)
     }
   }
 
-  // A pin stays, and so its result stays here, until its own holder ends it or is expelled.
+  // A pin stays, and so its result stays here, until its own holder ends it or has departed.
   claim every name, kept in old @store.results {
     every number, entry in kept.ledger.entries {
       not entry.is_using
         or @store.entry(name, number)?.is_using == true
         or brings(message, :end_use, Reference { to: name, number }, entry)
         or gives_up(message, Reference { to: name, number })
-        or @store.expelled.has(entry.holder.node)
+        or @store.departed.has(entry.holder.node)
     }
   }
 
@@ -91,7 +91,7 @@ pub fn Node.receive(edit self, from: Str, message: Message, edit out: Outbox) {
     @store.has_taken_back(old @store, reference)
   }
 
-  claim if is_heard and message is :expelled(node) { @store.expelled.has(node) }
+  claim if is_heard and message is :expelled(node) { @store.departed.has(node) }
 
   // Once a reference has gone, a late loan through it gives nobody a reference.
   claim if message is :request(request) {
@@ -102,7 +102,7 @@ pub fn Node.receive(edit self, from: Str, message: Message, edit out: Outbox) {
   claim every name, kept in old @store.results {
     if is_heard and hands_over(from, message, name, kept) {
       @store.has_handed_over(name, kept, from)
-    } else if is_heard and settles(from, message, name, kept, old @store.expelled) {
+    } else if is_heard and settles(from, message, name, kept, old @store.departed) {
       @store.has_settled(name, kept)
     } else {
       kept.stage is :settled or @store.keeps_frozen(name, kept)
@@ -155,15 +155,15 @@ pub fn Node.receive(edit self, from: Str, message: Message, edit out: Outbox) {
     }
   }
 
-  // A node counts as expelled only once that has been announced.
-  claim every node in @store.expelled {
-    (old @store.expelled).has(node) or message == :expelled(node)
+  // A node counts as departed only once that has been announced.
+  claim every node in @store.departed {
+    (old @store.departed).has(node) or message == :expelled(node)
   }
 
   // No message overfills a node.
   claim @store.used <= max(old @store.used, old @store.capacity)
 
-  if @store.expelled.has(from) { return }
+  if @store.departed.has(from) { return }
   match message {
     :request(request) => @store.on_request(request, edit out)
     :confirmed(reference, steps_taken) => @borrower.on_confirmed(reference, steps_taken)
@@ -177,7 +177,7 @@ pub fn Node.receive(edit self, from: Str, message: Message, edit out: Outbox) {
     :commit(name, number) => @store.on_commit(name, Move { peer: from, number }, edit out)
     :need_room => @store.on_need_room(from, edit out)
     :has_room(room) => @store.on_has_room(from, room, edit out)
-    :expelled(node) => @store.on_expelled(node, edit out)
+    :expelled(node) => @store.on_departed(node, edit out)
   }
 }
 
@@ -186,14 +186,14 @@ pub fn Node.retry(edit self, edit out: Outbox) {
   // Waiting, however long, drops no claim and expels nobody.
   claim identical(@store.results, old @store.results)
     and identical(@store.forwardings, old @store.forwardings)
-    and identical(@store.expelled, old @store.expelled)
+    and identical(@store.departed, old @store.departed)
   claim @borrower.keeps_holds(old @borrower)
-  claim @borrower.forgets_just_pointless(old @borrower, @store.expelled)
+  claim @borrower.forgets_just_pointless(old @borrower, @store.departed)
 
-  @borrower.forget_releases_to(@store.expelled)
+  @borrower.forget_releases_to(@store.departed)
   @borrower.retry(edit out)
   @store.retry(edit out)
-  out.drop_messages_to(@store.expelled)
+  out.drop_messages_to(@store.departed)
 }
 
 // Only the tasks die in a crash. Their references stay listed until the node is back to say so.

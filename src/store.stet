@@ -31,7 +31,7 @@ pub type Store {
   pub readonly used: Int = 0,
   pub readonly results: Map<ResultName, Kept> = Map(),
   pub readonly forwardings: Map<ResultName, Forwarding> = Map(),
-  pub readonly expelled: Set<NodeName> = Set(),
+  pub readonly departed: Set<NodeName> = Set(),  // The nodes that it knows have stopped for good.
   pub readonly is_retiring: Bool = false,
   moves_sent: Map<NodeName, Int> = Map(),
   moves_seen: Map<NodeName, Seen> = Map(),
@@ -47,14 +47,14 @@ pub type Store {
   claim @used == @results.values().sum(kept => kept.size)
   claim every name, _ in @forwardings { not @results.has(name) }
 
-  // Only a request, a decline, a hand-over or an expulsion changes a reference or its pin.
+  // Only a request, a decline, a hand-over or a departure changes a reference or its pin.
   claim every pub method except [on_request, on_declined, on_ready] {
-    @keeps_all_but_expelled(old self)
+    @keeps_all_but_departed(old self)
   }
-  claim every pub method except [on_expelled] { identical(@expelled, old @expelled) }
+  claim every pub method except [on_departed] { identical(@departed, old @departed) }
 
   // Only the end of a move touches a moving result.
-  claim every pub method except [on_ready, on_no_room, on_commit, on_expelled] {
+  claim every pub method except [on_ready, on_no_room, on_commit, on_departed] {
     every name, kept in old @results { kept.stage is :settled or @keeps_frozen(name, kept) }
   }
 
@@ -68,7 +68,7 @@ pub type Store {
   claim every pub method { @reuses_no_number(old self) }
   claim every pub method except [create, on_transfer] { @adds_no_result(old self) }
 
-  // Requests are forwarded until the borrower answers or is expelled, or the result comes back.
+  // Requests are forwarded until the borrower answers or departs, or the result comes back.
   claim every pub method except [on_accepted, on_declined] { @keeps_forwarding(old self, none) }
 
   // A result is freed as its last reference goes, and a forwarding entry as its last borrower does.
@@ -187,7 +187,7 @@ fn Store.take_step(edit self, reference: Reference, position: Int, step: Step, e
 
   claim if step is :lend(borrower)
       and (old self).entry(reference.to, reference.number)?.steps_taken == position {
-    @expelled.has(borrower.node) or @lists_new(old self, reference.to, borrower)
+    @departed.has(borrower.node) or @lists_new(old self, reference.to, borrower)
   }
 
   edit kept = @results[reference.to]
@@ -196,7 +196,7 @@ fn Store.take_step(edit self, reference: Reference, position: Int, step: Step, e
   if not kept.ledger.apply(reference.number, position, step) { return }
   out.log(:recorded(reference, holder, step))
   match step {
-    :lend(borrower) if @expelled.has(borrower.node) => {
+    :lend(borrower) if @departed.has(borrower.node) => {
       loan = Reference { to: reference.to, number: kept.ledger.last_number }
       _ = kept.ledger.cancel(loan.number)
       out.log(:written_off(loan, borrower, steps_taken: 0))
@@ -254,8 +254,8 @@ fn Store.stop_forwarding_for(edit self, reference: Reference, edit out: Outbox) 
   @clear_if_unneeded(reference.to, edit out)
 }
 
-fn Store.stop_forwarding_for_expelled(edit self, name: Str, edit out: Outbox) {
-  @forwardings[name].untold.retain((_, holder) => not @expelled.has(holder.node))
+fn Store.stop_forwarding_for_departed(edit self, name: Str, edit out: Outbox) {
+  @forwardings[name].untold.retain((_, holder) => not @departed.has(holder.node))
   @clear_if_unneeded(name, edit out)
 }
 
@@ -295,7 +295,7 @@ pub fn Store.move(edit self, name: Str, to: Str, edit out: Outbox) {
 pub fn Store.check_move(self, name: Str, to: Str) {
   if @results[name].move_refusal(name) is some(refusal) { fail refusal }
   if to == @node { fail Refusal.already_there(name, to) }
-  if @expelled.has(to) { fail Refusal.expelled(to) }
+  if @departed.has(to) { fail Refusal.expelled(to) }
 }
 
 fn Kept.move_refusal(self, name: Str) -> Refusal? {
@@ -344,7 +344,7 @@ pub fn Store.on_need_room(self, from: Str, edit out: Outbox) {
 }
 
 pub fn Store.on_has_room(edit self, from: Str, room: Int, edit out: Outbox) {
-  proved require not @expelled.has(from)
+  proved require not @departed.has(from)
   claim @keeps_all(old self)
 
   limit = if @is_retiring { 0 } else { @capacity }
@@ -373,7 +373,7 @@ pub fn Store.on_has_room(edit self, from: Str, room: Int, edit out: Outbox) {
 }
 
 pub fn Store.on_transfer(edit self, from: Str, transfer: Transfer, edit out: Outbox) {
-  proved require not @expelled.has(from)
+  proved require not @departed.has(from)
   claim @keeps_all(old self)
   claim @used <= max(old @used, @capacity)
   claim @has_taken_in(old self, from, transfer)
@@ -442,14 +442,14 @@ pub fn Store.on_ready(edit self, name: Str, move: Move, edit out: Outbox) {
   @results.swap_remove(name)
   @send(move.peer, :commit(name, move.number), edit out)
   out.log(:handed_over(name, move.peer))
-  @stop_forwarding_for_expelled(name, edit out)
+  @stop_forwarding_for_departed(name, edit out)
   @start_waiting(name, edit out)
 }
 
 pub fn Store.on_no_room(edit self, name: Str, move: Move, edit out: Outbox) {
   claim @settles_if_at(old self, name, :leaving(move))
   claim @used <= old @used
-  claim @keeps_all_but_expelled(old self)
+  claim @keeps_all_but_departed(old self)
 
   if @results.get(name)?.stage == :leaving(move) { @abandon_move(name, move.peer, edit out) }
 }
@@ -457,7 +457,7 @@ pub fn Store.on_no_room(edit self, name: Str, move: Move, edit out: Outbox) {
 pub fn Store.on_commit(edit self, name: Str, move: Move, edit out: Outbox) {
   claim @settles_if_at(old self, name, :arriving(move))
   claim @used <= old @used
-  claim @keeps_all_but_expelled(old self)
+  claim @keeps_all_but_departed(old self)
 
   if @results.get(name)?.stage == :arriving(move) { @take_over(name, move.peer, edit out) }
 }
@@ -466,7 +466,7 @@ fn Store.abandon_move(edit self, name: Str, to: Str, edit out: Outbox) {
   claim @overlooks_no_more(old self)
   claim @settles_just(old self, name)
   claim @used <= old @used
-  claim @keeps_all_but_expelled(old self)
+  claim @keeps_all_but_departed(old self)
 
   // A grant has this node's own tasks repeat at once what they asked during the move.
   edit kept = @results[name]
@@ -474,7 +474,7 @@ fn Store.abandon_move(edit self, name: Str, to: Str, edit out: Outbox) {
     if entry.holder.node == @node { kept.untold.add(number) }
   }
 
-  out.log(:move_abandoned(name, to, @expelled.has(to)))
+  out.log(:move_abandoned(name, to, @departed.has(to)))
   @settle(name, edit out)
 }
 
@@ -482,7 +482,7 @@ fn Store.take_over(edit self, name: Str, from: Str, edit out: Outbox) {
   claim @overlooks_no_more(old self)
   claim @settles_just(old self, name)
   claim @used <= old @used
-  claim @keeps_all_but_expelled(old self)
+  claim @keeps_all_but_departed(old self)
 
   // The old home tells the borrowers too, but it may fall silent first.
   edit kept = @results[name]
@@ -491,27 +491,27 @@ fn Store.take_over(edit self, name: Str, from: Str, edit out: Outbox) {
   @settle(name, edit out)
 }
 
-// Ends a move, and catches up on the expulsions that the ledger had to ignore during it.
+// Ends a move, and catches up on the departures that the ledger had to ignore during it.
 fn Store.settle(edit self, name: Str, edit out: Outbox) {
   claim @overlooks_no_more(old self) and @waiting.has(name)
   claim @settles_just(old self, name)
   claim @used <= old @used
-  claim @keeps_all_but_expelled(old self)
+  claim @keeps_all_but_departed(old self)
 
   @results[name].stage = :settled
-  @write_off_expelled(name, edit out)
+  @write_off_departed(name, edit out)
   @start_waiting(name, edit out)
 }
 
-fn Store.write_off_expelled(edit self, name: Str, edit out: Outbox) {
+fn Store.write_off_departed(edit self, name: Str, edit out: Outbox) {
   proved require @is_home_of(name)
   claim @overlooks_no_more(old self)
   claim @settles_just(old self, name)
   claim @used <= old @used
-  claim @keeps_all_but_expelled(old self)
+  claim @keeps_all_but_departed(old self)
 
   edit kept = @results[name]
-  for number, entry in kept.ledger.write_off(@expelled) {
+  for number, entry in kept.ledger.write_off(@departed) {
     kept.untold.swap_remove(number)
     out.log(:written_off(Reference { to: name, number }, entry.holder, entry.steps_taken))
   }
@@ -519,10 +519,10 @@ fn Store.write_off_expelled(edit self, name: Str, edit out: Outbox) {
   @free_if_unheld(name, edit out)
 }
 
-pub fn Store.on_expelled(edit self, node: Str, edit out: Outbox) {
+pub fn Store.on_departed(edit self, node: Str, edit out: Outbox) {
   claim every name, kept in old @results {
     if kept.stage is :leaving(move) | :arriving(move) {
-      if move.peer == node and not (old @expelled).has(node) {
+      if move.peer == node and not (old @departed).has(node) {
         @has_settled(name, kept)
       } else {
         @keeps_frozen(name, kept)
@@ -531,9 +531,9 @@ pub fn Store.on_expelled(edit self, node: Str, edit out: Outbox) {
   }
 
   claim @used <= old @used
-  claim @keeps_all_but_expelled(old self)
+  claim @keeps_all_but_departed(old self)
 
-  if not @expelled.add(node) { return }
+  if not @departed.add(node) { return }
   out.log(:heard_of_expulsion(node))
   forwarded = @forwardings.keys()
   for at, name in forwarded {
@@ -542,7 +542,7 @@ pub fn Store.on_expelled(edit self, node: Str, edit out: Outbox) {
       forwarded[at..].has(other) or @needs_forwarding(forwarding)
     }
 
-    @stop_forwarding_for_expelled(name, edit out)
+    @stop_forwarding_for_departed(name, edit out)
   }
 
   // Neither copy of a moving result has changed, so the one that's left is complete.
@@ -560,7 +560,7 @@ pub fn Store.on_expelled(edit self, node: Str, edit out: Outbox) {
     }
 
     match @results[name].stage {
-      :settled => @write_off_expelled(name, edit out)
+      :settled => @write_off_departed(name, edit out)
       :leaving(move) => if move.peer == node { @abandon_move(name, node, edit out) }
       :arriving(move) => if move.peer == node { @take_over(name, node, edit out) }
     }

@@ -26,10 +26,10 @@ spec fn Store.keeps_all_but(self, before: Store, reference: Reference) -> Bool {
   }
 }
 
-spec fn Store.keeps_all_but_expelled(self, before: Store) -> Bool {
+spec fn Store.keeps_all_but_departed(self, before: Store) -> Bool {
   every name, kept in before.results {
     every number, entry in kept.ledger.entries {
-      @entry(name, number) == entry or @expelled.has(entry.holder.node)
+      @entry(name, number) == entry or @departed.has(entry.holder.node)
     }
   }
 }
@@ -73,7 +73,7 @@ pub spec fn Store.lists_loans(self, before: Store, request: Request, count: Int)
   steps = new_steps(request, count, was)
   every at, step in steps {
     if step is :lend(borrower) and before.is_home_of(name) and not steps[..at].has(:release) {
-      @expelled.has(borrower.node) or @lists_new(before, name, borrower)
+      @departed.has(borrower.node) or @lists_new(before, name, borrower)
     }
   }
 }
@@ -92,11 +92,11 @@ pub spec fn Store.keeps_frozen(self, name: Text, was: Kept) -> Bool {
   @results.get(name) is some(kept) and identical(kept, Kept { ..was, untold: kept.untold })
 }
 
-// The move is over, and the result is here with every entry but those of expelled nodes. It has
+// The move is over, and the result is here with every entry but those of departed nodes. It has
 // been freed just if that leaves none.
 pub spec fn Store.has_settled(self, name: Text, was: Kept) -> Bool {
   keeps_entries = every number, entry in was.ledger.entries {
-    @entry(name, number) == if @expelled.has(entry.holder.node) { none } else { entry }
+    @entry(name, number) == if @departed.has(entry.holder.node) { none } else { entry }
   }
 
   kept = @results.get(name) else return keeps_entries
@@ -122,7 +122,7 @@ spec fn Store.edits_just(self, before: Store, reference: Reference) -> Bool {
     and @keeps_all_but(before, reference)
     and @reuses_no_number(before)
     and @overlooks_no_more(before)
-    and @adds_no_expelled(before, reference.to)
+    and @adds_no_departed(before, reference.to)
 }
 
 spec fn Store.settles_just(self, before: Store, name: Text) -> Bool {
@@ -206,7 +206,7 @@ spec fn Store.forwards(self, name: Text, number: Int, holder: Task) -> Address? 
 
 pub spec fn Store.has_handed_over(self, name: Text, was: Kept, peer: Text) -> Bool {
   not @results.has(name) and every number, entry in was.ledger.entries {
-    @expelled.has(entry.holder.node)
+    @departed.has(entry.holder.node)
       or (@forwards(name, number, entry.holder) is some(to)
         and to.node == peer
         and to.version == was.version + 1)
@@ -227,7 +227,7 @@ pub spec fn Store.answered(self, message: Message) -> Reference? {
 }
 
 // Forwarding has ended for the reference that answered. It goes on for each other one, unless that
-// one's node is expelled or its result is back.
+// one's node has departed or its result is back.
 pub spec fn Store.keeps_forwarding(self, before: Store, answered: Reference?) -> Bool {
   every name, was in before.forwardings {
     every number, holder in was.untold {
@@ -235,7 +235,7 @@ pub spec fn Store.keeps_forwarding(self, before: Store, answered: Reference?) ->
       if answered == Reference { to: name, number } {
         to is none
       } else {
-        to == was.to or @expelled.has(holder.node) or @results.has(name)
+        to == was.to or @departed.has(holder.node) or @results.has(name)
       }
     }
   }
@@ -251,26 +251,26 @@ pub spec fn Store.keeps_nothing_unneeded(self) -> Bool {
     and every _, forwarding in @forwardings { @needs_forwarding(forwarding) }
 }
 
-// It has a reference or is moving, and it waits for no other node that's known to be expelled.
+// It has a reference or is moving, and it waits for no other node that's known to have departed.
 spec fn Store.needs_result(self, kept: Kept) -> Bool {
   match kept.stage {
     :settled => not kept.ledger.entries.is_empty() and every _, entry in kept.ledger.entries {
-      entry.holder.node == @node or not @expelled.has(entry.holder.node)
+      entry.holder.node == @node or not @departed.has(entry.holder.node)
     }
-    :leaving(move) | :arriving(move) => not @expelled.has(move.peer)
+    :leaving(move) | :arriving(move) => not @departed.has(move.peer)
   }
 }
 
-spec fn Store.adds_no_expelled(self, before: Store, name: Text) -> Bool {
+spec fn Store.adds_no_departed(self, before: Store, name: Text) -> Bool {
   kept = @results.get(name) else return true
   every number, entry in kept.ledger.entries {
-    before.lists(name, number, entry.holder) or not @expelled.has(entry.holder.node)
+    before.lists(name, number, entry.holder) or not @departed.has(entry.holder.node)
   }
 }
 
 spec fn Store.needs_forwarding(self, forwarding: Forwarding) -> Bool {
   not forwarding.untold.is_empty()
-    and every _, holder in forwarding.untold { not @expelled.has(holder.node) }
+    and every _, holder in forwarding.untold { not @departed.has(holder.node) }
 }
 
 spec fn Store.is_unanswered(self, name: Text) -> Bool {
