@@ -1,7 +1,7 @@
 // A node's rules for its own tasks, and for the references that they hold.
 part borrower_rules
 
-import ./ledger { NodeName, Step, Task }
+import ./ledger { Departure, NodeName, Step, Task }
 import ./protocol { Address, Message, Outbox, Reference, Refusal, Request }
 
 // The node's record of one reference. It outlasts the task's hold, until the release is confirmed.
@@ -13,6 +13,11 @@ pub data Handle {
 }
 
 pub fn Handle.is_released(self) -> Bool { @pending.last() is some(:release) }
+
+// It's released, and no loan waits for an answer. So nobody is the worse if its steps are lost.
+pub fn Handle.is_spent(self) -> Bool {
+  @is_released() and not @pending.any(step => step is :lend(_))
+}
 
 // A task may touch the data only once the home has confirmed that it won't move it.
 pub fn Handle.is_reading(self) -> Bool { @use_position is some(position) and position < @confirmed }
@@ -221,7 +226,7 @@ fn Borrower.send(self, to: Str, take message: Message, edit out: Outbox) {
 // A departed home will never confirm a release. If the result lives on elsewhere, its new home
 // will send a grant, and declining that does as well. But a pending loan has to wait for that
 // grant.
-pub fn Borrower.forget_releases_to(edit self, departed: Set<NodeName>) {
+pub fn Borrower.forget_releases_to(edit self, departed: Map<NodeName, Departure>) {
   claim @forgets_just_pointless(old self, departed)
 
   references = @unconfirmed.keys()
@@ -232,10 +237,7 @@ pub fn Borrower.forget_releases_to(edit self, departed: Set<NodeName>) {
     }
 
     handle = @handles[reference]
-    has_loan = handle.pending.any(step => step is :lend(_))
-    if departed.has(handle.home.node) and handle.is_released() and not has_loan {
-      @forget(reference)
-    }
+    if departed.has(handle.home.node) and handle.is_spent() { @forget(reference) }
   }
 }
 

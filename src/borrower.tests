@@ -79,7 +79,7 @@ test "a release to an expelled home is forgotten, unless a loan comes before it"
   borrower.on_grant("a", x2, "ann", at_a, edit out)
   borrower.lend("ann", "x", bo, edit out)
   borrower.end_task("ann", edit out)
-  borrower.forget_releases_to(Set.of(["a"]))
+  borrower.forget_releases_to(Map.of_pairs([("a", Departure.expelled)]))
   expect borrower.handles.keys() == [x1]
 
   // The result had moved on before its home was expelled.

@@ -156,7 +156,7 @@ pub spec fn Borrower.has_closed(
 pub spec fn Borrower.forgets_just_pointless(
   self,
   before: Borrower,
-  departed: Set<NodeName>,
+  departed: Map<NodeName, Departure>,
 ) -> Bool {
   every reference, handle in before.handles {
     @handles.get(reference) == if handle.is_pointless(departed) { none } else { handle }
@@ -164,7 +164,7 @@ pub spec fn Borrower.forgets_just_pointless(
 }
 
 // It has a release for a departed home, and no loan.
-spec fn Handle.is_pointless(self, departed: Set<NodeName>) -> Bool {
+spec fn Handle.is_pointless(self, departed: Map<NodeName, Departure>) -> Bool {
   departed.has(@home.node)
     and @pending.last() == :release
     and every step in @pending { step is not :lend(_) }

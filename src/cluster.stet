@@ -1,6 +1,6 @@
 // The simulator: nodes, a network between them and a clock. It sees everything, but it decides
 // nothing about a result. That's all up to the nodes.
-import ./ledger { NodeName, Task }
+import ./ledger { Departure, NodeName, Task }
 import ./network { Network, Ticks }
 import ./node { Node }
 import ./protocol { Envelope, Megabytes, Outbox, Reference, Refusal, ResultName }
@@ -9,15 +9,18 @@ import ./wording { event_text, message_text }
 
 const retry_interval = 10
 
-// The sender of the news of an expulsion. No script can give a node this name, or cut it off.
+// The sender of the news of a departure. No script can give a node this name, or cut it off.
 const operator = "(operator)"
 
-pub type Status = up | down | expelled
+pub type Status = up | down | expelled | retired
+
+pub fn Status.has_departed(self) -> Bool { self is :expelled | :retired }
+
 pub data Member { node: Node, status: Status = :up }
 pub type Detail = reports | events | messages
 pub data Loan { name: ResultName, lender: Text, borrower: Task }
 
-pub fn Member.is_retiring(self) -> Bool { @node.store.is_retiring and @status is :up | :down }
+pub fn Member.is_retiring(self) -> Bool { @node.store.is_retiring and not @status.has_departed() }
 
 pub type Cluster {
   pub network: Network,
@@ -27,7 +30,9 @@ pub type Cluster {
   // How many loans of each result a task has yet to receive. No node knows, once a result is lost.
   unreceived_loans: Map<ResultName, Map<Task, Int>> = Map(),
   pub readonly cancelled_loans: List<Loan> = [],
-  expelled: List<NodeName> = [],
+  departed: Map<NodeName, Departure> = Map(),
+  // The retiring nodes, each with the references whose requests were last seen to hold it up.
+  retiring: Map<NodeName, List<Reference>> = Map(),
   changes: Int = 0,  // How many events have changed a node's state.
   detail: Detail,
   log: List<Text> = [],
@@ -46,12 +51,13 @@ pub fn Cluster.add_node(edit self, name: Str, capacity: Megabytes) {
   @members[name] = Member { node: Node(name, capacity) }
 }
 
+fn Cluster.check_present(self, name: Str) {
+  if @departed.get(name) is some(how) { fail Refusal.departed(name, how) }
+}
+
 fn Cluster.check_up(self, name: Str) {
-  match @members[name].status {
-    :up => {}
-    :down => fail Refusal.down(name)
-    :expelled => fail Refusal.expelled(name)
-  }
+  @check_present(name)
+  if @members[name].status is :down { fail Refusal.down(name) }
 }
 
 pub fn Cluster.is_live(self, task: Task) -> Bool {
@@ -84,6 +90,7 @@ pub fn Cluster.act(edit self, task: Task, action: Action) {
   }
 
   @dispatch(task.node, out)
+  if action is :finish { @finish_retirements() }
 }
 
 // During a move this is the old home, for as long as it has its copy.
@@ -103,6 +110,7 @@ pub fn Cluster.move(edit self, name: Str, to: Str) {
   @check_up(home)
   @members[home].node.store.check_move(name, to)
   if @members[to].is_retiring() { fail Refusal.retiring(to) }
+  if @members[to].status is :retired { fail Refusal.departed(to, :retired) }
   var out = Outbox()
   @members[home].node.store.move(name, to, edit out)
   @dispatch(home, out)
@@ -114,37 +122,105 @@ pub fn Cluster.crash(edit self, name: Str) {
 }
 
 pub fn Cluster.restart(edit self, name: Str) {
+  @check_present(name)
   edit member = @members[name]
-  if member.status is :expelled { fail Refusal.expelled(name) }
   var out = Outbox()
   member.status = :up
   member.node.restart(edit out)
   @dispatch(name, out)
+  @finish_retirements()
 }
 
 pub fn Cluster.expel(edit self, name: Str) {
-  if @members[name].status is :expelled { fail Refusal.expelled(name) }
-  @members[name].status = :expelled
-  @expelled.push(name)
-  for other in @members.keys() {
-    if @members[other].status is :up { @send(news(name, other)) }
-  }
+  @check_present(name)
+  @remove(name, :expelled)
+  @finish_retirements()
 }
 
 pub fn Cluster.retire(edit self, name: Str) {
   @check_up(name)
   var out = Outbox()
   @members[name].node.store.retire(edit out)
+  @retiring[name] = []
   @dispatch(name, out)
+  @finish_retirements()
 }
 
 pub fn Cluster.resume(edit self, name: Str) {
   @check_up(name)
   @members[name].node.store.resume()
+  @retiring.swap_remove(name)
 }
 
-fn news(expelled: Str, to: Str) -> Envelope {
-  Envelope { from: operator, to, message: :expelled(expelled) }
+// Who has yet to answer a node's request about one of its references. It's none if there's no
+// request, or if nobody will ever answer it, which the node itself can't tell.
+pub fn Cluster.answerer(self, origin: Str, reference: Reference) -> NodeName? {
+  handle = try @members[origin].node.borrower.handles.get(reference)
+  if handle.pending.is_empty() { return none }
+  if @departed.has(handle.home.node) and handle.is_spent() { return none }
+
+  // Wherever the request went, a home that lists the reference will send its address, and answer.
+  if @home_of(reference.to) is some(home) {
+    ledger = @members[home].node.store.results[reference.to].ledger
+    if ledger.entries.has(reference.number) { return home }
+  } else if not @is_freed[reference.to] {
+    return none
+  }
+
+  @closer(origin, handle.home.node, reference.to)
+}
+
+// A request that's all recorded lacks only a `closed`, from the node where its forwarding ends. But
+// if the origin can't reach a node on the way there, that's the one that it waits for.
+fn Cluster.closer(self, origin: Str, asked: Str, name: Str) -> NodeName? {
+  var last: NodeName = asked, blocked: NodeName? = none
+  while not @departed.has(last) {
+    member = @members[last]
+    if blocked is none and (member.status is :down or @network.is_cut(origin, last)) {
+      blocked = last
+    }
+
+    forwarding = member.node.store.forwardings.get(name) else return (blocked else last)
+    last = forwarding.to.node
+  }
+
+  none
+}
+
+// One node's leaving can end another's wait, so this goes on until no more can leave.
+fn Cluster.finish_retirements(edit self) {
+  while @retiring.keys().first_where(name => @may_leave(name)) is some(name) {
+    @changes += 1
+    if @detail is not :reports { @write("{name} retires") }
+    @remove(name, :retired)
+  }
+}
+
+fn Cluster.may_leave(edit self, name: Str) -> Bool {
+  if @members[name].status is not :up or not @members[name].node.is_drained() { return false }
+
+  // This runs at every tick, so it only goes through all the requests once the known ones are over.
+  while @retiring[name].last() is some(reference) {
+    if @answerer(name, reference) is not none { return false }
+    _ = @retiring[name].pop()
+  }
+
+  references = @members[name].node.borrower.handles.keys()
+  @retiring[name] = references.filter(reference => @answerer(name, reference) is not none)
+  @retiring[name].is_empty()
+}
+
+fn Cluster.remove(edit self, name: Str, how: Departure) {
+  @members[name].status = if how is :expelled { :expelled } else { :retired }
+  @departed[name] = how
+  @retiring.swap_remove(name)
+  for other in @members.keys() {
+    if @members[other].status is :up { @send(news(name, how, other)) }
+  }
+}
+
+fn news(departed: Str, how: Departure, to: Str) -> Envelope {
+  Envelope { from: operator, to, message: :departed(departed, how) }
 }
 
 fn Cluster.dispatch(edit self, from: Str, out: Outbox) {
@@ -225,6 +301,7 @@ fn Cluster.deliver_until<E>(edit self, tick: Int, print: fn(Str) fails E) {
       @hand_to_node(envelope)
     }
 
+    if @network.next_arrival() != @now { @finish_retirements() }
     @print_log(print)
   }
 }
@@ -235,8 +312,8 @@ fn Cluster.unanswered(edit self) -> List<Envelope> {
   for name in @members.keys() {
     edit member = @members[name]
     if member.status is not :up { continue }
-    for other in @expelled {
-      if not member.node.store.departed.has(other) { envelopes.push(news(other, name)) }
+    for other, how in @departed {
+      if not member.node.store.departed.has(other) { envelopes.push(news(other, how, name)) }
     }
 
     var out = Outbox()

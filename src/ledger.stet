@@ -6,6 +6,9 @@
 pub type NodeName = Text
 pub data Task { name: Text, node: NodeName }
 
+// How a node stopped for good.
+pub type Departure = expelled | retired
+
 // What a holder can do with a reference. Its steps are numbered from 0, and the ledger takes each
 // one once and in order. So a release can't overtake a loan that was made before it.
 pub type Step = lend(Task) | begin_use | end_use | release
@@ -98,7 +101,7 @@ pub fn Ledger.cancel(edit self, number: Int) -> Entry? {
 }
 
 // Removes the references of tasks on departed nodes, and returns them.
-pub fn Ledger.write_off(edit self, departed: Set<NodeName>) -> Map<Int, Entry> {
+pub fn Ledger.write_off(edit self, departed: Map<NodeName, Departure>) -> Map<Int, Entry> {
   claim every number, entry in old @entries {
     @entries.get(number) == if departed.has(entry.holder.node) { none } else { entry }
   }

@@ -46,6 +46,6 @@ test "a reference is canceled once" {
 test "only the references of expelled nodes are written off" {
   var ledger = Ledger(task("ann"))
   expect ledger.apply(1, 0, :lend(Task { name: "bo", node: "gone" }))
-  expect ledger.write_off(Set.of(["gone"])).keys() == [2]
+  expect ledger.write_off(Map.of_pairs([("gone", Departure.expelled)])).keys() == [2]
   expect ledger.holders() == ["ann"]
 }

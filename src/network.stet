@@ -28,6 +28,7 @@ pub type Kind =
   | need_room
   | has_room
   | expelled
+  | retired
 
 pub fn kinds(message: Message) -> List<Kind> {
   kind: Kind = match message {
@@ -48,7 +49,8 @@ pub fn kinds(message: Message) -> List<Kind> {
     :commit(_, _) => :commit
     :need_room => :need_room
     :has_room(_) => :has_room
-    :expelled(_) => :expelled
+    :departed(_, :expelled) => :expelled
+    :departed(_, :retired) => :retired
   }
 
   [kind]

@@ -1,7 +1,7 @@
 // One worker. It knows only its own state and the messages that reach it, and it has no clock, so
 // no amount of silence can make it give up on a borrower.
 import ./borrower { Borrower }
-import ./ledger { Entry, Step, Task, first_number }
+import ./ledger { Departure, Entry, Step, Task, first_number }
 import ./protocol { Address, Megabytes, Message, Outbox, Reference, Refusal }
 import ./store { Kept, Move, Store, new_steps }
 
@@ -40,19 +40,29 @@ spec fn brings(message: Message, step: Step, reference: Reference, entry: Entry)
     and new_steps(request, request.steps.size, entry).has(step)
 }
 
+spec fn announces(message: Message, node: Text) -> Bool {
+  message is :departed(named, _) and named == node
+}
+
 spec fn hands_over(from: Str, message: Message, name: Text, kept: Kept) -> Bool {
   kept.stage is :leaving(move) and from == move.peer and message == :ready(name, move.number)
 }
 
 // The result stays here, since the other node has no room, has deleted its copy or is gone.
-spec fn settles(from: Str, message: Message, name: Text, kept: Kept, departed: Set<Text>) -> Bool {
+spec fn settles(
+  from: Str,
+  message: Message,
+  name: Text,
+  kept: Kept,
+  departed: Map<Text, Departure>,
+) -> Bool {
   (peer, last_word) = match kept.stage {
     :settled => return false
     :leaving(move) => (move.peer, Message.no_room(name, move.number))
     :arriving(move) => (move.peer, Message.commit(name, move.number))
   }
 
-  (from == peer and message == last_word) or (message == :expelled(peer) and not departed.has(peer))
+  (from == peer and message == last_word) or (announces(message, peer) and not departed.has(peer))
 }
 
 pub fn Node.receive(edit self, from: Str, message: Message, edit out: Outbox) {
@@ -86,12 +96,12 @@ pub fn Node.receive(edit self, from: Str, message: Message, edit out: Outbox) {
       and @store.lists_loans(old @store, request, request.steps.size)
   }
 
-  // So does a decline, and the news of an expulsion.
+  // So does a decline, and the news of a departure.
   claim if is_heard and message is :declined(reference) {
     @store.has_taken_back(old @store, reference)
   }
 
-  claim if is_heard and message is :expelled(node) { @store.departed.has(node) }
+  claim if is_heard and message is :departed(node, _) { @store.departed.has(node) }
 
   // Once a reference has gone, a late loan through it gives nobody a reference.
   claim if message is :request(request) {
@@ -156,8 +166,8 @@ pub fn Node.receive(edit self, from: Str, message: Message, edit out: Outbox) {
   }
 
   // A node counts as departed only once that has been announced.
-  claim every node in @store.departed {
-    (old @store.departed).has(node) or message == :expelled(node)
+  claim every node, how in @store.departed {
+    (old @store.departed).get(node) == how or message == :departed(node, how)
   }
 
   // No message overfills a node.
@@ -177,7 +187,7 @@ pub fn Node.receive(edit self, from: Str, message: Message, edit out: Outbox) {
     :commit(name, number) => @store.on_commit(name, Move { peer: from, number }, edit out)
     :need_room => @store.on_need_room(from, edit out)
     :has_room(room) => @store.on_has_room(from, room, edit out)
-    :expelled(node) => @store.on_departed(node, edit out)
+    :departed(node, how) => @store.on_departed(node, how, edit out)
   }
 }
 
@@ -194,6 +204,11 @@ pub fn Node.retry(edit self, edit out: Outbox) {
   @borrower.retry(edit out)
   @store.retry(edit out)
   out.drop_messages_to(@store.departed)
+}
+
+// All that can still keep a retiring node from leaving is a request that one of its tasks made.
+pub fn Node.is_drained(self) -> Bool {
+  @borrower.tasks.is_empty() and @store.results.is_empty() and @store.forwardings.is_empty()
 }
 
 // Only the tasks die in a crash. Their references stay listed until the node is back to say so.

@@ -215,7 +215,7 @@ fn World.retry(edit self, node: Str) {
   var out = Outbox()
   @nodes[node].retry(edit out)
   for other in @expelled {
-    if not @nodes[node].store.departed.has(other) { out.send(node, :expelled(other)) }
+    if not @nodes[node].store.departed.has(other) { out.send(node, :departed(other, :expelled)) }
   }
 
   @observe(node, out)

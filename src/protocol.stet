@@ -2,7 +2,7 @@
 //
 // Any message may be lost, repeated or overtaken, and may arrive any time later. So a node works
 // out from its state what's still unanswered and sends that again, and a repeat has to be harmless.
-import ./ledger { Ledger, NodeName, Step, Task }
+import ./ledger { Departure, Ledger, NodeName, Step, Task }
 
 pub type ResultName = Text
 pub type Megabytes = u32
@@ -43,7 +43,7 @@ pub type Message =
   | need_room
   | has_room(megabytes: Int)
   // From outside the cluster. By the time that anyone hears this, the node has stopped for good.
-  | expelled(NodeName)
+  | departed(NodeName, Departure)
 
 pub data Envelope { from: NodeName, to: NodeName, message: Message }
 
@@ -56,11 +56,11 @@ pub type Event =
   | freed(ResultName, size: Int)
   | overfull(excess: Int)
   | move_begun(ResultName, to: NodeName)
-  | move_abandoned(ResultName, to: NodeName, is_expelled: Bool)
+  | move_abandoned(ResultName, to: NodeName, Departure?)
   | handed_over(ResultName, to: NodeName)
   | took_over(ResultName, from: NodeName, references: Int)
   | forwarding_cleared(ResultName)
-  | heard_of_expulsion(NodeName)
+  | heard_of_departure(NodeName, Departure)
   | written_off(Reference, Task, steps_taken: Int)
 
 // Why a node won't do what the script asks.
@@ -70,7 +70,7 @@ pub type Refusal =
   | already_using(task: Text, ResultName)
   | not_using(task: Text, ResultName)
   | down(NodeName)
-  | expelled(NodeName)
+  | departed(NodeName, Departure)
   | retiring(NodeName)
   | not_retiring(NodeName)
   | nowhere(ResultName)
@@ -96,7 +96,7 @@ pub fn Outbox.send(edit self, to: Str, take message: Message) { @messages.push((
 
 pub fn Outbox.ask_for_room(edit self) { @broadcasts.push(:need_room) }
 
-pub fn Outbox.drop_messages_to(edit self, nodes: Set<NodeName>) {
+pub fn Outbox.drop_messages_to(edit self, nodes: Map<NodeName, Departure>) {
   @messages.retain(((to, _)) => not nodes.has(to))
 }
 

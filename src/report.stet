@@ -65,7 +65,7 @@ pub fn lines_of(cluster: Cluster, node: Str) -> List<Text> {
 
 fn node_lines(cluster: Cluster, last_words: LastWords, node: Str) -> List<Text> {
   member = cluster.members[node]
-  if member.status is :expelled { return ["Node {node}: expelled"] }
+  if member.status.has_departed() { return ["Node {node}: {member.status.name}"] }
 
   store = member.node.store
   excess = if store.used > store.capacity { ", which is over its limit" } else { "" }
@@ -112,6 +112,7 @@ fn stage_text(cluster: Cluster, home: Str, kept: Kept) -> Text {
 fn obstacle(cluster: Cluster, home: Str, other: Str) -> Text {
   match cluster.members[other].status {
     :expelled => " ({other} was expelled)"
+    :retired => " ({other} has retired)"
     :down => " ({other} is down)"
     :up if cluster.network.is_cut(home, other) => " ({other} is cut off from {home})"
     :up if cluster.members[home].status is :down => " ({home} is down)"
@@ -141,7 +142,7 @@ fn reason(
       "{who} is silent, and keeps its claim{pin} until {node} restarts or is expelled{done}"
         + loan_warning(handle, entry, home)
     }
-    :up | :down => {
+    :up | :down | :retired => {
       state = if handle is some(known) {
         holder_state(known, entry, home)
       } else if borrower.tasks.get(entry.holder.name) is some(task)

@@ -72,3 +72,111 @@ test "after `resume`, only the moves that had begun go on" {
   expect headings("create x 40 by ann; retire a; run 2; resume a; settle")
     == "a: up, 0 of 100 MB | b: up, 40 of 100 MB"
 }
+
+test "a node with nothing in its way leaves at once, and no cut or loss stops the news" {
+  expect printed("finish ann; cut a b; lose retired; retire a; settle; report a", :events)[7..] == [
+    "> retire a",
+    "     0  a retires",
+    "> settle",
+    "    11  b hears that a has retired",
+    "> report a",
+    "Node a: retired",
+  ]
+}
+
+test "what's refused while a node is retiring, and once it has retired" {
+  expect printed("""
+    create x 40 by bo; resume a; retire a; retire a; task al on a; move x to a; finish ann
+    task amy on a; move x to a; resume a; restart a; expel a; crash b; retire b; report a
+    """)
+    == [
+      "line 6 is refused: a isn't retiring",
+      "line 8 is refused: a is retiring",
+      "line 9 is refused: a is retiring",
+      "line 10 is refused: a is retiring",
+      "line 12 is refused: a has retired",
+      "line 13 is refused: a has retired",
+      "line 14 is refused: a has retired",
+      "line 15 is refused: a has retired",
+      "line 16 is refused: a has retired",
+      "line 18 is refused: b is down",
+      "Node a: retired",
+    ]
+}
+
+const bo_holds_x_on_b: List<Text> = [
+  "Node b: up, 40 of 100 MB",
+  "  x (40 MB) is held:",
+  "    x#2: bo on b holds it",
+]
+
+test "a node that crashed while retiring leaves after its restart" {
+  expect printed("""
+    faults lose 40 repeat 40 delay 8; retire a; create x 40 by ann; lend x from ann to bo
+    crash a; run 200; report b; restart a; settle; report a; report b
+    """)
+    == ["Node b: up, 0 of 100 MB", "Node a: retired"] + bo_holds_x_on_b
+}
+
+const only_bo_holds_x = "create x 40 by ann; lend x from ann to bo; finish ann; settle"
+
+test "the news of a retirement stands in for a lost `commit`" {
+  expect printed("{only_bo_holds_x}; lose commit; retire a; run 7; report a; report b")
+    == ["Node a: retired"] + bo_holds_x_on_b
+}
+
+test "a move to a node that retires meanwhile is called off" {
+  start = "create x 40 by bo; move x to a; finish ann; retire a"
+  expect printed(start).has("  x (40 MB) is held until its move to a ends (a has retired):")
+  expect printed("{start}; settle", :events).has("     1  b keeps x, since a has retired")
+}
+
+test "a loan to a retired node's task is taken back, whether or not the home has heard" {
+  start = "create x 40 by bo; finish ann; retire a"
+  expect printed("{start}; lend x from bo to ann")
+    .has("    x#2: ann on a has no use for it, but b hasn't recorded that (a has retired)")
+  expect printed("{start}; {each("", "settle")}; lend x from bo to ann; settle", :events)
+    .has("     1  b takes back x#2, which ann can't use")
+}
+
+test "a request for a lost result holds nothing up" {
+  expect printed("""
+    node c 100; task cy on c; create x 40 by ann; lend x from ann to bo; settle
+    expel a; lend x from bo to cy; finish bo; retire b; settle; report a; report b
+    """)
+    == ["Node a: expelled", "Node b: retired"]
+
+  waiting = "{only_bo_holds_x}; cut a b; lend x from bo to ann; finish bo; retire b; settle"
+  expect headings(waiting).ends_with("b: up and retiring, 0 of 100 MB")
+  expect headings("{waiting}; expel a") == "a: expelled | b: retired"
+}
+
+test "a loan that was sent to an expelled home holds its node up, if the result lives on" {
+  start = """
+    node c 100; task cy on c; {only_bo_holds_x}; cut a b; cut b c; move x to c; settle
+    lend x from bo to cy; finish bo; expel a; retire b; settle
+    """
+  expect headings(start).contains("b: up and retiring")
+  expect printed("{start}; heal; settle; report b; report c") == [
+    "Node b: retired",
+    "Node c: up, 40 of 100 MB",
+    "  x (40 MB) is held:",
+    "    x#3: cy on c holds it",
+  ]
+}
+
+test "a node that waits for a lost `closed` leaves as soon as its sender has" {
+  start = "{only_bo_holds_x}; lose closed; finish bo; retire b; run 5"
+  expect headings(start) == "a: up, 0 of 100 MB | b: up and retiring, 0 of 100 MB"
+  expect headings("{start}; retire a") == "a: retired | b: retired"
+}
+
+// a keeps its entry for di, and so passes b's repeats on to c, which has gone.
+test "a recorded release holds nothing up if it's forwarded to a retired node" {
+  expect printed("""
+    node c 40; node d 1; task di on d; {only_bo_holds_x}; lend x from bo to di; settle
+    cut a d; finish bo; run 1; cut a b; retire b; move x to c; settle
+    node e 40; retire a; retire c; settle; heal a b; settle; report b; report c
+    """)
+    == ["Node b: retired", "Node c: retired"]
+}

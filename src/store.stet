@@ -1,9 +1,9 @@
 // A node's rules for the results that it's home to.
 part store_rules
 
-import ./ledger { Entry, Ledger, NodeName, Step, Task, is_using_after }
+import ./ledger { Departure, Entry, Ledger, NodeName, Step, Task, is_using_after }
 import ./protocol {
-  Address, Megabytes, Message, Outbox, Reference, Refusal, Request, ResultName, Transfer,
+  Address, Event, Megabytes, Message, Outbox, Reference, Refusal, Request, ResultName, Transfer,
 }
 import ./seen { Seen }
 import ./spill { Candidate }
@@ -31,7 +31,7 @@ pub type Store {
   pub readonly used: Int = 0,
   pub readonly results: Map<ResultName, Kept> = Map(),
   pub readonly forwardings: Map<ResultName, Forwarding> = Map(),
-  pub readonly departed: Set<NodeName> = Set(),  // The nodes that it knows have stopped for good.
+  pub readonly departed: Map<NodeName, Departure> = Map(),  // As far as it has heard.
   pub readonly is_retiring: Bool = false,
   moves_sent: Map<NodeName, Int> = Map(),
   moves_seen: Map<NodeName, Seen> = Map(),
@@ -199,7 +199,7 @@ fn Store.take_step(edit self, reference: Reference, position: Int, step: Step, e
     :lend(borrower) if @departed.has(borrower.node) => {
       loan = Reference { to: reference.to, number: kept.ledger.last_number }
       _ = kept.ledger.cancel(loan.number)
-      out.log(:written_off(loan, borrower, steps_taken: 0))
+      out.log(removal(loan, Entry { holder: borrower }, @departed[borrower.node]))
     }
     :lend(_) => {
       loan = Reference { to: reference.to, number: kept.ledger.last_number }
@@ -209,6 +209,14 @@ fn Store.take_step(edit self, reference: Reference, position: Int, step: Step, e
     }
     :release => kept.untold.swap_remove(reference.number)
     :begin_use | :end_use => {}
+  }
+}
+
+// A node only retires once its tasks have ended and their loans are recorded, so none is cancelled.
+fn removal(reference: Reference, entry: Entry, how: Departure) -> Event {
+  match how {
+    :expelled => :written_off(reference, entry.holder, entry.steps_taken)
+    :retired => :taken_back(reference, entry.holder)
   }
 }
 
@@ -295,7 +303,7 @@ pub fn Store.move(edit self, name: Str, to: Str, edit out: Outbox) {
 pub fn Store.check_move(self, name: Str, to: Str) {
   if @results[name].move_refusal(name) is some(refusal) { fail refusal }
   if to == @node { fail Refusal.already_there(name, to) }
-  if @departed.has(to) { fail Refusal.expelled(to) }
+  if @departed.get(to) is some(how) { fail Refusal.departed(to, how) }
 }
 
 fn Kept.move_refusal(self, name: Str) -> Refusal? {
@@ -474,7 +482,7 @@ fn Store.abandon_move(edit self, name: Str, to: Str, edit out: Outbox) {
     if entry.holder.node == @node { kept.untold.add(number) }
   }
 
-  out.log(:move_abandoned(name, to, @departed.has(to)))
+  out.log(:move_abandoned(name, to, @departed.get(to)))
   @settle(name, edit out)
 }
 
@@ -513,13 +521,13 @@ fn Store.write_off_departed(edit self, name: Str, edit out: Outbox) {
   edit kept = @results[name]
   for number, entry in kept.ledger.write_off(@departed) {
     kept.untold.swap_remove(number)
-    out.log(:written_off(Reference { to: name, number }, entry.holder, entry.steps_taken))
+    out.log(removal(Reference { to: name, number }, entry, @departed[entry.holder.node]))
   }
 
   @free_if_unheld(name, edit out)
 }
 
-pub fn Store.on_departed(edit self, node: Str, edit out: Outbox) {
+pub fn Store.on_departed(edit self, node: Str, how: Departure, edit out: Outbox) {
   claim every name, kept in old @results {
     if kept.stage is :leaving(move) | :arriving(move) {
       if move.peer == node and not (old @departed).has(node) {
@@ -533,8 +541,9 @@ pub fn Store.on_departed(edit self, node: Str, edit out: Outbox) {
   claim @used <= old @used
   claim @keeps_all_but_departed(old self)
 
-  if not @departed.add(node) { return }
-  out.log(:heard_of_expulsion(node))
+  if @departed.has(node) { return }
+  @departed[node] = how
+  out.log(:heard_of_departure(node, how))
   forwarded = @forwardings.keys()
   for at, name in forwarded {
     invariant @keeps_forwarding(old self, none) and @overlooks_no_more(old self)

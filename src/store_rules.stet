@@ -309,7 +309,7 @@ spec fn Store.may_say(self, to: Text, message: Message) -> Bool {
       and @has_decided(Move { peer: to, number })
     :commit(name, number) => @results.get(name)?.stage != :leaving(Move { peer: to, number })
     :has_room(megabytes) => megabytes == @capacity - @used
-    :accepted(_, _) | :declined(_) | :need_room | :expelled(_) => false
+    :accepted(_, _) | :declined(_) | :need_room | :departed(_, _) => false
   }
 }
 

@@ -1,8 +1,16 @@
 // How events, messages and refusals are worded for the user.
+import ./ledger { Departure }
 import ./network { kinds }
 import ./protocol { Event, Message, Reference, Refusal }
 
 pub fn label(reference: Reference) -> Text { "{reference.to}#{reference.number}" }
+
+fn departure_text(node: Str, how: Departure) -> Text {
+  match how {
+    :expelled => "{node} was expelled"
+    :retired => "{node} has retired"
+  }
+}
 
 // The node that logged the event is the subject.
 pub fn event_text(event: Event) -> Text {
@@ -20,13 +28,13 @@ pub fn event_text(event: Event) -> Text {
     :freed(name, size) => "frees {name} ({size} MB)"
     :overfull(excess) => "is {excess} MB over its limit, and asks who has room"
     :move_begun(name, to) => "starts moving {name} to {to}"
-    :move_abandoned(name, to, true) => "keeps {name}, since {to} was expelled"
-    :move_abandoned(name, to, false) => "keeps {name}, since {to} has no room"
+    :move_abandoned(name, to, some(how)) => "keeps {name}, since {departure_text(to, how)}"
+    :move_abandoned(name, to, none) => "keeps {name}, since {to} has no room"
     :handed_over(name, to) => "hands {name} over to {to}, and leaves a forwarding entry"
     :took_over(name, from, count) =>
       "takes over {name} from {from}, with {count.with_noun("reference", "references")}"
     :forwarding_cleared(name) => "clears its forwarding entry for {name}"
-    :heard_of_expulsion(node) => "hears that {node} was expelled"
+    :heard_of_departure(node, how) => "hears that {departure_text(node, how)}"
     :written_off(reference, task, _) =>
       "writes off {task.name}'s {label(reference)}, since {task.node} was expelled"
   }
@@ -41,7 +49,7 @@ pub fn message_text(message: Message) -> Text {
       | :declined(reference) => " {label(reference)}"
     :grant(reference, task, home) => " {label(reference)} for {task}, at {home.node}"
     :transfer(transfer) => " {transfer.name}"
-    :ready(name, _) | :no_room(name, _) | :commit(name, _) | :expelled(name) => " {name}"
+    :ready(name, _) | :no_room(name, _) | :commit(name, _) | :departed(name, _) => " {name}"
     :need_room => ""
     :has_room(megabytes) => " {megabytes} MB"
   }
@@ -56,7 +64,7 @@ pub fn refusal_text(refusal: Refusal) -> Text {
     :already_using(task, name) => "{task} is already using {name}"
     :not_using(task, name) => "{task} isn't using {name}"
     :down(node) => "{node} is down"
-    :expelled(node) => "{node} was expelled"
+    :departed(node, how) => departure_text(node, how)
     :retiring(node) => "{node} is retiring"
     :not_retiring(node) => "{node} isn't retiring"
     :nowhere(name) => "no node has {name}"
