@@ -3,6 +3,7 @@
 import ./borrower { Handle }
 import ./cluster { Cluster }
 import ./ledger { Entry }
+import ./node { Node }
 import ./protocol { Reference }
 import ./store { Kept, Store }
 import ./wording { label }
@@ -77,11 +78,70 @@ fn node_lines(cluster: Cluster, last_words: LastWords, node: Str) -> List<Text> 
 
   for name in store.forwardings.keys().sorted() {
     forwarding = store.forwardings[name]
-    untold = Set.of(forwarding.untold.map((_, task) => task.node)).keys().sorted().join(", ")
+    untold = name_list(forwarding.untold.map((_, task) => task.node))
     report.push("  {name} is forwarded to {forwarding.to.node}, until {node} hears from {untold}")
   }
 
+  if member.is_retiring() { report.append(retiring_lines(cluster, member.node)) }
   report
+}
+
+fn name_list(names: [Text]) -> Text { Set.of(names).keys().sorted().join(", ") }
+
+// What's in the way of a node's leaving.
+fn retiring_lines(cluster: Cluster, node: Node) -> List<Text> {
+  room = most_room(cluster, node.store.node)
+  var in_use = List<Text>(), too_large = List<Text>(), not_moved = List<Text>()
+  for name, kept in node.store.results {
+    if kept.ledger.is_in_use() {
+      in_use.push(name)
+    } else if kept.stage is :settled and kept.size > room {
+      too_large.push(name)
+    } else {
+      not_moved.push(name)
+    }
+  }
+
+  groups = [
+    ("Still running", node.borrower.tasks.keys()),
+    ("In use", in_use),
+    ("No room for", too_large),
+    ("Not moved yet", not_moved),
+    ("Awaiting answers from", awaited_nodes(cluster, node)),
+  ]
+
+  groups
+    .filter(((_, names)) => not names.is_empty())
+    .map(((title, names)) => "  {title}: {name_list(names)}")
+}
+
+// The most that any one node could offer to this retiring one.
+fn most_room(cluster: Cluster, asker: Str) -> Int {
+  var most = 0
+  for name, member in cluster.members {
+    if member.status is :up
+        and not member.is_retiring()
+        and not cluster.network.is_cut(asker, name) {
+      most = max(most, member.node.store.capacity - member.node.store.used)
+    }
+  }
+
+  most
+}
+
+fn awaited_nodes(cluster: Cluster, node: Node) -> List<Text> {
+  store = node.store
+  var awaited =
+    node.borrower.handles.filter_map((reference, _) => cluster.answerer(store.node, reference))
+  for _, kept in store.results {
+    if kept.stage is :leaving(move) | :arriving(move) { awaited.push(move.peer) }
+  }
+
+  for _, forwarding in store.forwardings {
+    for _, holder in forwarding.untold { awaited.push(holder.node) }
+  }
+
+  awaited.filter(other => other != store.node)
 }
 
 fn result_lines(cluster: Cluster, last_words: LastWords, store: Store, name: Str) -> List<Text> {

@@ -180,3 +180,134 @@ test "a recorded release holds nothing up if it's forwarded to a retired node" {
     """)
     == ["Node b: retired", "Node c: retired"]
 }
+
+test "the report follows a retirement from start to end" {
+  expect printed("""
+    create x 40 by ann; lend x from ann to bo; settle; retire a; report a; settle; report a
+    finish ann; report a; settle; report a; report b
+    """)
+    == [
+      "Node a: up and retiring, 40 of 100 MB",
+      "  x (40 MB) is held:",
+      "    x#1: ann on a holds it",
+      "    x#2: bo on b holds it",
+      "  Still running: ann",
+      "  Not moved yet: x",
+      "Node a: up and retiring, 0 of 100 MB",
+      "  Still running: ann",
+      "Node a: up and retiring, 0 of 100 MB",
+      "  Awaiting answers from: b",
+      "Node a: retired",
+    ] + bo_holds_x_on_b
+}
+
+test "a use and a lack of room are in the way until they end" {
+  commands = """
+    create x 30 by ann; create y 60 by ann; create z 10 by ann
+    lend x from ann to bo; lend y from ann to bo; lend z from ann to bo; finish ann; settle
+    use x by bo; settle; retire a; settle; report a
+    done x by bo; settle; node c 60; settle; report a; report b; report c
+    """
+  expect printed(commands, b_size: 50) == [
+    "Node a: up and retiring, 90 of 100 MB",
+    "  x (30 MB) is held:",
+    "    x#2: bo on b is using it",
+    "  y (60 MB) is held:",
+    "    y#2: bo on b holds it",
+    "  In use: x",
+    "  No room for: y",
+    "Node a: retired",
+    "Node b: up, 40 of 50 MB",
+    "  x (30 MB) is held:",
+    "    x#2: bo on b holds it",
+    "  z (10 MB) is held:",
+    "    z#2: bo on b holds it",
+    "Node c: up, 60 of 60 MB",
+    "  y (60 MB) is held:",
+    "    y#2: bo on b holds it",
+  ]
+}
+
+test "a forwarding entry is in the way until its borrower answers" {
+  expect printed("""
+    node c 10; task cy on c; create x 40 by ann; lend x from ann to cy; finish ann; settle
+    cut a c; lose commit; retire a; settle; report a; heal; settle; report a
+    use x by cy; settle; report b
+    """)
+    == [
+      "Node a: up and retiring, 0 of 100 MB",
+      "  x is forwarded to b, until a hears from c",
+      "  Awaiting answers from: c",
+      "Node a: retired",
+      "Node b: up, 40 of 100 MB",
+      "  x (40 MB) is held:",
+      "    x#2: cy on c is using it",
+    ]
+}
+
+test "an ended task's loan is in the way until it's recorded" {
+  expect printed("""
+    node c 100; task cy on c; create x 40 by ann; lend x from ann to bo; drop x by ann; settle
+    cut a b; lend x from bo to cy; finish bo; retire b; settle; report b
+    heal; settle; report b; lend x from cy to bo; settle; report a
+    """)
+    == [
+      "Node b: up and retiring, 0 of 100 MB",
+      "  Awaiting answers from: a",
+      "Node b: retired",
+      "Node a: up, 40 of 100 MB",
+      "  x (40 MB) is held:",
+      "    x#3: cy on c holds it",
+    ]
+}
+
+test "another retiring node has no room until it resumes" {
+  expect printed("""
+    {only_bo_holds_x}; retire a; retire b; settle; report a; report b
+    resume b; settle; report a; report b
+    """)
+    == [
+      "Node a: up and retiring, 40 of 100 MB",
+      "  x (40 MB) is held:",
+      "    x#2: bo on b holds it",
+      "  No room for: x",
+      "Node b: up and retiring, 0 of 100 MB",
+      "  Still running: bo",
+      "Node a: retired",
+    ] + bo_holds_x_on_b
+}
+
+// The lines that end each retiring node's part.
+fn in_the_way(commands: Str) -> Text {
+  printed("{only_bo_holds_x}; {commands}")
+    .filter(line => line.starts_with("  ") and line[2] is 'A'..='Z')
+    .map(line => "{line.trim()}")
+    .join(" | ")
+}
+
+test in_the_way {
+  "create y 60 by bo; retire a"                  => "Not moved yet: x"
+  "create y 61 by bo; retire a"                  => "No room for: x"
+  "cut a b; retire a"                            => "No room for: x"
+  "crash b; retire a"                            => "No room for: x"
+  "expel b; retire a"                            => "No room for: x"
+  "retire a; run 2; crash b; settle"             => "Not moved yet: x | Awaiting answers from: b"
+  "task z on a; task al on a; retire a; crash a" => "Still running: al, z | Not moved yet: x"
+  "retire a; resume a"                           => ""
+  "retire a; expel a"                            => ""
+  "use x by bo; retire b"                        => "Still running: bo | Awaiting answers from: a"
+  "use x by bo; retire b; expel a"               => "Still running: bo"
+  "move x to b; run 1; retire b"                 => "Still running: bo | Not moved yet: x | Awaiting answers from: a"
+}
+
+test "a request awaits the home that lists it, or else a node that keeps its `closed` away" {
+  expect in_the_way("node c 40; cut a b; cut b c; finish bo; move x to c; retire b; settle")
+    == "Awaiting answers from: c"
+
+  recorded = """
+    node c 40; node d 1; task di on d; lend x from bo to di; settle
+    cut a d; finish bo; run 1; cut a b; retire b; move x to c; settle
+    """
+  expect in_the_way(recorded) == "Awaiting answers from: a"
+  expect in_the_way("{recorded}; heal a b; cut b c; settle") == "Awaiting answers from: c"
+}

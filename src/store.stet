@@ -343,7 +343,7 @@ fn Store.needs_room(self) -> Bool {
     or (@is_retiring and @results.any((name, kept) => kept.move_refusal(name) is none))
 }
 
-pub fn Store.would_take(self, size: Megabytes) -> Bool {
+fn Store.would_take(self, size: Megabytes) -> Bool {
   not @is_retiring and @used + size <= @capacity
 }
 
