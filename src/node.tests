@@ -15,7 +15,7 @@ data Hold { task: Task, name: Text }
 type World {
   rng: random.Rng,
   is_fenced: Bool,  // Whether an expelled node's messages stop at once, as in the simulator.
-  nodes: Map<Text, Node> = Map(),  // Those that haven't been expelled.
+  nodes: Map<Text, Node> = Map(),  // Those that haven't departed.
   sent: List<Envelope> = [],
   undelivered: List<Int> = [],  // Positions in `sent`.
   tasks: List<Task> = [],
@@ -27,6 +27,7 @@ type World {
   loans: List<Hold> = [],
   lender_nodes: List<(Hold, Text)> = [],
   expelled: List<Text> = [],
+  retired: List<Text> = [],
   exposed: Set<Text> = Set(),  // The results that an expulsion is allowed to lose.
 }
 
@@ -106,7 +107,8 @@ fn World.check(self) {
     for reference, handle in node.borrower.handles {
       if handle.is_released() { continue }
 
-      // Rule 6.
+      // Rules 6 and 10.
+      expect not @retired.has(handle.home.node)
       if @nodes.get(handle.home.node) is some(asked) {
         expect asked.store.results.has(reference.to) or asked.store.forwardings.has(reference.to)
       }
@@ -122,6 +124,7 @@ fn World.check(self) {
 }
 
 fn World.start_task(edit self, node: Str) {
+  if @nodes[node].store.is_retiring { return }
   task = Task { name: "t{@tasks.size}", node }
   @nodes[node].borrower.start_task(task.name)
   @tasks.push(task)
@@ -157,6 +160,30 @@ fn World.expel(edit self, node: Str) {
   @nodes.swap_remove(node)
   @expelled.push(node)
   @forget_tasks_on(node)
+}
+
+fn World.retire_or_resume(edit self) {
+  var out = Outbox()
+  node = @rng.choice(@nodes.keys()) else return
+  @nodes[node].store.retire(edit out) catch :retiring(_) { @nodes[node].store.resume() }
+  @observe(node, out)
+  if @rng.below(2) == 0 { @restart(node) }
+}
+
+// This is hastier than the simulator, since the only requests that it waits for are loans.
+fn World.finish_retirements(edit self) {
+  for name in @nodes.keys() {
+    node = @nodes[name]
+    if not node.store.is_retiring or not node.is_drained() { continue }
+    is_lending = node.borrower.handles.any((reference, handle) => {
+      handle.pending.any(step => step is :lend(_))
+        and @copies(reference.to).any(kept => kept.ledger.entries.has(reference.number))
+    })
+
+    if is_lending { continue }
+    @nodes.swap_remove(name)
+    @retired.push(name)
+  }
 }
 
 fn World.create(edit self, task: Task) {
@@ -218,6 +245,10 @@ fn World.retry(edit self, node: Str) {
     if not @nodes[node].store.departed.has(other) { out.send(node, :departed(other, :expelled)) }
   }
 
+  for other in @retired {
+    if not @nodes[node].store.departed.has(other) { out.send(node, :departed(other, :retired)) }
+  }
+
   @observe(node, out)
 }
 
@@ -268,10 +299,10 @@ fn World.expect_nothing_unneeded(self) {
   }
 
   for node_name, node in @nodes {
-    // A node can't tell whether a loan that it sent to an expelled home is still wanted.
+    // A node can't tell whether a loan that it sent to a departed home is still wanted.
     stranded = node.borrower.handles.count((_, handle) => {
       handle.is_released()
-        and @expelled.has(handle.home.node)
+        and not @nodes.has(handle.home.node)
         and handle.pending.any(step => step is :lend(_))
     })
 
@@ -280,8 +311,10 @@ fn World.expect_nothing_unneeded(self) {
     expect node.store.forwardings.is_empty()
     for name, kept in node.store.results {
       expect kept.stage is :settled
-      if node.store.used > capacity and not kept.ledger.is_in_use() {
-        expect @nodes.all((_, other) => other.store.used + kept.size > capacity)
+      if (node.store.is_retiring or node.store.used > capacity) and not kept.ledger.is_in_use() {
+        expect @nodes.all(
+          (_, other) => other.store.is_retiring or other.store.used + kept.size > capacity
+        )
       }
 
       expect kept.ledger.entries.size == @holds.count(hold => hold.name == name)
@@ -289,9 +322,14 @@ fn World.expect_nothing_unneeded(self) {
   }
 }
 
-fn play(seed: Int) {
+fn play(seed: Int, has_retirements: Bool = false) {
   var world = World(seed)
-  for _ in 0..600 { world.random_turn() }
+  for _ in 0..600 {
+    world.random_turn()
+    if has_retirements and world.rng.below(150) == 0 { world.retire_or_resume() }
+    world.finish_retirements()
+  }
+
   world.calm_down()
   world.expect_nothing_unneeded()
 
@@ -306,3 +344,7 @@ fn play(seed: Int) {
 }
 
 test "the rules hold against the adversary" (seed: Int) { play(seed) }
+
+test "the rules hold against the adversary while nodes retire" (seed: Int) {
+  play(seed, has_retirements: true)
+}
