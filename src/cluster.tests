@@ -83,6 +83,19 @@ test "a home has recorded all that its own tasks did, unless the result is movin
   }
 }
 
+test "a retiring node that could leave has left" (seed: Int) {
+  var script = Rehearsal(seed)
+  for _ in 0..300 {
+    script.advance()
+    for name in script.retiring {
+      member = script.cluster.members[name]
+      if member.status is :down or not member.node.is_drained() { continue }
+      references = member.node.borrower.handles.keys()
+      expect references.any(reference => script.cluster.answerer(name, reference) is not none)
+    }
+  }
+}
+
 // Both nodes are still full after the first round, so only its events show that it did something.
 test "`settle` goes on after a full node loses a race for room" {
   var cluster = Cluster(0, :reports)

@@ -33,7 +33,7 @@ fn Author.add_line(edit self) {
   node = @node()
   other_node = @node()
   kind = Kind.all[@rng.below(Kind.all.size)].name
-  line = match @rng.below(60) {
+  line = match @rng.below(62) {
     0 => return @start_task()
     1..=3 => return @create()
     4..=20 => "lend {name} from {task} to {other_task}"
@@ -50,6 +50,8 @@ fn Author.add_line(edit self) {
     46 => "delay {kind} 40"
     47 => "repeat {kind} 40"
     48..=50 => "settle"
+    60 if node != "a" => "retire {node}"
+    61 => "resume {node}"
     else => "run {@rng.between(1, 12)}"
   }
 
@@ -70,15 +72,16 @@ test "every moment can be reported, and nothing outlasts the tasks" (seed: Int) 
   for node in nodes { author.lines.push("restart {node}") }
   author.lines.append(["heal", "settle"])
 
-  var last_report = List<Text>()
+  var last_report = List<Text>(), retired = List<Text>()
   run(script.parse(author.lines.join("\n")), seed, :messages, line => {
     if line.starts_with("Report") { last_report.clear() }
+    if line.words().list() is [_, node, "retires"] { retired.push("Node {node}: retired") }
     last_report.push(line)
   })
 
   expect last_report.all(line => not line.starts_with(" "))
   expect last_report.count(
-    line => line.ends_with(": up, 0 of 10 MB") or line.ends_with(": expelled")
+    line => line.ends_with(": up, 0 of 10 MB") or line.ends_with(": expelled") or retired.has(line)
   ) == 4
 }
 

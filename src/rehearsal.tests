@@ -31,8 +31,10 @@ pub data Result { size: Int, home: Text, moving_to: Text? = none, is_freed: Bool
 pub data Rehearsal {
   cluster: Cluster,
   rng: random.Rng,
+  may_expel: Bool = true,
   // The model:
   statuses: Map<Text, Status> = Map(),
+  retiring: Set<Text> = Set(),
   cuts: List<(Text, Text)> = [],
   tasks: List<Task> = [],
   live: List<Task> = [],
@@ -87,7 +89,7 @@ fn Rehearsal.draw(edit self) -> Command {
   create = Command.act(task, :create("r{@results.size}", u32(@rng.between(1, 8))))
   held = @holds.values().filter(hold => not hold.is_dropped())
   hold = @rng.choice(held) else return create
-  match @rng.below(100) {
+  match @rng.below(104) {
     0..=3 => @new_task(node)
     4..=8 => create
     9..=24 => :act(hold.task, :lend(hold.name, task))
@@ -100,7 +102,7 @@ fn Rehearsal.draw(edit self) -> Command {
     60..=62 => :crash(node)
     63 => :restart(node)
     64..=72 if @statuses[node] is :down => :restart(node)
-    73 if node != "a" => :expel(node)
+    73 if node != "a" and @may_expel => :expel(node)
     74..=76 if node != other => :cut(node, other)
     77..=78 => :heal(node, other)
     79 => :heal_all
@@ -108,6 +110,9 @@ fn Rehearsal.draw(edit self) -> Command {
     81 => :aim(kind, :delay(40))
     82 => :aim(kind, :repeat(40))
     83..=87 => :settle
+    100 if node != "a" => :retire(node)
+    101 => :resume(node)
+    102..=103 if @retiring.has(node) => :restart(node)
     else => :run(u32(@rng.between(1, 6)))
   }
 }
@@ -120,7 +125,9 @@ pub fn Rehearsal.execute(edit self, command: Command) {
     :add_node(node, _) => @statuses[node] = :up
     :act(task, action) => @note_action(task, action)
     :crash(node) => @statuses[node] = :down
-    :expel(node) => @statuses[node] = :expelled
+    :expel(node) => @note_departure(node, :expelled)
+    :retire(node) => @retiring.add(node)
+    :resume(node) => @retiring.swap_remove(node)
     :restart(node) => {
       @statuses[node] = :up
       for task in @live.filter(task => task.node == node) { @note_action(task, :finish) }
@@ -132,6 +139,11 @@ pub fn Rehearsal.execute(edit self, command: Command) {
   }
 
   for line in log { @read_log(line.words().list()[1..]) }
+}
+
+fn Rehearsal.note_departure(edit self, node: Str, status: Status) {
+  @statuses[node] = status
+  @retiring.swap_remove(node)
 }
 
 pub fn Rehearsal.held_by(self, task: Task, name: Str) -> List<Text> {
@@ -175,6 +187,7 @@ fn Rehearsal.note_action(edit self, task: Task, action: Action) {
 }
 
 fn Rehearsal.read_log(edit self, words: [Str]) {
+  if words is [.., node, "was", "expelled"] { expect @statuses[node] is :expelled }
   match words {
     [node, "hands", label, "to", task] => {
       expect not @holds.has(label)
@@ -195,6 +208,12 @@ fn Rehearsal.read_log(edit self, words: [Str]) {
       // A home writes off all of a task's references to a result at once.
       is_affected = "{loan.lender}'s" == owner and loan.name == label.cut('#').0
       if is_affected and loan.outcome is :unrecorded { loan.outcome = :cancelled }
+    }
+    [node, "retires"] => {
+      expect @retiring.has(node) and @statuses[node] is :up
+      expect @live.all(task => task.node != node)
+      expect @forwardings.all((from, _) => from.0 != node)
+      @note_departure(node, :retired)
     }
     [_, "frees", name, ..] => @results[name].is_freed = true
     [_, "starts", "moving", name, "to", to] => @results[name].moving_to = to

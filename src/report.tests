@@ -391,6 +391,7 @@ fn reasons(cluster: Cluster) -> Map<Reference, Reason> {
 fn Rehearsal.obstacle(self, home: Str, other: Str) -> Text {
   causes = [
     (@statuses[other] is :expelled, " ({other} was expelled)"),
+    (@statuses[other] is :retired, " ({other} has retired)"),
     (@statuses[other] is :down, " ({other} is down)"),
     (@is_cut(home, other), " ({other} is cut off from {home})"),
     (@statuses[home] is :down, " ({home} is down)"),
@@ -498,6 +499,7 @@ fn Rehearsal.is_lost(self, name: Str) -> Bool {
 // A node's lines, without the reasons.
 fn Rehearsal.outline(self, node: Str) -> List<Text> {
   if @statuses[node] is :expelled { return ["Node {node}: expelled"] }
+  if @statuses[node] is :retired { return ["Node {node}: retired"] }
   var outline = List<Text>(), used = 0
   names = @results.keys().sorted()
   for name in names.filter(name => @has_copy(node, name)) {
@@ -522,8 +524,41 @@ fn Rehearsal.outline(self, node: Str) -> List<Text> {
   }
 
   excess = if used > capacity { ", which is over its limit" } else { "" }
-  outline.insert(0, "Node {node}: {@statuses[node].name}, {used} of {capacity} MB{excess}")
+  state = @statuses[node].name + if @retiring.has(node) { " and retiring" } else { "" }
+  outline.insert(0, "Node {node}: {state}, {used} of {capacity} MB{excess}")
+  if @retiring.has(node) { outline.append(@in_the_way(node)) }
   outline
+}
+
+fn Rehearsal.fits(self, name: Str, from: Str, to: Str) -> Bool {
+  used = @results.filter((other, _) => @has_copy(to, other)).values().sum(known => known.size)
+  @statuses[to] is :up
+    and not @retiring.has(to)
+    and not @is_cut(from, to)
+    and used + @results[name].size <= capacity
+}
+
+// A retiring node's last lines. The log doesn't show answers, so retirement.tests judges that one.
+fn Rehearsal.in_the_way(self, node: Str) -> List<Text> {
+  var named = Map<Text, List<Text>>()
+  named["Still running"] = @live.filter(task => task.node == node).map(task => task.name)
+  for title in ["In use", "No room for", "Not moved yet"] { named[title] = [] }
+  for name, kept in @cluster.members[node].node.store.results {
+    has_room = nodes.any(other => @fits(name, node, other))
+    title = if kept.ledger.entries.any((_, entry) => entry.is_using) {
+      "In use"
+    } else if has_room or @results[name].moving_to is not none {
+      "Not moved yet"
+    } else {
+      "No room for"
+    }
+
+    named[title].push(name)
+  }
+
+  named
+    .filter((_, names) => not names.is_empty())
+    .map((title, names) => "  {title}: {names.sorted().join(", ")}")
 }
 
 fn Rehearsal.wants(self, task: Task, name: Str) -> Bool {
@@ -554,7 +589,8 @@ test "each result is reported where the log left it, or as freed or lost" (seed:
       expected.push(loan.cancelled_line())
     }
 
-    printed = lines(drawn.cluster).filter(line => not line.starts_with("    "))
+    printed = lines(drawn.cluster)
+      .filter(line => not line.starts_with("    ") and not line.starts_with("  Awaiting"))
     expect printed[1..printed.size - 1] == expected
   }
 }

@@ -1,6 +1,9 @@
 // Retiring a node, from a script's text to what it prints.
 import ./cluster { Detail }
 import ./driver
+import ./ledger { Task }
+import ./rehearsal { Rehearsal, nodes }
+import ./report
 import ./script
 
 // All that's printed by a script that starts with ann on a, and bo on b.
@@ -310,4 +313,118 @@ test "a request awaits the home that lists it, or else a node that keeps its `cl
     """
   expect in_the_way(recorded) == "Awaiting answers from: a"
   expect in_the_way("{recorded}; heal a b; cut b c; settle") == "Awaiting answers from: c"
+}
+
+// The rest judges drawn scripts. Those seldom retire a node, so this does it to a copy of one.
+fn Rehearsal.with_a_retirement(edit self) -> Rehearsal {
+  node = nodes[@rng.below(nodes.size)]
+  var later = copy self
+  later.execute(:retire(node))
+  if @rng.below(4) > 0 {
+    for task in @live.filter(task => task.node == node) { later.execute(:act(task, :finish)) }
+  }
+
+  for _ in 0..@rng.below(10) { later.advance() }
+  later
+}
+
+fn Rehearsal.let_messages_through(edit self) {
+  @execute(:heal_all)
+  for node in nodes {
+    if @statuses[node] is :down { @execute(:restart(node)) }
+  }
+
+  @execute(:settle)
+}
+
+fn Rehearsal.lines_with(self, words: Str) -> List<Text> {
+  report.lines(@cluster).filter(line => line.contains(words))
+}
+
+fn Rehearsal.expect_nothing_lost(self) {
+  for words in ["Lost", "Cancelled", "expelled)"] { expect @lines_with(words) == [] }
+}
+
+test "retiring loses nothing, and every holder can still lend, use and release" (seed: Int) {
+  var drawn = Rehearsal { ..Rehearsal(seed), may_expel: false }
+  for _ in 0..15 {
+    for _ in 0..8 { drawn.advance() }
+    var later = drawn.with_a_retirement()
+    later.expect_nothing_lost()
+
+    newcomer = Task { name: "newcomer", node: "spare" }
+    later.execute(:add_node("spare", 1000))
+    later.execute(:act(newcomer, :start))
+    later.let_messages_through()
+    later.expect_nothing_lost()
+    expect later.awaited_loans() == []
+
+    held = later.holds.values().filter(hold => not hold.is_dropped())
+    holders = Set.of(held.map(hold => (hold.task, hold.name)))
+    for (task, name) in holders {
+      later.execute(:act(task, :lend(name, newcomer)))
+      later.execute(:act(task, :use(name)))
+    }
+
+    later.execute(:settle)
+    expect later.lines_with("newcomer on spare holds it").size == holders.size
+    expect later.lines_with("is using it").size == holders.size
+
+    for task in copy later.live { later.execute(:act(task, :finish)) }
+    later.execute(:settle)
+    expect later.results.all((_, known) => known.is_freed)
+    expect later.retiring.is_empty()
+  }
+}
+
+fn Rehearsal.named(self, node: Str, title: Str) -> List<Text> {
+  for line in report.lines_of(@cluster, node) {
+    names = line.strip_prefix("  {title}: ") else continue
+    return names.split_text(", ").map(name => "{name}")
+  }
+
+  []
+}
+
+fn Rehearsal.is_blocked(self, a: Str, b: Str) -> Bool { @is_cut(a, b) or @statuses[b] is :down }
+
+// The other node's answer can't get here, or the request can't get there, or waits for a stuck
+// move.
+fn Rehearsal.keeps_answer_away(self, node: Str, other: Str) -> Bool {
+  asked = @cluster.members[node].node.borrower.handles.filter(
+    (_, handle) => not handle.pending.is_empty()
+  )
+  @is_blocked(node, other) or asked.any((reference, _) => {
+    known = @results[reference.to]
+    is_stuck =
+      known.moving_to is some(to) and (@is_blocked(other, to) or @is_blocked(other, known.home))
+    is_stuck or @forwardings.any((from, to) => from.1 == reference.to and @is_cut(from.0, to))
+  })
+}
+
+test "after `settle`, a retiring node has left, or its report names what's in the way" (seed: Int) {
+  var drawn = Rehearsal(seed)
+  for _ in 0..30 {
+    for _ in 0..4 { drawn.advance() }
+    var later = drawn.with_a_retirement()
+    if drawn.rng.below(4) == 0 { later.execute(:expel(nodes[drawn.rng.below(nodes.size)])) }
+    later.execute(:settle)
+    for node in later.retiring {
+      if later.statuses[node] is :down { continue }
+      titles = ["Still running", "In use", "No room for", "Awaiting answers from"]
+      expect titles.any(title => not later.named(node, title).is_empty())
+
+      awaited = later.named(node, "Awaiting answers from")
+      for other in awaited {
+        expect later.statuses[other] is :up | :down and later.keeps_answer_away(node, other)
+      }
+
+      // Only a move that's stuck can leave a result that has somewhere to go.
+      for name in later.named(node, "Not moved yet") {
+        to = later.results[name].moving_to else panic("a result could move, and doesn't")
+        peer = if to == node { later.results[name].home } else { to }
+        expect awaited.has(peer) and later.is_blocked(node, peer)
+      }
+    }
+  }
 }
