@@ -51,7 +51,7 @@ A task is *live* if it's running on a node that's up.
 - After a round of retries that loses messages and changes nothing, `settle` runs one with no random loss, so that it always ends.
 
 ### Retiring
-- A retiring node that has an idle result asks for room at the `retire`, and then at each retry. So a result that's created or unpinned later waits for the next tenth tick. Each offer gets the largest results that fit.
+- A retiring node that has an idle result asks for room at the `retire`, and then at each retry. So a result that's created or unpinned later may wait for the next tenth tick. Each offer gets the largest results that fit.
 - It still takes over a result that reached it before the `retire`, and then moves it on. Until then that's "Not moved yet".
 - It leaves at the end of the command or the tick that clears its way. What it sent before still arrives, and is ignored by a node that has heard the news.
 - A request holds nothing up if its result is lost, if it was all recorded and its repeats end at a node that has gone, or if it's a release with no loan before it, to a node that has gone. But a loan that was sent to an expelled home holds its node up while the result lives on elsewhere.

@@ -49,6 +49,12 @@ test "a retiring node moves what isn't in use, and keeps trying as uses end and 
     == "a: up and retiring, 0 of 100 MB | b: up, 30 of 100 MB | c: up, 101 of 101 MB"
 }
 
+test "an offer that was too small is taken once there's a smaller result" {
+  expect headings(
+    "create y 90 by bo; create x 40 by ann; retire a; settle; create z 10 by ann; settle"
+  ) == "a: up and retiring, 40 of 100 MB | b: up, 100 of 100 MB"
+}
+
 test "a retiring node offers no room, and turns down a result that was on its way" {
   overfull = printed("retire a; create x 60 by bo; create y 60 by bo; settle", :messages)
   expect overfull.any(line => line.ends_with("b -> a: need_room"))

@@ -33,6 +33,8 @@ pub type Store {
   pub readonly forwardings: Map<ResultName, Forwarding> = Map(),
   pub readonly departed: Map<NodeName, Departure> = Map(),  // As far as it has heard.
   pub readonly is_retiring: Bool = false,
+  // A retiring node's smallest idle result, when it last looked. A smaller offer needs no search.
+  smallest_to_move: Megabytes? = none,
   moves_sent: Map<NodeName, Int> = Map(),
   moves_seen: Map<NodeName, Seen> = Map(),
   waiting: Set<ResultName> = Set(),  // Every result that waits for an answer, so a retry is quick.
@@ -301,16 +303,13 @@ pub fn Store.move(edit self, name: Str, to: Str, edit out: Outbox) {
 }
 
 pub fn Store.check_move(self, name: Str, to: Str) {
-  if @results[name].move_refusal(name) is some(refusal) { fail refusal }
+  if @results[name].stage is not :settled { fail Refusal.already_moving(name) }
+  if @results[name].ledger.is_in_use() { fail Refusal.in_use(name) }
   if to == @node { fail Refusal.already_there(name, to) }
   if @departed.get(to) is some(how) { fail Refusal.departed(to, how) }
 }
 
-fn Kept.move_refusal(self, name: Str) -> Refusal? {
-  if @stage is not :settled { return :already_moving(name) }
-  if @ledger.is_in_use() { return :in_use(name) }
-  none
-}
+fn Kept.can_move(self) -> Bool { @stage is :settled and not @ledger.is_in_use() }
 
 spec fn Store.is_idle(self, name: Text) -> Bool {
   @results.get(name) is some(kept) and every _, entry in kept.ledger.entries { not entry.is_using }
@@ -330,7 +329,7 @@ fn Store.begin_move(edit self, name: Str, to: Str, edit out: Outbox) {
 pub fn Store.retire(edit self, edit out: Outbox) {
   if @is_retiring { fail Refusal.retiring(@node) }
   @is_retiring = true
-  if @needs_room() { out.ask_for_room() }
+  @seek_room(edit out)
 }
 
 pub fn Store.resume(edit self) {
@@ -338,9 +337,14 @@ pub fn Store.resume(edit self) {
   @is_retiring = false
 }
 
-fn Store.needs_room(self) -> Bool {
-  @used > @capacity
-    or (@is_retiring and @results.any((name, kept) => kept.move_refusal(name) is none))
+fn Store.seek_room(edit self, edit out: Outbox) {
+  @smallest_to_move = @find_smallest_to_move()
+  if @used > @capacity or @smallest_to_move is not none { out.ask_for_room() }
+}
+
+fn Store.find_smallest_to_move(self) -> Megabytes? {
+  if not @is_retiring { return none }
+  @results.filter_map((_, kept) => if kept.can_move() { kept.size } else { none }).min()
 }
 
 fn Store.would_take(self, size: Megabytes) -> Bool {
@@ -355,6 +359,7 @@ pub fn Store.on_has_room(edit self, from: Str, room: Int, edit out: Outbox) {
   proved require not @departed.has(from)
   claim @keeps_all(old self)
 
+  if @is_retiring and not (@smallest_to_move is some(size) and size <= room) { return }
   limit = if @is_retiring { 0 } else { @capacity }
   var excess = @used - limit, idle = List<Candidate>()
   if excess <= 0 { return }
@@ -362,9 +367,7 @@ pub fn Store.on_has_room(edit self, from: Str, room: Int, edit out: Outbox) {
     invariant every candidate in idle { @is_idle(candidate.name) and @is_home_of(candidate.name) }
 
     if kept.stage is :leaving(_) { excess -= kept.size }
-    if kept.size <= room and kept.move_refusal(name) is none {
-      idle.push(Candidate { name, size: kept.size })
-    }
+    if kept.size <= room and kept.can_move() { idle.push(Candidate { name, size: kept.size }) }
   }
 
   chosen = spill.choose(idle, excess, room)
@@ -378,6 +381,8 @@ pub fn Store.on_has_room(edit self, from: Str, room: Int, edit out: Outbox) {
 
     @begin_move(candidate.name, from, edit out)
   }
+
+  @smallest_to_move = @find_smallest_to_move()
 }
 
 pub fn Store.on_transfer(edit self, from: Str, transfer: Transfer, edit out: Outbox) {
@@ -612,7 +617,7 @@ fn Store.send_unanswered(self, name: Str, edit out: Outbox) {
 pub fn Store.retry(edit self, edit out: Outbox) {
   claim identical(@results, old @results)
 
-  if @needs_room() { out.ask_for_room() }
+  @seek_room(edit out)
   for name in @waiting.keys() {
     sent_before = out.messages.size
     @send_unanswered(name, edit out)

@@ -45,3 +45,25 @@ awk 'BEGIN {
 expect_count 1 "a hasn't recorded its loans to t0, t1, t2, .*, t39999$"
 expect_count 1 'still wanted by t0, t1, t10, .*, t9999$'
 expect_count 40000 '^Cancelled by an expulsion'
+
+# Prints a script in which n0 has 40,000 results, each held by a task on one of 50 other nodes.
+shuffle() {
+  awk -v room="$1" 'BEGIN {
+    for (i = 0; i <= 50; i++) print "node n" i, (i ? room : 80000) "\ntask t" i, "on n" i
+    for (i = 0; i < 40000; i++) print "create r" i, "2 by t0\nlend r" i, "from t0 to t" (1 + i % 50)
+    print "finish t0\nsettle\nfaults lose 20 repeat 20 delay 9"
+  }'
+}
+
+# n0 retires, and the others have just enough room.
+{ shuffle 1600; printf 'retire n0\nsettle\n'; } | "$PROGRAM" --show reports > out
+expect_count 1 'Node n0: retired'
+expect_count 50 'up, 1600 of 1600 MB'
+expect_count 40000 'holds it'
+
+# For 1,000 rounds, every offer is too small. Then a node with room is added.
+{ shuffle 1; printf 'retire n0\nrun 10000\nreport n0\nnode spare 80000\nsettle\n'; } |
+  "$PROGRAM" --show reports > out
+expect_count 1 '^  No room for: r0, r1, r10, .*, r9999$'
+expect_count 1 'Node n0: retired'
+expect_count 1 'Node spare: up, 80000 of 80000 MB'
