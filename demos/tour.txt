@@ -33,3 +33,13 @@ report
 faults lose 30% repeat 30% delay 5
 expel north
 settle
+
+# East is healthy, but has to go. It retires, and so loses nothing. Its report says what's in the way.
+lend batch from loader to trainer
+retire east
+settle
+report east
+
+# Once the loader ends, the batch moves to west, and east leaves by itself.
+finish loader
+settle
