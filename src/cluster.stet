@@ -95,6 +95,11 @@ pub fn Cluster.act(edit self, task: Task, action: Action) {
 
 // During a move this is the old home, for as long as it has its copy.
 pub fn Cluster.home_of(self, name: Str) -> NodeName? {
+  claim match result {
+    some(home) => @members.get(home) is some(member) and member.has_copy(name)
+    none => every _, member in @members { not member.has_copy(name) }
+  }
+
   var found: NodeName? = none
   for node_name, member in @members {
     kept = member.node.store.results.get(name) else continue
@@ -189,14 +194,48 @@ fn Cluster.closer(self, origin: Str, asked: Str, name: Str) -> NodeName? {
 
 // One node's leaving can end another's wait, so this goes on until no more can leave.
 fn Cluster.finish_retirements(edit self) {
-  while @retiring.keys().first_where(name => @may_leave(name)) is some(name) {
+  while @next_to_leave() is some(name) {
     @changes += 1
     if @detail is not :reports { @write("{name} retires") }
     @remove(name, :retired)
   }
 }
 
+// The node has nothing that anyone could miss. In particular, no loan waits on a reference that a
+// home still lists.
+spec fn Cluster.is_dispensable(self, name: Text) -> Bool {
+  node = @members.get(name)?.node else return false
+  node.borrower.tasks.is_empty()
+    and node.store.results.is_empty()
+    and node.store.forwardings.is_empty()
+    and every reference, handle in node.borrower.handles {
+      not @is_listed(reference) or every step in handle.pending { step is not :lend(_) }
+    }
+}
+
+// The result has a copy, or two during a move, and each has the reference in its ledger.
+spec fn Cluster.is_listed(self, reference: Reference) -> Bool {
+  (any _, member in @members { member.has_copy(reference.to) }) and every _, member in @members {
+    not member.has_copy(reference.to)
+      or member.node.store.entry(reference.to, reference.number) is not none
+  }
+}
+
+spec fn Member.has_copy(self, name: Text) -> Bool {
+  @status is not :expelled and @node.store.results.has(name)
+}
+
+fn Cluster.next_to_leave(edit self) -> NodeName? {
+  for name in @retiring.keys() {
+    if @may_leave(name) { return name }
+  }
+
+  none
+}
+
 fn Cluster.may_leave(edit self, name: Str) -> Bool {
+  claim if result { @is_dispensable(name) }
+
   if @members[name].status is not :up or not @members[name].node.is_drained() { return false }
 
   // This runs at every tick, so it only goes through all the requests once the known ones are over.
@@ -211,6 +250,8 @@ fn Cluster.may_leave(edit self, name: Str) -> Bool {
 }
 
 fn Cluster.remove(edit self, name: Str, how: Departure) {
+  proved require how is :expelled or @is_dispensable(name)
+
   @members[name].status = if how is :expelled { :expelled } else { :retired }
   @departed[name] = how
   @retiring.swap_remove(name)

@@ -170,6 +170,8 @@ pub fn Node.receive(edit self, from: Str, message: Message, edit out: Outbox) {
     (old @store.departed).get(node) == how or message == :departed(node, how)
   }
 
+  claim @store.is_retiring == old @store.is_retiring
+
   // No message overfills a node.
   claim @store.used <= max(old @store.used, old @store.capacity)
 

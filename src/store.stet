@@ -55,6 +55,9 @@ pub type Store {
   }
   claim every pub method except [on_departed] { identical(@departed, old @departed) }
 
+  // Only the script starts a retirement, or calls it off.
+  claim every pub method except [retire, resume] { @is_retiring == old @is_retiring }
+
   // Only the end of a move touches a moving result.
   claim every pub method except [on_ready, on_no_room, on_commit, on_departed] {
     every name, kept in old @results { kept.stage is :settled or @keeps_frozen(name, kept) }
@@ -327,12 +330,16 @@ fn Store.begin_move(edit self, name: Str, to: Str, edit out: Outbox) {
 }
 
 pub fn Store.retire(edit self, edit out: Outbox) {
+  claim @is_retiring and fails == old @is_retiring
+
   if @is_retiring { fail Refusal.retiring(@node) }
   @is_retiring = true
   @seek_room(edit out)
 }
 
 pub fn Store.resume(edit self) {
+  claim not @is_retiring and succeeds == old @is_retiring
+
   if not @is_retiring { fail Refusal.not_retiring(@node) }
   @is_retiring = false
 }

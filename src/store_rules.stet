@@ -183,10 +183,13 @@ spec fn Store.keeps_versions(self, before: Store) -> Bool {
   }
 }
 
-// A new transfer that fits is kept just as it was sent. Any other adds and changes no result.
+// A new transfer that fits is kept just as it was sent, unless the node is retiring. Any other adds
+// and changes no result.
 pub spec fn Store.has_taken_in(self, before: Store, from: Text, transfer: Transfer) -> Bool {
   move = Move { peer: from, number: transfer.number }
-  if before.has_decided(move) or before.used + transfer.size > before.capacity {
+  if before.is_retiring
+      or before.has_decided(move)
+      or before.used + transfer.size > before.capacity {
     return identical(@results, before.results)
   }
 
@@ -308,7 +311,7 @@ spec fn Store.may_say(self, to: Text, message: Message) -> Bool {
     :no_room(name, number) => @results.get(name)?.stage != :arriving(Move { peer: to, number })
       and @has_decided(Move { peer: to, number })
     :commit(name, number) => @results.get(name)?.stage != :leaving(Move { peer: to, number })
-    :has_room(megabytes) => megabytes == @capacity - @used
+    :has_room(megabytes) => not @is_retiring and megabytes == @capacity - @used
     :accepted(_, _) | :declined(_) | :need_room | :departed(_, _) => false
   }
 }
