@@ -41,14 +41,30 @@ There's one command on each line, and `#` starts a comment. A command acts on it
 | `move RESULT to NODE` | Moves a result that isn't in use, if the node has room |
 | `crash NODE`, `restart NODE` | Stops a node, and starts it again without its tasks |
 | `expel NODE` | Removes a node for good, which ends its claims |
+| `retire NODE`, `resume NODE` | Has a node move its results away and then leave, or calls that off |
 | `cut NODE NODE`, `heal [NODE NODE]` | Breaks a link, and mends it or all of them |
 | `faults [lose PERCENT] [repeat PERCENT] [delay TICKS]` | Sets the random faults, and turns off those that it leaves out. A message takes from 1 to TICKS ticks |
 | `lose KIND`, `delay KIND TICKS`, `repeat KIND TICKS` | Aims a fault at the next message of that kind between two nodes. A repeat arrives TICKS later |
 | `run TICKS` | Lets time pass. At every tenth tick, nodes send again what's unanswered |
 | `settle` | Delivers all that's in flight and has the nodes retry, until nothing more changes |
-| `report` | Prints a report. There's always one at the end |
+| `report [NODE]` | Prints a report, or just one node's part. A script that ends with neither gets a whole report |
 
-The kinds of message are `lend`, `use`, `done` and `release`, with the answers `confirmed` and `closed`; `grant`, with `accepted` and `declined`; `transfer`, `ready`, `no_room` and `commit` for a move; `need_room` and `has_room`; and `expelled`.
+The kinds of message are `lend`, `use`, `done` and `release`, with the answers `confirmed` and `closed`; `grant`, with `accepted` and `declined`; `transfer`, `ready`, `no_room` and `commit` for a move; `need_room` and `has_room`; and the news `expelled` and `retired`.
+
+## Retiring a node
+`expel` loses a node's results, and `retire` doesn't. A retiring node's tasks go on as usual, but it takes no new task and no result from another node. It moves each result that isn't in use to a node that offers room, and keeps trying, even after a crash and a restart. After `resume`, the moves that have begun go on, and nothing is fetched back.
+
+It leaves by itself once it's up and has no running task, no result, no forwarding entry and no unanswered request. A request that nobody will ever answer, as for a lost result, doesn't count. The log then says `a retires`, the report says `Node a: retired`, and loans to its former tasks are taken back. Until then, its part of the report ends with what's in the way:
+
+    Node a: up and retiring, 95 of 100 MB
+      ...
+      Still running: al, ann
+      In use: x
+      No room for: y
+      Not moved yet: z
+      Awaiting answers from: b, c
+
+"No room for" has the results, neither in use nor moving, that fit on no other node that's up, not retiring and not cut off from it. The last line has the nodes that it must hear from about a move, a forwarding entry or a task's request.
 
 ## Loans and expulsions in the report
 Expelling a lender's node can cancel the loans that the result's home hasn't recorded. So the lender's line names them, as "is lending it to cy", or like this once its node is silent or gone:
@@ -65,57 +81,63 @@ A lost result is wanted by the tasks that hold it, and by those whose loan of it
 ## How the nodes do it
 - **Borrowing.** A result's home keeps a ledger of numbered references (src/ledger.stet). A loan goes through the home, which lists the new reference and then grants it. The ledger takes a reference's steps once each and in order, so the lender's reference covers a loan until it's listed.
 - **Moving.** The ledger is frozen and sent with the data. The old home deletes its copy once the new one is ready, and the new one takes over when it hears that (src/store.stet).
-- **Forwarding.** The old home passes requests on until each borrower has accepted the new address, let go or been expelled.
+- **Forwarding.** The old home passes requests on until each borrower has accepted the new address, let go or departed.
+- **Departing.** A node departs by being expelled or by retiring. The news of either ends the moves, forwarding entries and references that waited for it. It's the simulator that judges when a retiring node may leave, since no node can tell that a result is lost.
 - **Silence.** Nodes have no clock and no timeouts (src/node.stet). They only retry.
 
 src/cluster.stet and src/network.stet are the simulator. NOTES.md has the rules, and the choices that SPEC.md left open.
 
 ## What's proved, and what's tested
-The numbers are those of the rules in NOTES.md. The claims are on `Node.receive`, and on `Store`, `Borrower` and their methods. src/store_rules.stet and src/borrower_rules.stet define their terms.
+The numbers are those of the rules in NOTES.md. The claims are on `Node.receive`, and on `Store`, `Borrower` and their methods. src/store_rules.stet and src/borrower_rules.stet define their terms. The one on leaving is in src/cluster.stet.
 
 ### Proved of one node, whatever messages it gets
 **A borrower's node (1, 2)**
 - A task loses a reference only by dropping it or ending, and then the release is queued. The node never queues the release of a reference that one of its tasks holds.
 - It never declines a grant whose task holds that reference, or is running and has never had it. No grant gives a task back what it has dropped, or gives anything to one that has ended.
-- Each `lend`, `use` and `done` is queued in order, and is only ever sent with its own position. A step stays queued until it's answered. The exception is a dropped reference with no loan waiting, whose home has been expelled.
+- Each `lend`, `use` and `done` is queued in order, and is only ever sent with its own position. A step stays queued until it's answered. The exception is a dropped reference with no loan waiting, whose home has departed.
 - It sends a reference's steps to the newest address that it has been granted, and only a grant changes that address.
 
 **A result's home (1, 2, 3, 9)**
-- A result stays on the node with each of its references listed, unless a release or a decline names that very reference, its holder's node has been announced as expelled, or the result is handed to a new home that says it's ready.
-- It takes a reference's steps once each and in order. It lists a borrower as it takes the loan, unless that borrower is expelled, and never reuses a reference's number.
+- A result stays on the node with each of its references listed, unless a release or a decline names that very reference, its holder's node has been announced as departed, or the result is handed to a new home that says it's ready.
+- It takes a reference's steps once each and in order. It lists a borrower as it takes the loan, unless that borrower's node has departed, and never reuses a reference's number.
 - A request for a reference that isn't listed changes no ledger's entries. So a loan that comes after its lender was written off lists nobody.
 - Retrying and restarting change no ledger or forwarding entry, and expel nobody.
 
 **Pins (4)**
-- Taking a `use` sets the pin, and taking a `done` clears it. A pin stays until a new `done`, a release or a decline of that very reference, or its holder's expulsion.
+- Taking a `use` sets the pin, and taking a `done` clears it. A pin stays until a new `done`, a release or a decline of that very reference, or the departure of its holder's node.
 - A pinned result is never on its way to another node.
 - While a task is using a result, nothing is queued after its `use` that would end the pin.
 
 **Moves (5)**
-- A moving result's ledger is frozen at both ends, until the other node answers that very move or is expelled.
-- A transfer carries the whole ledger. The new home stores it just as it was sent if it's new and fits, and says `ready` only while it has it. When the move ends, every entry is kept but those of expelled nodes.
+- A moving result's ledger is frozen at both ends, until the other node answers that very move or departs.
+- A transfer carries the whole ledger. The new home stores it just as it was sent if it's new and fits and the node isn't retiring, and says `ready` only while it has it. When the move ends, every entry is kept but those of departed nodes.
 - The old home says `commit` only once it has no copy waiting on that move.
 - A new move's number is above all that the node gave that peer in earlier turns. A node never forgets that it has decided on a move, so a late copy of a transfer stores nothing.
 - No message takes a node over its memory limit, or further over it.
 
 **Forwarding (6)**
 - A hand-over leaves a forwarding entry for every borrower that isn't expelled, and requests are passed on unchanged.
-- A borrower stays in that entry until it accepts that address or a newer one, declines or is expelled, or the result comes back.
+- A borrower stays in that entry until it accepts that address or a newer one, declines or departs, or the result comes back.
 
 **Freeing (7)**
-- A release that's taken, a decline or an expulsion removes its reference, and the result is freed in the same turn as its last reference goes. A moving result puts off expulsions until the move ends, and ignores releases and declines.
+- A release that's taken, a decline or a departure removes its reference, and the result is freed in the same turn as its last reference goes. A moving result puts off departures until the move ends, and ignores releases and declines.
 - A forwarding entry goes in the same turn as its last borrower.
 
+**Retiring (10)**
+- A retiring node offers no room, and stores no result that's sent to it. No message, retry or restart changes whether it's retiring.
+- The simulator never lets a node leave while it has a running task, a result or a forwarding entry, or a loan queued on a reference that the result's ledger still lists.
+
 ### Where the proofs stop
-- **That the nodes together keep rules 1 to 7 is only tested.** A message is proved true of its sender as it's sent, and the proofs don't say that it's still true when it arrives. Nor do they say that a task starts reading only once its home has the pin, or that retries get everything through in the end.
+- **That the nodes together keep rules 1 to 7, 10 and 11 is only tested.** A message is proved true of its sender as it's sent, and the proofs don't say that it's still true when it arrives. Nor do they say that a task starts reading only once its home has the pin, or that retries get everything through in the end.
 - They take it that no name is used for a second task or result. The script reader refuses that, which is only tested.
-- They cover all that a node sends, except for when it broadcasts `need_room`. They don't cover its log, the simulator or the report, so what rules 8 and 9 say of the report is only tested.
+- They cover all that a node sends, except for when it broadcasts `need_room`. They don't cover its log, the report or the rest of the simulator, so what rules 8 and 9 say of the report is only tested. So is that a retiring node does move its results, and does leave.
 - It's the simulator that drops an expelled node's messages in flight. Without that, a late `ready` could make an old home delete the last copy.
 
 ### Tested
-- src/node.tests checks rules 1 to 6 after every turn, and rule 7 once messages get through, against an adversary that loses, reorders and replays messages, and restarts and expels nodes.
+- src/node.tests checks rules 1 to 6 after every turn, and rule 7 once messages get through, against an adversary that loses, reorders and replays messages, and restarts, expels and retires nodes.
 - src/rehearsal.tests draws scripts with every kind of fault, and runs them on the simulator. After each command, src/report.tests compares the report with what the script, the log and the nodes' records show, and checks that a holder who's said to keep a result still does after more time. After `settle`, whatever still waits has to have something in its way.
 - src/report.tests also follows each of those scripts' loans through the log. It checks that each awaited loan is named exactly once (8), and that one reported as cancelled still hasn't arrived once all messages get through (9).
+- src/retirement.tests retires a node at many moments of such scripts. With no expulsion, it checks that nothing is lost, and that every holder can still lend, use and release (10). With or without one, it checks that after `settle` the report names something that's really in the way (11).
 - On those scripts, src/cluster.tests checks that more time after `settle` changes no node, that `run` matches going a tick at a time, and that only a move makes a task wait for its own node. src/driver.tests checks that the log is printed as the run goes.
 - Reading scripts, the network and the choice of results to spill have tests of their own. test/ runs the built program, with up to 40,000 results.
 
