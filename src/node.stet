@@ -199,6 +199,7 @@ pub fn Node.retry(edit self, edit out: Outbox) {
   claim identical(@store.results, old @store.results)
     and identical(@store.forwardings, old @store.forwardings)
     and identical(@store.departed, old @store.departed)
+  claim @store.is_retiring == old @store.is_retiring
   claim @borrower.keeps_holds(old @borrower)
   claim @borrower.forgets_just_pointless(old @borrower, @store.departed)
 
