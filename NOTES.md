@@ -1,13 +1,7 @@
 # Notes
 
 ## Open questions
-Each has the answer that the program gives today.
-
-- Is a move "unanswered" once the old home has handed the result over, if its `commit` was lost? No. A retiring node may leave then, and the new home takes over when it hears that.
-- Is a crashed node's task "Still running"? Yes, until the restart ends it.
-- Which refusal does a `task` get on a node that's down and retiring? `a is down`, as `retire` does.
-- Who does a request await, if its result has moved since it was sent? The node that has the result now, since only that one can answer.
-- May the hints for a mistake in a script change, though it has none of the new commands? They do: they list `retire`, `resume` and `report [NODE]`, and `retired` as a kind of message.
+None.
 
 ## Rules that must always hold
 A task is *live* if it's running on a node that's up.
@@ -33,6 +27,11 @@ A task is *live* if it's running on a node that's up.
 - A full node needn't spill more while a move is stuck. It counts a leaving result as gone, so if the other node falls silent, it stays over its limit, even when a third has room.
 - A result is "in use" from when its home grants a task's `use` until the home hears that the task has stopped. Just holding a reference doesn't keep a result from moving, and nor does a `use` that the home hasn't heard yet.
 - A full node keeps a new result, goes over its limit, and moves idle results to nodes with room.
+- A move isn't "unanswered" once the old home has handed the result over, even if its `commit` was lost. A retiring node may leave then, and the new home takes over when it hears that.
+- A crashed node's task is "Still running" until the restart ends it.
+- A `task` on a node that's down and retiring is refused with `a is down`, as `retire` is.
+- If a request's result has moved since it was sent, it awaits the node that has the result now.
+- The hints for a mistake list every command and kind of message, even in a script that has none of the newer ones.
 
 ### The rest
 - A name is never reused for another node, task or result. Names have ASCII letters, digits, `_`, `-` and `.`.
