@@ -1,7 +1,12 @@
 # Notes
 
 ## Open questions
-None.
+Each has the answer that the program gives today.
+
+- Does a node leave at its deadline if that would lose something? No, though the ticket says that it leaves in that tick: rules 6 and 10 outrank it. Its tasks end on time, but it stays, overdue, while it has a result (even one in mid-move), a forwarding entry, or a loan that the home hasn't recorded. `expel` removes it at once, at the price of those.
+- Does an unrecorded loan keep an overdue node if the borrowing task has ended, or its node was expelled? No, since that loan would only be taken back. A loan to a crashed node's task does, until the restart.
+- Does a restart after the deadline log `a ends ann at its deadline`? No. The restart itself ends the tasks, as it always has.
+- Does "Awaiting answers from" name a node that owes an overdue one only the answer to a release? Only while the overdue node is down, since it hasn't stopped waiting then.
 
 ## Rules that must always hold
 A task is *live* if it's running on a node that's up.
@@ -17,6 +22,8 @@ A task is *live* if it's running on a node that's up.
 9. A loan that's reported as cancelled never arrives.
 10. Retiring loses nothing. Whatever the faults, crashes and restarts, in a script with no `expel`, no result is lost, no loan is cancelled, and once messages get through, every live holder can still lend, use and release what it holds.
 11. After `settle`, a retiring node that's up has left, or its report names what's in the way: a running task, a result in use, a lack of room, or an answer that a cut link or a down node keeps from coming.
+12. A deadline ends no task before its tick, none on another node, and none after `resume` has called it off.
+13. Once its deadline has come, a retiring node that's up has no running task.
 
 ## Other rules
 ### Decided by the owner
@@ -56,3 +63,8 @@ A task is *live* if it's running on a node that's up.
 - A request holds nothing up if its result is lost, if it was all recorded and its repeats end at a node that has gone, or if it's a release with no loan before it, to a node that has gone. But a loan that was sent to an expelled home holds its node up while the result lives on elsewhere.
 - "Awaiting answers from" names a node that has gone for as long as a move or a forwarding entry waits for the news of that.
 - Until a home hears of a retirement, a loan to that node's task, or a move to or from it, has `(a has retired)` on its line.
+
+### Deadlines
+- A deadline is met after its tick's messages have arrived and its retries have been sent. Nodes with the same deadline go in order of name, and each leaves, if it can, before the next ends its tasks.
+- An overdue node goes on retiring, and leaves as soon as nothing would be lost. `resume` still calls that off, but brings no task back.
+- `settle` takes the clock to a down node's deadline too, but not to one that has ended. It skips the retries on the way that would change nothing, so they aren't counted as sent.
