@@ -22,6 +22,11 @@ pub data Loan { name: ResultName, lender: Text, borrower: Task }
 
 pub fn Member.is_retiring(self) -> Bool { @node.store.is_retiring and not @status.has_departed() }
 
+data Retirement {
+  deadline: Int?,
+  awaited: List<Reference> = [],  // The references whose requests were last seen to hold it up.
+}
+
 pub type Cluster {
   pub network: Network,
   pub readonly now: Int = 0,
@@ -31,8 +36,7 @@ pub type Cluster {
   unreceived_loans: Map<ResultName, Map<Task, Int>> = Map(),
   pub readonly cancelled_loans: List<Loan> = [],
   departed: Map<NodeName, Departure> = Map(),
-  // The retiring nodes, each with the references whose requests were last seen to hold it up.
-  retiring: Map<NodeName, List<Reference>> = Map(),
+  retiring: Map<NodeName, Retirement> = Map(),
   changes: Int = 0,  // How many events have changed a node's state.
   detail: Detail,
   log: List<Text> = [],
@@ -142,11 +146,11 @@ pub fn Cluster.expel(edit self, name: Str) {
   @finish_retirements()
 }
 
-pub fn Cluster.retire(edit self, name: Str) {
+pub fn Cluster.retire(edit self, name: Str, ticks: Ticks?) {
   @check_up(name)
   var out = Outbox()
   @members[name].node.store.retire(edit out)
-  @retiring[name] = []
+  @retiring[name] = Retirement { deadline: ticks.map(count => @now + count) }
   @dispatch(name, out)
   @finish_retirements()
 }
@@ -156,6 +160,8 @@ pub fn Cluster.resume(edit self, name: Str) {
   @members[name].node.store.resume()
   @retiring.swap_remove(name)
 }
+
+pub fn Cluster.deadline(self, name: Str) -> Int? { @retiring.get(name)?.deadline }
 
 // Who has yet to answer a node's request about one of its references. It's none if there's no
 // request, or if nobody will ever answer it, which the node itself can't tell.
@@ -239,14 +245,14 @@ fn Cluster.may_leave(edit self, name: Str) -> Bool {
   if @members[name].status is not :up or not @members[name].node.is_drained() { return false }
 
   // This runs at every tick, so it only goes through all the requests once the known ones are over.
-  while @retiring[name].last() is some(reference) {
+  while @retiring[name].awaited.last() is some(reference) {
     if @answerer(name, reference) is not none { return false }
-    _ = @retiring[name].pop()
+    _ = @retiring[name].awaited.pop()
   }
 
   references = @members[name].node.borrower.handles.keys()
-  @retiring[name] = references.filter(reference => @answerer(name, reference) is not none)
-  @retiring[name].is_empty()
+  @retiring[name].awaited = references.filter(reference => @answerer(name, reference) is not none)
+  @retiring[name].awaited.is_empty()
 }
 
 fn Cluster.remove(edit self, name: Str, how: Departure) {

@@ -34,7 +34,7 @@ pub fn execute<E>(edit cluster: Cluster, command: Command, print: fn(Str) fails 
     :crash(node) => cluster.crash(node)
     :restart(node) => cluster.restart(node)
     :expel(node) => cluster.expel(node)
-    :retire(node) => cluster.retire(node)
+    :retire(node, ticks) => cluster.retire(node, ticks)
     :resume(node) => cluster.resume(node)
     :cut(a, b) => cluster.network.cut(a, b)
     :heal(a, b) => cluster.network.heal(a, b)

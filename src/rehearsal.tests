@@ -110,7 +110,7 @@ fn Rehearsal.draw(edit self) -> Command {
     81 => :aim(kind, :delay(40))
     82 => :aim(kind, :repeat(40))
     83..=87 => :settle
-    100 if node != "a" => :retire(node)
+    100 if node != "a" => :retire(node, none)
     101 => :resume(node)
     102..=103 if @retiring.has(node) => :restart(node)
     else => :run(u32(@rng.between(1, 6)))
@@ -126,7 +126,7 @@ pub fn Rehearsal.execute(edit self, command: Command) {
     :act(task, action) => @note_action(task, action)
     :crash(node) => @statuses[node] = :down
     :expel(node) => @note_departure(node, :expelled)
-    :retire(node) => @retiring.add(node)
+    :retire(node, _) => @retiring.add(node)
     :resume(node) => @retiring.swap_remove(node)
     :restart(node) => {
       @statuses[node] = :up

@@ -83,6 +83,11 @@ fn node_lines(cluster: Cluster, last_words: LastWords, node: Str) -> List<Text> 
   }
 
   if member.is_retiring() { report.append(retiring_lines(cluster, member.node)) }
+  if cluster.deadline(node) is some(tick) {
+    title = if cluster.now < tick { "Deadline:" } else { "Overdue since" }
+    report.push("  {title} tick {tick}")
+  }
+
   report
 }
 

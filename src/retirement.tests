@@ -7,18 +7,18 @@ import ./report
 import ./script
 
 // All that's printed by a script that starts with ann on a, and bo on b.
-fn printed(commands: Str, detail: Detail = :reports, b_size: Int = 100) -> List<Text> {
+pub fn printed(commands: Str, detail: Detail = :reports, b_size: Int = 100) -> List<Text> {
   text = "node a 100; node b {b_size}; task ann on a; task bo on b; {commands}"
   var lines = List<Text>()
   driver.run(script.parse(text.replace("; ", "\n")), 0, detail, line => lines.push(line))
   lines
 }
 
-fn headings(commands: Str) -> Text {
+pub fn headings(commands: Str) -> Text {
   printed(commands).filter_map(line => line.strip_prefix("Node ").map(rest => "{rest}")).join(" | ")
 }
 
-fn refusal(commands: Str) -> Text {
+pub fn refusal(commands: Str) -> Text {
   printed("create x 40 by bo; {commands}")[0].cut_text(" is refused: ").1 else "none"
 }
 
@@ -325,7 +325,7 @@ test "a request awaits the home that lists it, or else a node that keeps its `cl
 fn Rehearsal.with_a_retirement(edit self) -> Rehearsal {
   node = nodes[@rng.below(nodes.size)]
   var later = copy self
-  later.execute(:retire(node))
+  later.execute(:retire(node, none))
   if @rng.below(4) > 0 {
     for task in @live.filter(task => task.node == node) { later.execute(:act(task, :finish)) }
   }

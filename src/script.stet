@@ -20,7 +20,7 @@ pub type Command =
   | crash(NodeName)
   | restart(NodeName)
   | expel(NodeName)
-  | retire(NodeName)
+  | retire(NodeName, ticks: Ticks?)
   | resume(NodeName)
   | cut(NodeName, NodeName)
   | heal(NodeName, NodeName)
@@ -48,7 +48,7 @@ table Form | usage: Str {
   crash    | "crash NODE"
   restart  | "restart NODE"
   expel    | "expel NODE"
-  retire   | "retire NODE"
+  retire   | "retire NODE [within TICKS]"
   resume   | "resume NODE"
   cut      | "cut NODE NODE"
   heal     | "heal [NODE NODE]"
@@ -106,7 +106,8 @@ fn Names.read_command(edit self, words: [Str]) -> Command {
     ["crash", node] => :crash(@node(node))
     ["restart", node] => :restart(@node(node))
     ["expel", node] => :expel(@node(node))
-    ["retire", node] => :retire(@node(node))
+    ["retire", node] => :retire(@node(node), none)
+    ["retire", node, "within", ticks] => :retire(@node(node), positive(ticks))
     ["resume", node] => :resume(@node(node))
     ["cut", a, b] if a == b => fail Problem { message: "a node can't be cut off from itself" }
     ["cut", a, b] => :cut(@node(a), @node(b))

@@ -17,6 +17,8 @@ test "commands" {
   expect command("lend x from ann to bo") == :act(ann, :lend("x", Task { name: "bo", node: "b" }))
   expect command("drop x by ann") == :act(ann, :drop("x"))
   expect command("move x to b") == :move("x", "b")
+  expect command("retire a") == :retire("a", none)
+  expect command("retire a within 4294967295") == :retire("a", 4294967295)
   expect command("heal a b") == :heal("a", "b")
   expect command("repeat release 4") == :aim(:release, :repeat(4))
   expect command("faults delay 5 lose 20%") == :weather(Weather { loss: 20, max_delay: 5 })
@@ -36,6 +38,8 @@ test mistake {
   "node (c) 1"                => "6: a name may only have ASCII letters, digits, '_', '-' and '.'"
   "crash c"                   => "6: no earlier line introduces a node named 'c'"
   "retire c"                  => "6: no earlier line introduces a node named 'c'"
+  "retire a within"           => "6: expected: retire NODE [within TICKS]"
+  "retire a within 0"         => "6: expected a whole number from 1 to 4294967295, not '0'"
   "resume c"                  => "6: no earlier line introduces a node named 'c'"
   "report c"                  => "6: no earlier line introduces a node named 'c'"
   "report a b"                => "6: expected: report [NODE]"
