@@ -24,6 +24,7 @@ pub fn Member.is_retiring(self) -> Bool { @node.store.is_retiring and not @statu
 
 data Retirement {
   deadline: Int?,
+  has_stopped_waiting: Bool = false,
   awaited: List<Reference> = [],  // The references whose requests were last seen to hold it up.
 }
 
@@ -137,6 +138,7 @@ pub fn Cluster.restart(edit self, name: Str) {
   member.status = :up
   member.node.restart(edit out)
   @dispatch(name, out)
+  @meet_deadlines()
   @finish_retirements()
 }
 
@@ -162,6 +164,40 @@ pub fn Cluster.resume(edit self, name: Str) {
 }
 
 pub fn Cluster.deadline(self, name: Str) -> Int? { @retiring.get(name)?.deadline }
+
+fn Cluster.next_deadline(self) -> Int? {
+  @retiring.filter_map((_, retirement) => retirement.deadline).filter(tick => tick > @now).min()
+}
+
+// This ends a deadline's tick, or the restart of a node that was down then.
+fn Cluster.meet_deadlines(edit self) {
+  due = @retiring.filter((name, retirement) => {
+    retirement.deadline is some(tick)
+      and tick <= @now
+      and not retirement.has_stopped_waiting
+      and @members[name].status is :up
+  })
+
+  for name in due.keys().sorted() {
+    @stop_waiting(name)
+    @finish_retirements()
+  }
+}
+
+fn Cluster.stop_waiting(edit self, name: Str) {
+  edit retirement = @retiring.get(name) else return  // It has just left, in another node's wake.
+  retirement.has_stopped_waiting = true
+  @changes += 1
+  for task in @members[name].node.borrower.tasks.keys().sorted() {
+    if @detail is not :reports { @write("{name} ends {task} at its deadline") }
+    var out = Outbox()
+    @members[name].node.borrower.end_task(task, edit out) catch _ {
+      panic("a listed task is running")
+    }
+
+    @dispatch(name, out)
+  }
+}
 
 // Who has yet to answer a node's request about one of its references. It's none if there's no
 // request, or if nobody will ever answer it, which the node itself can't tell.
@@ -375,6 +411,16 @@ fn Cluster.next_retry(self) -> Int { (@now + 1).round_up(retry_interval) }
 
 pub fn Cluster.run<E>(edit self, ticks: Ticks, print: fn(Str) fails E) {
   end = @now + ticks
+  while @next_deadline() is some(tick) and tick <= end {
+    @run_until(tick, print)
+    @meet_deadlines()
+    @print_log(print)
+  }
+
+  @run_until(end, print)
+}
+
+fn Cluster.run_until<E>(edit self, end: Int, print: fn(Str) fails E) {
   while @next_retry() <= end {
     retry_tick = @next_retry()
     @deliver_until(retry_tick, print)

@@ -1,6 +1,8 @@
-// A retirement with a deadline, from a script's text to what it prints. Each script starts with
-// ann on a, and bo on b.
-import ./retirement { printed, refusal }
+// A retirement with a deadline, from a script's text to what it prints. `printed` starts a script
+// with ann on a, and bo on b.
+import ./driver
+import ./retirement { headings, printed, refusal }
+import ./script
 
 test "`within` is refused just as a plain `retire` is" {
   start = each("retire a", "retire a within 9", "crash a", "expel a", "finish ann; retire a")
@@ -29,5 +31,103 @@ test "a node that's down at its deadline is overdue until its restart" {
       "Node a: down and retiring, 0 of 100 MB",
       "  Still running: ann",
       "  Overdue since tick 35",
+    ]
+}
+
+test "at its deadline, a node ends its tasks in order of name, and leaves" {
+  text = """
+    node a 100; task ann on a; task al on a; create x 40 by al
+    retire a within 5; run 8; finish ann; report a
+    """
+  var log = List<Text>()
+  driver.run(script.parse(text.replace("; ", "\n")), 0, :events, line => log.push(line))
+  expect log[5..] == [
+    "> retire a within 5",
+    "> run 8",
+    "     5  a ends al at its deadline",
+    "     5  a records that al has released x#1",
+    "     5  a frees x (40 MB)",
+    "     5  a ends ann at its deadline",
+    "     5  a retires",
+    "> finish ann",
+    "line 7 is refused: a has retired",
+    "> report a",
+    "Node a: retired",
+  ]
+}
+
+test "the deadline counts from the `retire`, and a task goes on until then" {
+  expect printed("""
+    task al on a; create x 40 by ann; use x by ann; run 7; retire a within 20
+    run 19; report a; run 1; report a
+    """)
+    == [
+      "Node a: up and retiring, 40 of 100 MB",
+      "  x (40 MB) is held:",
+      "    x#1: ann on a is using it",
+      "  Still running: al, ann",
+      "  In use: x",
+      "  Deadline: tick 27",
+      "Node a: retired",
+    ]
+}
+
+// When deadlines end tasks, and when nodes leave.
+fn timeline(commands: Str) -> Text {
+  printed(commands, :events)
+    .filter(line => line.ends_with(" at its deadline") or line.ends_with(" retires"))
+    .map(line => line.trim_suffix(" at its deadline").words().list().join(" "))
+    .join(", ")
+}
+
+test timeline {
+  "retire a within 5; run 2; finish ann; run 9"            => "2 a retires"
+  "retire a within 5; run 4; resume a; run 9"              => ""
+  "retire a within 5; run 4; expel a; run 9"               => ""
+  "retire a within 5; resume a; retire a within 7; run 9"  => "7 a ends ann, 7 a retires"
+  "retire a within 5; crash a; resume a; run 9; restart a" => "9 a retires"
+  "retire b within 9; retire a within 9; run 9"            => "9 a ends ann, 9 a retires, 9 b ends bo, 9 b retires"
+  "retire a within 4294967295; run 4294967295"             => "4294967295 a ends ann, 4294967295 a retires"
+}
+
+test "a node can leave in the wake of another with the same deadline" {
+  expect timeline("""
+    create x 40 by ann; lend x from ann to bo; run 2; lose closed; finish bo
+    retire a within 5; retire b within 5; run 5
+    """)
+    == "7 a ends ann, 7 a retires, 7 b retires"
+}
+
+test "a loan that arrives in the deadline's tick reaches its task first" {
+  log = printed("create y 30 by bo; lend y from bo to ann; retire a within 1; run 1", :events)
+  expect log[10..12] == ["     1  a hands y#2 to ann", "     1  a ends ann at its deadline"]
+}
+
+test "a result that's still wanted keeps an overdue node until it has moved" {
+  start = """
+    create x 40 by ann; lend x from ann to bo; run 2; use x by bo; run 2; retire a within 5; run 5
+    """
+  expect printed("{start}; report a") == [
+    "Node a: up and retiring, 40 of 100 MB",
+    "  x (40 MB) is held:",
+    "    x#2: bo on b is using it",
+    "  In use: x",
+    "  Overdue since tick 9",
+  ]
+  expect headings("{start}; done x by bo; settle") == "a: retired | b: up, 40 of 100 MB"
+  expect timeline("{start}; resume a; task al on a; retire a; run 50") == "9 a ends ann"
+}
+
+test "a forwarding entry keeps an overdue node until its borrower answers" {
+  expect printed("""
+    node c 10; task cy on c; create x 40 by ann; lend x from ann to cy; run 2
+    cut a c; retire a within 20; run 25; report a; heal; settle; report a
+    """)
+    == [
+      "Node a: up and retiring, 0 of 100 MB",
+      "  x is forwarded to b, until a hears from c",
+      "  Awaiting answers from: c",
+      "  Overdue since tick 22",
+      "Node a: retired",
     ]
 }
