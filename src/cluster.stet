@@ -437,19 +437,43 @@ fn Cluster.run_until<E>(edit self, end: Int, print: fn(Str) fails E) {
   @now = end
 }
 
-// Runs until more time would change nothing, which is when a round of retries loses no message and
-// still has no effect. Some messages may never be answered, so it can't just wait for silence.
+// Runs until more time would change nothing. When only a deadline would, it skips to that.
 pub fn Cluster.settle<E>(edit self, print: fn(Str) fails E) {
+  @settle_messages(print)
+  while @next_deadline() is some(tick) {
+    @now = tick
+    @meet_deadlines()
+    @print_log(print)
+    @settle_messages(print)
+  }
+}
+
+// Delivers until nothing is in flight, and meets the deadlines that come meanwhile.
+fn Cluster.deliver_all<E>(edit self, print: fn(Str) fails E) {
+  while @network.next_arrival() is some(arrival) {
+    tick = min(arrival, @next_deadline() else arrival)
+    @deliver_until(tick, print)
+    @now = tick
+    @meet_deadlines()
+    @print_log(print)
+  }
+}
+
+// Retries until a round loses no message and still has no effect, or a deadline comes before the
+// next round. Some messages may never be answered, so it can't just wait for silence.
+fn Cluster.settle_messages<E>(edit self, print: fn(Str) fails E) {
   loss = @network.weather.loss
-  @deliver_until(Int.max_value(), print)
+  @deliver_all(print)
   var due = @unanswered()
   while not due.is_empty() {
+    if @next_deadline() is some(tick) and tick < @next_retry() { break }
     changes_before = @changes
     lost_before = @network.lost
     @now = @next_retry()
     for envelope in due { @send(envelope) }
+    @meet_deadlines()
     @print_log(print)
-    @deliver_until(Int.max_value(), print)
+    @deliver_all(print)
 
     still_due = @unanswered()
     had_no_effect = @changes == changes_before and still_due == due

@@ -131,3 +131,40 @@ test "a forwarding entry keeps an overdue node until its borrower answers" {
       "Node a: retired",
     ]
 }
+
+test "`settle` goes through each deadline, at its very tick" {
+  tick = each(1..=45)
+  busy = each(
+    "",
+    "create y 30 by bo; delay grant 25; lend y from bo to ann",
+    "create y 30 by bo; cut a b; lend y from bo to ann",
+  )
+  expect timeline(
+    "node c 1; task cy on c; {busy}; retire c within 4294967295; retire a within {tick}; settle"
+  ).starts_with("{tick} a ends ann, ")
+  expect timeline("retire b within 4294967295; retire a within {tick}; settle")
+    == "{tick} a ends ann, {tick} a retires, 4294967295 b ends bo, 4294967295 b retires"
+}
+
+fn settled_at(commands: Str) -> Text { printed("retire a within 500; {commands}; settle")[0] }
+
+test settled_at {
+  ""                 => "Report at tick 501"
+  "crash a"          => "Report at tick 500"
+  "crash a; run 600" => "Report at tick 600"
+  "resume a"         => "Report at tick 0"
+  "expel a"          => "Report at tick 1"
+  "finish ann"       => "Report at tick 1"
+}
+
+test "a node that leaves before its deadline does just what it would without one" {
+  start = "create x 40 by ann; lend x from ann to bo; finish ann"
+  expect printed("{start}; retire a within 1000; run 100; report a; report b") == [
+    "Node a: retired",
+    "Node b: up, 40 of 100 MB",
+    "  x (40 MB) is held:",
+    "    x#2: bo on b holds it",
+  ]
+  expect printed("{start}; retire a within {each(6, 7, 10, 1000)}; settle")
+    == printed("{start}; retire a; settle")
+}
