@@ -1,5 +1,6 @@
 // The simulator: nodes, a network between them and a clock. It sees everything, but it decides
 // nothing about a result. That's all up to the nodes.
+import ./borrower { Handle }
 import ./ledger { Departure, NodeName, Task }
 import ./network { Network, Ticks }
 import ./node { Node }
@@ -68,6 +69,12 @@ fn Cluster.check_up(self, name: Str) {
 pub fn Cluster.is_live(self, task: Task) -> Bool {
   member = @members[task.node]
   member.status is :up and member.node.borrower.tasks.has(task.name)
+}
+
+// A crashed node's tasks count until its restart.
+fn Cluster.is_running(self, task: Task) -> Bool {
+  member = @members[task.node]
+  not member.status.has_departed() and member.node.borrower.tasks.has(task.name)
 }
 
 // The tasks, live or not, that have a loan of this result that never reached them.
@@ -199,12 +206,14 @@ fn Cluster.stop_waiting(edit self, name: Str) {
   }
 }
 
-// Who has yet to answer a node's request about one of its references. It's none if there's no
-// request, or if nobody will ever answer it, which the node itself can't tell.
+// Who has yet to answer a retiring node's request about one of its references. It's none if there's
+// no request, or if nobody will ever answer it, which the node itself can't tell. Once a node has
+// met its deadline, the only requests that count are loans that its leaving would cancel.
 pub fn Cluster.answerer(self, origin: Str, reference: Reference) -> NodeName? {
   handle = try @members[origin].node.borrower.handles.get(reference)
   if handle.pending.is_empty() { return none }
   if @departed.has(handle.home.node) and handle.is_spent() { return none }
+  if @retiring[origin].has_stopped_waiting and not @is_lending(reference, handle) { return none }
 
   // Wherever the request went, a home that lists the reference will send its address, and answer.
   if @home_of(reference.to) is some(home) {
@@ -215,6 +224,14 @@ pub fn Cluster.answerer(self, origin: Str, reference: Reference) -> NodeName? {
   }
 
   @closer(origin, handle.home.node, reference.to)
+}
+
+// The reference has a loan to a running task, which the result's home has yet to record.
+fn Cluster.is_lending(self, reference: Reference, handle: Handle) -> Bool {
+  home = @home_of(reference.to) else return false
+  ledger = @members[home].node.store.results[reference.to].ledger
+  entry = ledger.entries.get(reference.number) else return false
+  handle.unrecorded(entry.steps_taken).any(step => step is :lend(task) and @is_running(task))
 }
 
 // A request that's all recorded lacks only a `closed`, from the node where its forwarding ends. But

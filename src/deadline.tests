@@ -22,7 +22,7 @@ test "a refused `retire` leaves the deadline alone, and `resume` ends it" {
 test "a node that's down at its deadline is overdue until its restart" {
   expect printed("""
     create y 30 by bo; lend y from bo to ann; run 20; cut a b; retire a within 15; crash a
-    run 14; report a; run 1; report a
+    run 14; report a; run 1; report a; run 40; restart a; report a
     """)
     == [
       "Node a: down and retiring, 0 of 100 MB",
@@ -31,6 +31,7 @@ test "a node that's down at its deadline is overdue until its restart" {
       "Node a: down and retiring, 0 of 100 MB",
       "  Still running: ann",
       "  Overdue since tick 35",
+      "Node a: retired",
     ]
 }
 
@@ -121,7 +122,7 @@ test "a result that's still wanted keeps an overdue node until it has moved" {
 test "a forwarding entry keeps an overdue node until its borrower answers" {
   expect printed("""
     node c 10; task cy on c; create x 40 by ann; lend x from ann to cy; run 2
-    cut a c; retire a within 20; run 25; report a; heal; settle; report a
+    cut a c; retire a within 20; run 20; report a; heal; settle; report a
     """)
     == [
       "Node a: up and retiring, 0 of 100 MB",
@@ -167,4 +168,72 @@ test "a node that leaves before its deadline does just what it would without one
   ]
   expect printed("{start}; retire a within {each(6, 7, 10, 1000)}; settle")
     == printed("{start}; retire a; settle")
+}
+
+const ann_holds_y = "create y 30 by bo; lend y from bo to ann; run 10"
+
+const only_bo_holds_y: List<Text> = [
+  "Node b: up, 30 of 100 MB",
+  "  y (30 MB) is held:",
+  "    y#1: bo on b holds it",
+]
+
+test "a node leaves without answers to its releases, and the homes take back pins and all" {
+  expect printed("""
+    create y 30 by bo; create z 20 by bo; lend y from bo to ann; lend z from bo to ann
+    drop z by bo; settle; use y by ann; settle
+    cut a b; retire a within 30; run 30; report a; settle; report b
+    """)
+    == ["Node a: retired"] + only_bo_holds_y
+}
+
+test "a distant deadline ends the wait for an earlier release" {
+  expect printed("""
+    node c 100; task cy on c; {ann_holds_y}; cut a b; finish ann
+    retire a within 4294967295; retire c within 500; report a; settle; report a; report c; report b
+    """)
+    == [
+      "Node a: up and retiring, 0 of 100 MB",
+      "  Awaiting answers from: b",
+      "  Deadline: tick 4294967305",
+      "Node a: retired",
+      "Node c: retired",
+    ] + only_bo_holds_y
+}
+
+// ann can't reach y's home from the end of these commands until after a's deadline.
+fn cut_off(commands: Str) -> Text {
+  "node c 100; task cy on c; {ann_holds_y}; {commands}; cut a b; retire a within 5; run 5"
+}
+
+fn leaves_on_time(commands: Str) -> Bool { headings(cut_off(commands)).starts_with("a: retired") }
+
+test leaves_on_time {
+  "use y by ann"                                        => true
+  "lose closed; drop y by ann; run 3"                   => true
+  "lend y from ann to cy"                               => false
+  "lend y from ann to cy; run 1"                        => true
+  "lend y from ann to cy; run 1; lend y from ann to bo" => false
+  "lend y from ann to cy; finish ann"                   => false
+  "lend y from ann to cy; finish cy"                    => true
+  "lend y from ann to cy; crash c"                      => false
+  "lend y from ann to cy; expel c"                      => true
+  "lend y from ann to cy; expel b"                      => true
+  "lend y from ann to ann"                              => true
+  "cut a c; cut a b; move y to c; settle; lend y from ann to cy; expel b" => false
+}
+
+test "an unrecorded loan keeps an overdue node until it's recorded, or its borrower ends" {
+  start = cut_off("drop y by bo; lend y from ann to cy")
+  expect printed("{start}; settle; report a; heal; settle; report a; report b") == [
+    "Node a: up and retiring, 0 of 100 MB",
+    "  Awaiting answers from: b",
+    "  Overdue since tick 15",
+    "Node a: retired",
+    "Node b: up, 30 of 100 MB",
+    "  y (30 MB) is held:",
+    "    y#3: cy on c holds it",
+  ]
+  expect timeline("{start}; run 2; {each("finish cy", "restart c", "expel c")}")
+    == "15 a ends ann, 17 a retires"
 }

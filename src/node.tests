@@ -170,14 +170,16 @@ fn World.retire_or_resume(edit self) {
   if @rng.below(2) == 0 { @restart(node) }
 }
 
-// This is hastier than the simulator, since the only requests that it waits for are loans.
+// Each node leaves as if it were overdue, so it only waits for unrecorded loans to live tasks.
 fn World.finish_retirements(edit self) {
   for name in @nodes.keys() {
     node = @nodes[name]
     if not node.store.is_retiring or not node.is_drained() { continue }
     is_lending = node.borrower.handles.any((reference, handle) => {
-      handle.pending.any(step => step is :lend(_))
-        and @copies(reference.to).any(kept => kept.ledger.entries.has(reference.number))
+      @copies(reference.to).any(kept => {
+        kept.ledger.entries.get(reference.number) is some(entry)
+          and handle.unrecorded_borrowers(entry.steps_taken).any(task => @live.has(task))
+      })
     })
 
     if is_lending { continue }
