@@ -56,7 +56,7 @@ test "whenever a script settles, more time would change nothing" (seed: Int) {
     for _ in 0..4 { script.advance() }
     var cluster = copy script.cluster
     cluster.settle(_ => {})
-    expect cluster.network.in_flight().is_empty()
+    expect cluster.network.in_flight().is_empty() and cluster.next_deadline() is none
     expect cluster.network.weather == script.cluster.network.weather
 
     settled = copy cluster.members
@@ -118,8 +118,11 @@ fn expect_run_like_single_ticks(start: Cluster) {
   for tick in start.now + 1..=start.now + 60 {
     slow.deliver_until(tick, line => slow_log.push(line))
     slow.now = tick
-    if tick % 10 != 0 { continue }
-    for envelope in slow.unanswered() { slow.send(envelope) }
+    if tick % 10 == 0 {
+      for envelope in slow.unanswered() { slow.send(envelope) }
+    }
+
+    slow.meet_deadlines()
   }
 
   slow.print_log(line => slow_log.push(line))

@@ -1,6 +1,7 @@
 // A retirement with a deadline, from a script's text to what it prints. `printed` starts a script
 // with ann on a, and bo on b.
 import ./driver
+import ./rehearsal { Rehearsal, nodes }
 import ./retirement { headings, printed, refusal }
 import ./script
 
@@ -236,4 +237,34 @@ test "an unrecorded loan keeps an overdue node until it's recorded, or its borro
   ]
   expect timeline("{start}; run 2; {each("finish cy", "restart c", "expel c")}")
     == "15 a ends ann, 17 a retires"
+}
+
+// Whether the node's leaving would lose something. The loans are as the script and the log show
+// them.
+fn Rehearsal.needs(self, node: Str) -> Bool {
+  lenders = @tasks.filter(task => task.node == node).map(task => task.name)
+  not @cluster.members[node].node.store.results.is_empty()
+    or @forwardings.any((from, _) => from.0 == node)
+    or @loans.any(
+      loan => loan.outcome is :unrecorded and lenders.has(loan.lender) and @live.has(loan.borrower)
+    )
+}
+
+test "from its deadline on, a node that's up stays just while leaving would lose something" (
+  seed: Int,
+) {
+  var drawn = Rehearsal { ..Rehearsal(seed), may_expel: false }
+  for _ in 0..30 {
+    for _ in 0..4 { drawn.advance() }
+    var later = copy drawn
+    later.execute(:retire(nodes[drawn.rng.below(nodes.size)], u32(drawn.rng.between(1, 4))))
+    for _ in 0..10 {
+      later.advance()
+      for node, status in later.statuses {
+        is_overdue = later.deadlines.get(node) is some(tick) and tick <= later.cluster.now
+        if status is :up and is_overdue { expect later.needs(node) }
+        if status is :retired { expect not later.needs(node) }
+      }
+    }
+  }
 }

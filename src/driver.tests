@@ -33,7 +33,7 @@ fn Author.add_line(edit self) {
   node = @node()
   other_node = @node()
   kind = Kind.all[@rng.below(Kind.all.size)].name
-  line = match @rng.below(62) {
+  line = match @rng.below(63) {
     0 => return @start_task()
     1..=3 => return @create()
     4..=20 => "lend {name} from {task} to {other_task}"
@@ -52,6 +52,7 @@ fn Author.add_line(edit self) {
     48..=50 => "settle"
     60 if node != "a" => "retire {node}"
     61 => "resume {node}"
+    62 if node != "a" => "retire {node} within {@rng.between(1, 40)}"
     else => "run {@rng.between(1, 12)}"
   }
 

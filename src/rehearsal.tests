@@ -35,6 +35,7 @@ pub data Rehearsal {
   // The model:
   statuses: Map<Text, Status> = Map(),
   retiring: Set<Text> = Set(),
+  deadlines: Map<Text, Int> = Map(),
   cuts: List<(Text, Text)> = [],
   tasks: List<Task> = [],
   live: List<Task> = [],
@@ -89,7 +90,7 @@ fn Rehearsal.draw(edit self) -> Command {
   create = Command.act(task, :create("r{@results.size}", u32(@rng.between(1, 8))))
   held = @holds.values().filter(hold => not hold.is_dropped())
   hold = @rng.choice(held) else return create
-  match @rng.below(104) {
+  match @rng.below(105) {
     0..=3 => @new_task(node)
     4..=8 => create
     9..=24 => :act(hold.task, :lend(hold.name, task))
@@ -113,6 +114,7 @@ fn Rehearsal.draw(edit self) -> Command {
     100 if node != "a" => :retire(node, none)
     101 => :resume(node)
     102..=103 if @retiring.has(node) => :restart(node)
+    104 if node != "a" => :retire(node, u32(@rng.between(1, 40)))
     else => :run(u32(@rng.between(1, 6)))
   }
 }
@@ -126,8 +128,11 @@ pub fn Rehearsal.execute(edit self, command: Command) {
     :act(task, action) => @note_action(task, action)
     :crash(node) => @statuses[node] = :down
     :expel(node) => @note_departure(node, :expelled)
-    :retire(node, _) => @retiring.add(node)
-    :resume(node) => @retiring.swap_remove(node)
+    :retire(node, ticks) => {
+      @retiring.add(node)
+      if ticks is some(count) { @deadlines[node] = @cluster.now + count }
+    }
+    :resume(node) => @end_retirement(node)
     :restart(node) => {
       @statuses[node] = :up
       for task in @live.filter(task => task.node == node) { @note_action(task, :finish) }
@@ -138,12 +143,27 @@ pub fn Rehearsal.execute(edit self, command: Command) {
     else => {}
   }
 
-  for line in log { @read_log(line.words().list()[1..]) }
+  for line in log {
+    words = line.words().list()
+    @read_log(words[0].to_int() else panic("a line starts with its tick"), words[1..])
+  }
+
+  // Rule 13.
+  for node, tick in @deadlines {
+    if tick <= @cluster.now and @statuses[node] is :up {
+      expect @live.all(task => task.node != node)
+    }
+  }
 }
 
 fn Rehearsal.note_departure(edit self, node: Str, status: Status) {
   @statuses[node] = status
+  @end_retirement(node)
+}
+
+fn Rehearsal.end_retirement(edit self, node: Str) {
   @retiring.swap_remove(node)
+  @deadlines.swap_remove(node)
 }
 
 pub fn Rehearsal.held_by(self, task: Task, name: Str) -> List<Text> {
@@ -186,7 +206,7 @@ fn Rehearsal.note_action(edit self, task: Task, action: Action) {
   @holds[labels[if step is :release { labels.size - 1 } else { 0 }]].steps.push(step)
 }
 
-fn Rehearsal.read_log(edit self, words: [Str]) {
+fn Rehearsal.read_log(edit self, tick: Int, words: [Str]) {
   if words is [.., node, "was", "expelled"] { expect @statuses[node] is :expelled }
   match words {
     [node, "hands", label, "to", task] => {
@@ -208,6 +228,12 @@ fn Rehearsal.read_log(edit self, words: [Str]) {
       // A home writes off all of a task's references to a result at once.
       is_affected = "{loan.lender}'s" == owner and loan.name == label.cut('#').0
       if is_affected and loan.outcome is :unrecorded { loan.outcome = :cancelled }
+    }
+    [node, "ends", name, "at", "its", "deadline"] => {
+      // Rule 12.
+      expect @deadlines.get(node) == tick and @statuses[node] is :up
+      expect @live.filter(task => task.node == node).map(task => task.name).min() == name
+      @note_action(Task { name, node }, :finish)
     }
     [node, "retires"] => {
       expect @retiring.has(node) and @statuses[node] is :up

@@ -527,6 +527,11 @@ fn Rehearsal.outline(self, node: Str) -> List<Text> {
   state = @statuses[node].name + if @retiring.has(node) { " and retiring" } else { "" }
   outline.insert(0, "Node {node}: {state}, {used} of {capacity} MB{excess}")
   if @retiring.has(node) { outline.append(@in_the_way(node)) }
+  if @deadlines.get(node) is some(tick) {
+    has_come = tick <= @cluster.now
+    outline.push(if has_come { "  Overdue since tick {tick}" } else { "  Deadline: tick {tick}" })
+  }
+
   outline
 }
 
@@ -644,10 +649,18 @@ test "once all else gets through, just the loans reported as cancelled haven't a
       if later.statuses[node] is :down { later.execute(:restart(node)) }
     }
 
+    running = copy later.live
     later.execute(:settle)
+    ended = running.filter(task => not later.live.has(task))
     last = lines(later.cluster).filter(line => line.starts_with("Cancelled"))
     missing = later.awaited_loans()
     for line in early + last {
+      // A loan's line goes with its borrower, if a deadline has ended that since.
+      if ended.any(task => line.ends_with(" to {task.name}")) {
+        expect not last.has(line)
+        continue
+      }
+
       expect early.count(other => other == line)
         <= last.count(other => other == line)
         <= missing.count(loan => loan.cancelled_line() == line)
@@ -675,6 +688,13 @@ test "a holder that's said to keep a result still does after more time" (seed: I
     later.execute(:settle)
     afterward = reasons(later.cluster)
     for reference, why in reasons(drawn.cluster) {
+      // Only a deadline ends a task during `settle`, and the rehearsal checks that it was due.
+      if drawn.holds.get(label(reference)) is some(hold)
+          and drawn.live.has(hold.task)
+          and not later.live.has(hold.task) {
+        continue
+      }
+
       for promise in ["holds it", "is using it", "keeps its claim", "and its pin"] {
         if why.text.contains(promise) {
           expect afterward.get(reference)?.text.contains(promise) == true

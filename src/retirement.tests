@@ -322,11 +322,11 @@ test "a request awaits the home that lists it, or else a node that keeps its `cl
 }
 
 // The rest judges drawn scripts. Those seldom retire a node, so this does it to a copy of one.
-fn Rehearsal.with_a_retirement(edit self) -> Rehearsal {
+fn Rehearsal.with_a_retirement(edit self, has_deadline: Bool) -> Rehearsal {
   node = nodes[@rng.below(nodes.size)]
   var later = copy self
-  later.execute(:retire(node, none))
-  if @rng.below(4) > 0 {
+  later.execute(:retire(node, if has_deadline { u32(@rng.between(1, 12)) } else { none }))
+  if not has_deadline and @rng.below(4) > 0 {
     for task in @live.filter(task => task.node == node) { later.execute(:act(task, :finish)) }
   }
 
@@ -352,10 +352,11 @@ fn Rehearsal.expect_nothing_lost(self) {
 }
 
 test "retiring loses nothing, and every holder can still lend, use and release" (seed: Int) {
+  has_deadline = each(false, true)
   var drawn = Rehearsal { ..Rehearsal(seed), may_expel: false }
   for _ in 0..15 {
     for _ in 0..8 { drawn.advance() }
-    var later = drawn.with_a_retirement()
+    var later = drawn.with_a_retirement(has_deadline)
     later.expect_nothing_lost()
 
     newcomer = Task { name: "newcomer", node: "spare" }
@@ -409,10 +410,11 @@ fn Rehearsal.keeps_answer_away(self, node: Str, other: Str) -> Bool {
 }
 
 test "after `settle`, a retiring node has left, or its report names what's in the way" (seed: Int) {
+  has_deadline = each(false, true)
   var drawn = Rehearsal(seed)
   for _ in 0..30 {
     for _ in 0..4 { drawn.advance() }
-    var later = drawn.with_a_retirement()
+    var later = drawn.with_a_retirement(has_deadline)
     if drawn.rng.below(4) == 0 { later.execute(:expel(nodes[drawn.rng.below(nodes.size)])) }
     later.execute(:settle)
     for node in later.retiring {
