@@ -231,7 +231,10 @@ fn Cluster.is_lending(self, reference: Reference, handle: Handle) -> Bool {
   home = @home_of(reference.to) else return false
   ledger = @members[home].node.store.results[reference.to].ledger
   entry = ledger.entries.get(reference.number) else return false
-  handle.unrecorded(entry.steps_taken).any(step => step is :lend(task) and @is_running(task))
+
+  // The newest loan's borrower is the likeliest to be running.
+  steps = handle.unrecorded(entry.steps_taken)
+  steps.find_last_where(step => step is :lend(task) and @is_running(task)) is not none
 }
 
 // A request that's all recorded lacks only a `closed`, from the node where its forwarding ends. But

@@ -67,3 +67,26 @@ expect_count 40000 'holds it'
 expect_count 1 '^  No room for: r0, r1, r10, .*, r9999$'
 expect_count 1 'Node n0: retired'
 expect_count 1 'Node spare: up, 80000 of 80000 MB'
+
+# n0's deadline comes long before its results have moved. It stays until they have.
+{ shuffle 1600; printf 'retire n0 within 1\nrun 1\nreport n0\nsettle\n'; } |
+  "$PROGRAM" --show reports > out
+expect_count 1 '^  Overdue since'
+expect_count 1 'Node n0: retired'
+expect_count 50 'up, 1600 of 1600 MB'
+
+# 200 nodes are cut off from a result's home, with 40,000 of its holders. Each has a distant
+# deadline of its own, and a release that it repeats until then.
+awk 'BEGIN {
+  print "node home 1\ntask owner on home\ncreate x 1 by owner"
+  for (i = 0; i < 200; i++) print "node n" i, 1
+  for (i = 0; i < 40000; i++) print "task t" i, "on n" (i % 200) "\nlend x from owner to t" i
+  print "finish owner\nsettle\nfaults lose 20 repeat 20 delay 9"
+  for (i = 0; i < 200; i++) {
+    printf "cut home n%d\nfinish t%d\nretire n%d within 4294%03d000\n", i, i, i, i
+  }
+  print "settle"
+}' | "$PROGRAM" > out
+expect_count 39800 'at its deadline$'
+expect_count 200 '^4294...002  n[0-9]* retires$'  # Each `retire` came at tick 2.
+expect_count 1 '^Freed: x'
