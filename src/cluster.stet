@@ -264,15 +264,37 @@ fn Cluster.finish_retirements(edit self) {
 }
 
 // The node has nothing that anyone could miss. In particular, no loan waits on a reference that a
-// home still lists.
+// home still lists, unless the node has met its deadline and no running task needs it to wait.
 spec fn Cluster.is_dispensable(self, name: Text) -> Bool {
   node = @members.get(name)?.node else return false
   node.borrower.tasks.is_empty()
     and node.store.results.is_empty()
     and node.store.forwardings.is_empty()
     and every reference, handle in node.borrower.handles {
-      not @is_listed(reference) or every step in handle.pending { step is not :lend(_) }
+      not @is_listed(reference)
+        or (every step in handle.pending { step is not :lend(_) })
+        or (@retiring.get(name)?.has_stopped_waiting == true
+          and @has_recorded_loans(reference, handle))
     }
+}
+
+// A ledger has taken each queued loan, except those to tasks that have ended for good.
+spec fn Cluster.has_recorded_loans(self, reference: Reference, handle: Handle) -> Bool {
+  any _, member in @members {
+    member.has_copy(reference.to)
+      and member.node.store.entry(reference.to, reference.number) is some(entry)
+      and every offset, step in handle.pending {
+        if step is :lend(task) and handle.confirmed + offset >= entry.steps_taken {
+          not @has_task(task.node, task.name) or @status_of(task.node) is some(:expelled | :retired)
+        }
+      }
+  }
+}
+
+spec fn Cluster.status_of(self, name: Text) -> Status? { @members.get(name)?.status }
+
+spec fn Cluster.has_task(self, node: Text, task: Text) -> Bool {
+  @members.get(node) is some(member) and member.node.borrower.tasks.has(task)
 }
 
 // The result has a copy, or two during a move, and each has the reference in its ledger.
