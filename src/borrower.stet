@@ -93,6 +93,10 @@ pub fn Borrower.start_task(edit self, task: Str) {
 pub fn Borrower.end_task(edit self, task: Str, edit out: Outbox) {
   claim fails == not (old @tasks).has(task)
   claim not @tasks.has(task) and @leaves_others_alone(old self, task)
+  claim every other: Text {
+    other == task or @tasks.has(other) == (old @tasks).has(other)
+  }
+
   claim every other: Text, reference: Reference {
     @holds(other, reference) == (other != task and (old self).holds(other, reference))
   }

@@ -1,5 +1,7 @@
 // The simulator: nodes, a network between them and a clock. It sees everything, but it decides
 // nothing about a result. That's all up to the nodes.
+part cluster_rules
+
 import ./borrower { Handle }
 import ./ledger { Departure, NodeName, Task }
 import ./network { Network, Ticks }
@@ -45,15 +47,22 @@ pub type Cluster {
 }
 
 pub fn Cluster.new(seed: Int, detail: Detail) -> Cluster {
+  claim result.is_punctual()
+
   Cluster { network: Network(seed), detail }
 }
 
 // `run` and `settle` call this before the clock moves on, since their logs can be of any length.
 pub fn Cluster.print_log<E>(edit self, print: fn(Str) fails E) {
+  claim identical(self, Cluster { ..old self, log: @log })
+
   for line in replace(edit @log, []) { print(line) }
 }
 
 pub fn Cluster.add_node(edit self, name: Str, capacity: Megabytes) {
+  require not @members.has(name)
+  claim @disturbs_no_task(old self)
+
   @members[name] = Member { node: Node(name, capacity) }
 }
 
@@ -84,6 +93,13 @@ pub fn Cluster.tasks_owed(self, name: Str) -> List<Task> {
 }
 
 pub fn Cluster.act(edit self, task: Task, action: Action) {
+  claim @is_punctual() or not (old self).is_punctual()
+  claim every node: Text, other: Text {
+    if (old self).has_task(node, other) and not @has_task(node, other) {
+      action is :finish and task.name == other and task.node == node
+    }
+  }
+
   @check_up(task.node)
   var out = Outbox()
   edit node = @members[task.node].node
@@ -102,6 +118,7 @@ pub fn Cluster.act(edit self, task: Task, action: Action) {
   }
 
   @dispatch(task.node, out)
+  prove @is_punctual() or not (old self).is_punctual()
   if action is :finish { @finish_retirements() }
 }
 
@@ -123,6 +140,8 @@ pub fn Cluster.home_of(self, name: Str) -> NodeName? {
 }
 
 pub fn Cluster.move(edit self, name: Str, to: Str) {
+  claim @disturbs_no_task(old self)
+
   home = @home_of(name) else fail Refusal.nowhere(name)
   @check_up(home)
   @members[home].node.store.check_move(name, to)
@@ -134,11 +153,20 @@ pub fn Cluster.move(edit self, name: Str, to: Str) {
 }
 
 pub fn Cluster.crash(edit self, name: Str) {
+  claim @disturbs_no_task(old self)
+
   @check_up(name)
   @members[name].status = :down
 }
 
 pub fn Cluster.restart(edit self, name: Str) {
+  claim @is_punctual() or not (old self).is_punctual()
+  claim every node: Text, task: Text {
+    if (old self).is_punctual() and node != name {
+      @has_task(node, task) == (old self).has_task(node, task)
+    }
+  }
+
   @check_present(name)
   edit member = @members[name]
   var out = Outbox()
@@ -150,12 +178,21 @@ pub fn Cluster.restart(edit self, name: Str) {
 }
 
 pub fn Cluster.expel(edit self, name: Str) {
+  claim @disturbs_no_task(old self)
+
   @check_present(name)
   @remove(name, :expelled)
   @finish_retirements()
 }
 
 pub fn Cluster.retire(edit self, name: Str, ticks: Ticks?) {
+  require ticks != 0
+  claim if succeeds and @deadline(name) is some(tick) {
+    ticks is some(count) and tick == old @now + count
+  }
+
+  claim @disturbs_no_task(old self)
+
   @check_up(name)
   var out = Outbox()
   @members[name].node.store.retire(edit out)
@@ -165,6 +202,9 @@ pub fn Cluster.retire(edit self, name: Str, ticks: Ticks?) {
 }
 
 pub fn Cluster.resume(edit self, name: Str) {
+  claim @disturbs_no_task(old self)
+  claim fails or @deadline(name) is none
+
   @check_up(name)
   @members[name].node.store.resume()
   @retiring.swap_remove(name)
@@ -173,11 +213,18 @@ pub fn Cluster.resume(edit self, name: Str) {
 pub fn Cluster.deadline(self, name: Str) -> Int? { @retiring.get(name)?.deadline }
 
 fn Cluster.next_deadline(self) -> Int? {
+  claim every _, retirement in @retiring {
+    if retirement.deadline is some(tick) and tick > @now { result is some(next) and next <= tick }
+  }
+
   @retiring.filter_map((_, retirement) => retirement.deadline).filter(tick => tick > @now).min()
 }
 
 // This ends a deadline's tick, or the restart of a node that was down then.
 fn Cluster.meet_deadlines(edit self) {
+  claim @now == old @now and @ends_just_tasks_due(old self, @now)
+  claim @is_punctual() or not (old self).has_sound_retirements()
+
   due = @retiring.filter((name, retirement) => {
     retirement.deadline is some(tick)
       and tick <= @now
@@ -185,17 +232,35 @@ fn Cluster.meet_deadlines(edit self) {
       and @members[name].status is :up
   })
 
-  for name in due.keys().sorted() {
+  names = due.keys().sorted()
+  for at, name in names {
+    invariant @now == old @now and @ends_just_tasks_due(old self, @now)
+    invariant if (old self).has_sound_retirements() {
+      @has_sound_retirements() and every node: Text {
+        not @is_due(node, @now) or @has_no_task(node) or names[at..].has(node)
+      }
+    }
+
     @stop_waiting(name)
     @finish_retirements()
   }
 }
 
 fn Cluster.stop_waiting(edit self, name: Str) {
+  claim @now == old @now and @has_stopped_just(old self, name)
+
   edit retirement = @retiring.get(name) else return  // It has just left, in another node's wake.
   retirement.has_stopped_waiting = true
   @changes += 1
-  for task in @members[name].node.borrower.tasks.keys().sorted() {
+  tasks = @members[name].node.borrower.tasks.keys().sorted()
+  spec before = self
+  for at, task in tasks {
+    invariant @keeps_retirements(before)
+    invariant every node: Text, other: Text {
+      @has_task(node, other)
+        == (before.has_task(node, other) and not (node == name and tasks[..at].has(other)))
+    }
+
     if @detail is not :reports { @write("{name} ends {task} at its deadline") }
     var out = Outbox()
     @members[name].node.borrower.end_task(task, edit out) catch _ {
@@ -256,61 +321,25 @@ fn Cluster.closer(self, origin: Str, asked: Str, name: Str) -> NodeName? {
 
 // One node's leaving can end another's wait, so this goes on until no more can leave.
 fn Cluster.finish_retirements(edit self) {
+  claim @disturbs_no_task(old self)
+  claim @just_lets_nodes_leave(old self) and @now == old @now
+
   while @next_to_leave() is some(name) {
+    invariant @just_lets_nodes_leave(old self) and @now == old @now
+
     @changes += 1
     if @detail is not :reports { @write("{name} retires") }
     @remove(name, :retired)
   }
 }
 
-// The node has nothing that anyone could miss. In particular, no loan waits on a reference that a
-// home still lists, unless the node has met its deadline and no running task needs it to wait.
-spec fn Cluster.is_dispensable(self, name: Text) -> Bool {
-  node = @members.get(name)?.node else return false
-  node.borrower.tasks.is_empty()
-    and node.store.results.is_empty()
-    and node.store.forwardings.is_empty()
-    and every reference, handle in node.borrower.handles {
-      not @is_listed(reference)
-        or (every step in handle.pending { step is not :lend(_) })
-        or (@retiring.get(name)?.has_stopped_waiting == true
-          and @has_recorded_loans(reference, handle))
-    }
-}
-
-// A ledger has taken each queued loan, except those to tasks that have ended for good.
-spec fn Cluster.has_recorded_loans(self, reference: Reference, handle: Handle) -> Bool {
-  any _, member in @members {
-    member.has_copy(reference.to)
-      and member.node.store.entry(reference.to, reference.number) is some(entry)
-      and every offset, step in handle.pending {
-        if step is :lend(task) and handle.confirmed + offset >= entry.steps_taken {
-          not @has_task(task.node, task.name) or @status_of(task.node) is some(:expelled | :retired)
-        }
-      }
-  }
-}
-
-spec fn Cluster.status_of(self, name: Text) -> Status? { @members.get(name)?.status }
-
-spec fn Cluster.has_task(self, node: Text, task: Text) -> Bool {
-  @members.get(node) is some(member) and member.node.borrower.tasks.has(task)
-}
-
-// The result has a copy, or two during a move, and each has the reference in its ledger.
-spec fn Cluster.is_listed(self, reference: Reference) -> Bool {
-  (any _, member in @members { member.has_copy(reference.to) }) and every _, member in @members {
-    not member.has_copy(reference.to)
-      or member.node.store.entry(reference.to, reference.number) is not none
-  }
-}
-
-spec fn Member.has_copy(self, name: Text) -> Bool {
-  @status is not :expelled and @node.store.results.has(name)
-}
-
 fn Cluster.next_to_leave(edit self) -> NodeName? {
+  claim @just_lets_nodes_leave(old self) and @now == old @now
+  claim if result is some(name) { @is_dispensable(name) }
+
   for name in @retiring.keys() {
+    invariant @just_lets_nodes_leave(old self)
+
     if @may_leave(name) { return name }
   }
 
@@ -319,6 +348,7 @@ fn Cluster.next_to_leave(edit self) -> NodeName? {
 
 fn Cluster.may_leave(edit self, name: Str) -> Bool {
   claim if result { @is_dispensable(name) }
+  claim @just_lets_nodes_leave(old self)
 
   if @members[name].status is not :up or not @members[name].node.is_drained() { return false }
 
@@ -335,6 +365,7 @@ fn Cluster.may_leave(edit self, name: Str) -> Bool {
 
 fn Cluster.remove(edit self, name: Str, how: Departure) {
   proved require how is :expelled or @is_dispensable(name)
+  claim @just_lets_nodes_leave(old self) and @now == old @now
 
   @members[name].status = if how is :expelled { :expelled } else { :retired }
   @departed[name] = how
@@ -349,6 +380,8 @@ fn news(departed: Str, how: Departure, to: Str) -> Envelope {
 }
 
 fn Cluster.dispatch(edit self, from: Str, out: Outbox) {
+  claim @just_passes_messages(old self)
+
   for event in out.events {
     match event {
       :created(name, _, _) => @is_freed[name] = false
@@ -397,6 +430,8 @@ fn Cluster.envelopes(self, from: Str, out: Outbox) -> List<Envelope> {
 
 // What a node says to itself doesn't cross the network.
 fn Cluster.send(edit self, envelope: Envelope) {
+  claim @just_passes_messages(old self)
+
   if envelope.to == envelope.from {
     @hand_to_node(envelope)
   } else if not @network.send(@now, envelope) {
@@ -405,13 +440,19 @@ fn Cluster.send(edit self, envelope: Envelope) {
 }
 
 fn Cluster.hand_to_node(edit self, envelope: Envelope) {
+  claim @just_passes_messages(old self)
+
   var out = Outbox()
   @members[envelope.to].node.receive(envelope.from, envelope.message, edit out)
   @dispatch(envelope.to, out)
 }
 
 fn Cluster.deliver_until<E>(edit self, tick: Int, print: fn(Str) fails E) {
+  claim @just_lets_nodes_leave(old self)
+
   while @network.take_arrival(tick) is some(flight) {
+    invariant @just_lets_nodes_leave(old self)
+
     @now = flight.arrival
     envelope = flight.envelope
     if @network.is_cut(envelope.from, envelope.to) {
@@ -433,6 +474,8 @@ fn Cluster.deliver_until<E>(edit self, tick: Int, print: fn(Str) fails E) {
 
 // All that would be sent again if it were time to retry.
 fn Cluster.unanswered(edit self) -> List<Envelope> {
+  claim @just_passes_messages(old self)
+
   var envelopes = List<Envelope>()
   for name in @members.keys() {
     edit member = @members[name]
@@ -452,8 +495,14 @@ fn Cluster.unanswered(edit self) -> List<Envelope> {
 fn Cluster.next_retry(self) -> Int { (@now + 1).round_up(retry_interval) }
 
 pub fn Cluster.run<E>(edit self, ticks: Ticks, print: fn(Str) fails E) {
+  claim @ends_just_tasks_due(old self, old @now + ticks)
+  claim if succeeds and (old self).is_punctual() { @is_punctual() }
+
   end = @now + ticks
   while @next_deadline() is some(tick) and tick <= end {
+    invariant @ends_just_tasks_due(old self, end)
+    invariant @is_punctual() or not (old self).is_punctual()
+
     @run_until(tick, print)
     @meet_deadlines()
     @print_log(print)
@@ -463,7 +512,11 @@ pub fn Cluster.run<E>(edit self, ticks: Ticks, print: fn(Str) fails E) {
 }
 
 fn Cluster.run_until<E>(edit self, end: Int, print: fn(Str) fails E) {
+  claim @just_lets_nodes_leave(old self) and (fails or @now == end)
+
   while @next_retry() <= end {
+    invariant @just_lets_nodes_leave(old self)
+
     retry_tick = @next_retry()
     @deliver_until(retry_tick, print)
     @now = retry_tick
@@ -481,8 +534,14 @@ fn Cluster.run_until<E>(edit self, end: Int, print: fn(Str) fails E) {
 
 // Runs until more time would change nothing. When only a deadline would, it skips to that.
 pub fn Cluster.settle<E>(edit self, print: fn(Str) fails E) {
+  claim @ends_just_tasks_due(old self, Int.max_value())
+  claim if succeeds and (old self).is_punctual() { @is_punctual() }
+
   @settle_messages(print)
   while @next_deadline() is some(tick) {
+    invariant @ends_just_tasks_due(old self, Int.max_value())
+    invariant @is_punctual() or not (old self).is_punctual()
+
     @now = tick
     @meet_deadlines()
     @print_log(print)
@@ -492,7 +551,13 @@ pub fn Cluster.settle<E>(edit self, print: fn(Str) fails E) {
 
 // Delivers until nothing is in flight, and meets the deadlines that come meanwhile.
 fn Cluster.deliver_all<E>(edit self, print: fn(Str) fails E) {
+  claim @ends_just_tasks_due(old self, Int.max_value())
+  claim if succeeds and (old self).is_punctual() { @is_punctual() }
+
   while @network.next_arrival() is some(arrival) {
+    invariant @ends_just_tasks_due(old self, Int.max_value())
+    invariant @is_punctual() or not (old self).is_punctual()
+
     tick = min(arrival, @next_deadline() else arrival)
     @deliver_until(tick, print)
     @now = tick
@@ -504,18 +569,20 @@ fn Cluster.deliver_all<E>(edit self, print: fn(Str) fails E) {
 // Retries until a round loses no message and still has no effect, or a deadline comes before the
 // next round. Some messages may never be answered, so it can't just wait for silence.
 fn Cluster.settle_messages<E>(edit self, print: fn(Str) fails E) {
+  claim @ends_just_tasks_due(old self, Int.max_value())
+  claim if succeeds and (old self).is_punctual() { @is_punctual() }
+
   loss = @network.weather.loss
   @deliver_all(print)
   var due = @unanswered()
   while not due.is_empty() {
+    invariant @ends_just_tasks_due(old self, Int.max_value())
+    invariant @is_punctual() or not (old self).is_punctual()
+
     if @next_deadline() is some(tick) and tick < @next_retry() { break }
     changes_before = @changes
     lost_before = @network.lost
-    @now = @next_retry()
-    for envelope in due { @send(envelope) }
-    @meet_deadlines()
-    @print_log(print)
-    @deliver_all(print)
+    @run_round(due, print)
 
     still_due = @unanswered()
     had_no_effect = @changes == changes_before and still_due == due
@@ -527,6 +594,22 @@ fn Cluster.settle_messages<E>(edit self, print: fn(Str) fails E) {
   }
 
   @network.weather.loss = loss
+}
+
+fn Cluster.run_round<E>(edit self, due: [Envelope], print: fn(Str) fails E) {
+  claim @ends_just_tasks_due(old self, Int.max_value())
+  claim if succeeds and (old self).is_punctual() { @is_punctual() }
+
+  @now = @next_retry()
+  for envelope in due {
+    invariant @just_lets_nodes_leave(old self)
+
+    @send(envelope)
+  }
+
+  @meet_deadlines()
+  @print_log(print)
+  @deliver_all(print)
 }
 
 fn Cluster.write(edit self, text: Str) { @log.push("{"{@now}".pad_start(6)}  {text}") }

@@ -27,6 +27,26 @@ fn print_all<E>(lines: [Text], print: fn(Str) fails E) {
 }
 
 pub fn execute<E>(edit cluster: Cluster, command: Command, print: fn(Str) fails E) {
+  // Once its deadline has come, a retiring node that's up has no running task.
+  claim if (old cluster).is_punctual() and (succeeds or command is not :run(_) | :settle) {
+    cluster.is_punctual()
+  }
+
+  // A task only ends by its `finish`, by its node's restart, or at its own node's deadline.
+  claim every node: Text, task: Text {
+    if (old cluster).is_punctual()
+        and (old cluster).has_task(node, task)
+        and not cluster.has_task(node, task) {
+      match command {
+        :act(finished, :finish) => finished.name == task and finished.node == node
+        :restart(restarted) => restarted == node
+        :run(ticks) => (old cluster).is_due(node, old cluster.now + ticks)
+        :settle => (old cluster).is_due(node, Int.max_value())
+        else => false
+      }
+    }
+  }
+
   match command {
     :add_node(name, capacity) => cluster.add_node(name, capacity)
     :act(task, action) => cluster.act(task, action)

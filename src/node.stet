@@ -172,6 +172,9 @@ pub fn Node.receive(edit self, from: Str, message: Message, edit out: Outbox) {
 
   claim @store.is_retiring == old @store.is_retiring
 
+  // No message starts or ends a task.
+  claim every task: Text { @borrower.tasks.has(task) == (old @borrower.tasks).has(task) }
+
   // No message overfills a node.
   claim @store.used <= max(old @store.used, old @store.capacity)
 
