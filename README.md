@@ -41,12 +41,12 @@ There's one command on each line, and `#` starts a comment. A command acts on it
 | `move RESULT to NODE` | Moves a result that isn't in use, if the node has room |
 | `crash NODE`, `restart NODE` | Stops a node, and starts it again without its tasks |
 | `expel NODE` | Removes a node for good, which ends its claims |
-| `retire NODE`, `resume NODE` | Has a node move its results away and then leave, or calls that off |
+| `retire NODE [within TICKS]`, `resume NODE` | Has a node move its results away and then leave, or calls that off. `within` gives its tasks a deadline |
 | `cut NODE NODE`, `heal [NODE NODE]` | Breaks a link, and mends it or all of them |
 | `faults [lose PERCENT] [repeat PERCENT] [delay TICKS]` | Sets the random faults, and turns off those that it leaves out. A message takes from 1 to TICKS ticks |
 | `lose KIND`, `delay KIND TICKS`, `repeat KIND TICKS` | Aims a fault at the next message of that kind between two nodes. A repeat arrives TICKS later |
 | `run TICKS` | Lets time pass. At every tenth tick, nodes send again what's unanswered |
-| `settle` | Delivers all that's in flight and has the nodes retry, until nothing more changes |
+| `settle` | Delivers all that's in flight and has the nodes retry, until nothing more changes. It goes on through every deadline |
 | `report [NODE]` | Prints a report, or just one node's part. A script that ends with neither gets a whole report |
 
 The kinds of message are `lend`, `use`, `done` and `release`, with the answers `confirmed` and `closed`; `grant`, with `accepted` and `declined`; `transfer`, `ready`, `no_room` and `commit` for a move; `need_room` and `has_room`; and the news `expelled` and `retired`.
@@ -65,6 +65,13 @@ It leaves by itself once it's up and has no running task, no result, no forwardi
       Awaiting answers from: b, c
 
 "No room for" has the results, neither in use nor moving, that fit on no other node that's up, not retiring and not cut off from it. The last line has the nodes that it must hear from about a move, a forwarding entry or a task's request.
+
+### With a deadline
+`retire a within 20` sets a deadline 20 ticks from now. It ends if the node leaves sooner, or on `resume` or `expel`, but not on a crash or a restart. The node's part of the report ends with `Deadline: tick 27`, or once that has come, `Overdue since tick 27`.
+
+At the end of that tick, the node stops waiting. It ends its tasks as `finish` would, in order of name, each after a line such as `a ends ann at its deadline`. Then it leaves without the answers to their releases, and the homes take those references back when they hear that it has retired. A node that's down then stops waiting at its restart.
+
+**A deadline loses nothing, so a node can overstay it.** Its tasks end on time, but it stays while it has a result, a forwarding entry, or a loan to a running task that the result's home hasn't recorded. Its report names what's in the way, and it leaves as soon as that's cleared. To remove it regardless, use `expel`.
 
 ## Loans and expulsions in the report
 Expelling a lender's node can cancel the loans that the result's home hasn't recorded. So the lender's line names them, as "is lending it to cy", or like this once its node is silent or gone:
@@ -88,7 +95,7 @@ A lost result is wanted by the tasks that hold it, and by those whose loan of it
 src/cluster.stet and src/network.stet are the simulator. NOTES.md has the rules, and the choices that SPEC.md left open.
 
 ## What's proved, and what's tested
-The numbers are those of the rules in NOTES.md. The claims are on `Node.receive`, and on `Store`, `Borrower` and their methods. src/store_rules.stet and src/borrower_rules.stet define their terms. The one on leaving is in src/cluster.stet.
+The numbers are those of the rules in NOTES.md. The claims are on `Node.receive`, and on `Store`, `Borrower` and their methods. src/store_rules.stet and src/borrower_rules.stet define their terms. Those on leaving and on deadlines are in src/cluster.stet and on `execute` in src/driver.stet, with their terms in src/cluster_rules.stet.
 
 ### Proved of one node, whatever messages it gets
 **A borrower's node (1, 2)**
@@ -125,19 +132,26 @@ The numbers are those of the rules in NOTES.md. The claims are on `Node.receive`
 
 **Retiring (10)**
 - A retiring node offers no room, and stores no result that's sent to it. No message, retry or restart changes whether it's retiring.
-- The simulator never lets a node leave while it has a running task, a result or a forwarding entry, or a loan queued on a reference that the result's ledger still lists.
+
+### Proved of the simulator (10, 12, 13)
+- It never lets a node leave while it has a running task, a result or a forwarding entry, or a loan queued on a reference that the result's ledger still lists. Once the node has stopped waiting, that doesn't cover a loan that's recorded, or whose borrower has ended or was expelled.
+- A task only ends by its own `finish`, by its node's restart, or in a `run` or `settle` while its own node is up and has a deadline. For `run`, that deadline is no later than the run's last tick.
+- The only deadline that `retire` gives its node is the current tick plus TICKS, and `resume` leaves it with none.
+- After each command, a retiring node that's up and whose deadline has come has no running task.
 
 ### Where the proofs stop
 - **That the nodes together keep rules 1 to 7, 10 and 11 is only tested.** A message is proved true of its sender as it's sent, and the proofs don't say that it's still true when it arrives. Nor do they say that a task starts reading only once its home has the pin, or that retries get everything through in the end.
 - They take it that no name is used for a second task or result. The script reader refuses that, which is only tested.
 - They cover all that a node sends, except for when it broadcasts `need_room`. They don't cover its log, the report or the rest of the simulator, so what rules 8 and 9 say of the report is only tested. So is that a retiring node does move its results, and does leave.
+- That a deadline is set and kept, that `settle` reaches it, and that tasks end at its very tick within a `run` or `settle` are only tested.
 - It's the simulator that drops an expelled node's messages in flight. Without that, a late `ready` could make an old home delete the last copy.
 
 ### Tested
 - src/node.tests checks rules 1 to 6 after every turn, and rule 7 once messages get through, against an adversary that loses, reorders and replays messages, and restarts, expels and retires nodes.
 - src/rehearsal.tests draws scripts with every kind of fault, and runs them on the simulator. After each command, src/report.tests compares the report with what the script, the log and the nodes' records show, and checks that a holder who's said to keep a result still does after more time. After `settle`, whatever still waits has to have something in its way.
 - src/report.tests also follows each of those scripts' loans through the log. It checks that each awaited loan is named exactly once (8), and that one reported as cancelled still hasn't arrived once all messages get through (9).
-- src/retirement.tests retires a node at many moments of such scripts. With no expulsion, it checks that nothing is lost, and that every holder can still lend, use and release (10). With or without one, it checks that after `settle` the report names something that's really in the way (11).
+- src/retirement.tests retires a node at many moments of such scripts, with and without a deadline. With no expulsion, it checks that nothing is lost, and that every holder can still lend, use and release (10). Even with one, it checks that after `settle` the report names something that's really in the way (11).
+- Those scripts have deadlines too. src/rehearsal.tests checks rules 12 and 13 against the log after each command, and src/deadline.tests that an overdue node stays just while its leaving would lose something.
 - On those scripts, src/cluster.tests checks that more time after `settle` changes no node, that `run` matches going a tick at a time, and that only a move makes a task wait for its own node. src/driver.tests checks that the log is printed as the run goes.
 - Reading scripts, the network and the choice of results to spill have tests of their own. test/ runs the built program, with up to 40,000 results.
 
