@@ -480,8 +480,12 @@ fn Cluster.unanswered(edit self) -> List<Envelope> {
   for name in @members.keys() {
     edit member = @members[name]
     if member.status is not :up { continue }
-    for other, how in @departed {
-      if not member.node.store.departed.has(other) { envelopes.push(news(other, how, name)) }
+
+    // A node only hears of real departures, so if it knows of as many, it knows of them all.
+    if member.node.store.departed.size < @departed.size {
+      for other, how in @departed {
+        if not member.node.store.departed.has(other) { envelopes.push(news(other, how, name)) }
+      }
     }
 
     var out = Outbox()
