@@ -123,7 +123,7 @@ The numbers are those of the rules in NOTES.md. The claims are on `Node.receive`
 - No message takes a node over its memory limit, or further over it.
 
 **Forwarding (6)**
-- A hand-over leaves a forwarding entry for every borrower that isn't expelled, and requests are passed on unchanged.
+- A hand-over leaves a forwarding entry for every borrower whose node hasn't departed, and requests are passed on unchanged.
 - A borrower stays in that entry until it accepts that address or a newer one, declines or departs, or the result comes back.
 
 **Freeing (7)**
@@ -134,16 +134,18 @@ The numbers are those of the rules in NOTES.md. The claims are on `Node.receive`
 - A retiring node offers no room, and stores no result that's sent to it. No message, retry or restart changes whether it's retiring.
 
 ### Proved of the simulator (10, 12, 13)
-- It never lets a node leave while it has a running task, a result or a forwarding entry, or a loan queued on a reference that the result's ledger still lists. Once the node has stopped waiting, that doesn't cover a loan that's recorded, or whose borrower has ended or was expelled.
-- A task only ends by its own `finish`, by its node's restart, or in a `run` or `settle` while its own node is up and has a deadline. For `run`, that deadline is no later than the run's last tick.
-- The only deadline that `retire` gives its node is the current tick plus TICKS, and `resume` leaves it with none.
+- A retiring node never leaves while it has a running task, a result or a forwarding entry.
+- Nor does it leave while a task still needs it to get a loan recorded. That's any loan to a task that hasn't ended or been expelled, made through a reference that the result's home still lists.
+- Unless its node crashes or is expelled, a task stops only by its own `finish`, by its node's restart, or in a `run` or `settle` that begins while its own node is up and has a deadline. For `run`, that deadline is no later than the run's last tick.
+- If `retire` gives its node a deadline, it's the current tick plus TICKS. Right after `resume`, the node has none.
 - After each command, a retiring node that's up and whose deadline has come has no running task.
 
 ### Where the proofs stop
 - **That the nodes together keep rules 1 to 7, 10 and 11 is only tested.** A message is proved true of its sender as it's sent, and the proofs don't say that it's still true when it arrives. Nor do they say that a task starts reading only once its home has the pin, or that retries get everything through in the end.
 - They take it that no name is used for a second task or result. The script reader refuses that, which is only tested.
-- They cover all that a node sends, except for when it broadcasts `need_room`. They don't cover its log, the report or the rest of the simulator, so what rules 8 and 9 say of the report is only tested. So is that a retiring node does move its results, and does leave.
-- That a deadline is set and kept, that `settle` reaches it, and that tasks end at its very tick within a `run` or `settle` are only tested.
+- They cover all that a node sends, except for when it broadcasts `need_room`. They don't cover its log, the report or the rest of the simulator, so what rules 8 and 9 say of the report is only tested. So is that a retiring node does move its results, and does leave. Nothing is proved about when it leaves.
+- **That a deadline ends no task early (12) is only partly proved.** The proofs look at the start and end of a command, so they'd allow a task to end too soon within a `settle`, or within a `run` that reaches its deadline. The exact tick is only tested.
+- It's also only tested that `within` does set a deadline, that no other command adds or shifts one, even after `resume`, and that `settle` reaches it.
 - It's the simulator that drops an expelled node's messages in flight. Without that, a late `ready` could make an old home delete the last copy.
 
 ### Tested
