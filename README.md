@@ -143,7 +143,7 @@ The numbers are those of the rules in NOTES.md. The claims are on `Node.receive`
 ### Where the proofs stop
 - **That the nodes together keep rules 1 to 7, 10 and 11 is only tested.** A message is proved true of its sender as it's sent, and the proofs don't say that it's still true when it arrives. Nor do they say that a task starts reading only once its home has the pin, or that retries get everything through in the end.
 - They take it that no name is used for a second task or result. The script reader refuses that, which is only tested.
-- They cover all that a node sends, except for when it broadcasts `need_room`. They don't cover its log, the report or the rest of the simulator, so what rules 8 and 9 say of the report is only tested. So is that a retiring node does move its results, and does leave. Nothing is proved about when it leaves.
+- They cover all that a node sends, except for when it broadcasts `need_room`. They don't cover its log, the report or the rest of the simulator, so what rules 8 and 9 say of the report is only tested. So is that a retiring node does move its results, and does leave. Nothing is proved about how soon it leaves.
 - **That a deadline ends no task early (12) is only partly proved.** The proofs look at the start and end of a command, so they'd allow a task to end too soon within a `settle`, or within a `run` that reaches its deadline. The exact tick is only tested.
 - It's also only tested that `within` does set a deadline, that no other command adds or shifts one, even after `resume`, and that `settle` reaches it.
 - It's the simulator that drops an expelled node's messages in flight. Without that, a late `ready` could make an old home delete the last copy.
