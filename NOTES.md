@@ -1,12 +1,7 @@
 # Notes
 
 ## Open questions
-Each has the answer that the program gives today.
-
-- Does a node leave at its deadline if that would lose something? No, though the ticket says that it leaves in that tick: rules 6 and 10 outrank it. Its tasks end on time, but it stays, overdue, while it has a result (even one in mid-move), a forwarding entry, or a loan that the home hasn't recorded. `expel` removes it at once, at the price of those.
-- Does an unrecorded loan keep an overdue node if the borrowing task has ended, or its node was expelled? No, since that loan would only be taken back. A loan to a crashed node's task does, until the restart.
-- Does a restart after the deadline log `a ends ann at its deadline`? No. The restart itself ends the tasks, as it always has.
-- Does "Awaiting answers from" name a node that owes an overdue one only the answer to a release? Only while the overdue node is down, since it hasn't stopped waiting then.
+None.
 
 ## Rules that must always hold
 A task is *live* if it's running on a node that's up.
@@ -39,6 +34,14 @@ A task is *live* if it's running on a node that's up.
 - A `task` on a node that's down and retiring is refused with `a is down`, as `retire` is.
 - If a request's result has moved since it was sent, it awaits the node that has the result now.
 - The hints for a mistake list every command and kind of message, even in a script that has none of the newer ones.
+- A node doesn't leave at its deadline if that would lose something. Its tasks end on time, but it stays, overdue and perhaps for ever, while it has a result (even one in mid-move), a forwarding entry, or a loan that the home hasn't recorded. `expel` removes it at once, at the price of those.
+- An unrecorded loan doesn't keep an overdue node if the borrowing task has ended, or its node was expelled. A loan to a crashed node's task does, until the restart.
+- A restart after the deadline doesn't log `a ends ann at its deadline`, since the restart itself ends the tasks.
+- "Awaiting answers from" names a node that owes an overdue one only the answer to a release just while the overdue node is down.
+- "No room for" can come from the order of the moves, where another order would have placed every result.
+- A retiring node that turns a result down "has no room" in the log, even if it's empty.
+- A crashed borrower's line drops "keeps its claim" while its release is in flight, even if that release can't count.
+- `run` sends every retry, so the longest one takes minutes if anything is unanswered. Two rarer scripts may be slow too: 100,000 steps queued on one reference, and an overdue node with 40,000 unrecorded loans whose borrowers finish newest first.
 
 ### The rest
 - A name is never reused for another node, task or result. Names have ASCII letters, digits, `_`, `-` and `.`.
