@@ -1,0 +1,33 @@
+#!/bin/sh
+# A node that needs room takes seconds in the built program, $PROGRAM, however many results it has.
+set -eu
+
+# Runs the script that an awk program prints.
+simulate() {
+  awk "BEGIN { $1 }" | timeout 40 "$PROGRAM" --show reports > out ||
+    { echo "too slow, or failed: $1"; exit 1; }
+}
+
+expect_count() {
+  count=$(grep -c -- "$2" out || true)
+  [ "$count" = "$1" ] || { echo "expected $1 lines with '$2', but got $count"; exit 1; }
+}
+
+# a fills up bit by bit, and every spill succeeds.
+for pause in 'settle' 'run 10'; do
+  simulate '
+    print "node a 20000\ntask t on a"
+    for (i = 0; i < 50; i++) print "node n" i, 20000
+    for (i = 0; i < 40000; i++) print "create r" i, "1 by t\n'"$pause"'"'
+  expect_count 2 'up, 20000 of 20000 MB$'
+  expect_count 40000 'holds it'
+done
+
+# All of a's results are in use for 10,000 rounds. Then one isn't, and it moves at the next retry.
+simulate '
+  print "node a 100\ntask t on a"
+  for (i = 0; i < 50; i++) print "node n" i, 1000
+  for (i = 0; i < 40000; i++) print "create r" i, "2 by t\nuse r" i, "by t"
+  print "run 100005\ndone r7 by t\nrun 10"'
+expect_count 39999 'is using it'
+expect_count 1 'Node n0: up, 2 of 1000 MB'
