@@ -31,3 +31,32 @@ simulate '
   print "run 100005\ndone r7 by t\nrun 10"'
 expect_count 39999 'is using it'
 expect_count 1 'Node n0: up, 2 of 1000 MB'
+
+# A full or retiring node moves a new result in each of 5,000 rounds, whatever keeps its 40,000
+# others there: its own task's use, a borrower's use, or their size.
+for start in 'settle' 'retire a'; do
+  for others in '2 t' '2 u' '5001'; do
+    simulate '
+      split("'"$others"'", given); size = given[1]; user = given[2]
+      print "node a 100\ntask t on a"
+      for (i = 0; i < 50; i++) print "node n" i, 5000
+      print "task u on n49"
+      for (i = 0; i < 40000; i++) print "create r" i, size, "by t\nuse r" i, "by t\nlend r" i, "from t to u"
+      print "settle"
+      if (user == "u") for (i = 0; i < 40000; i++) print "use r" i, "by u"
+      print "settle"
+      if (user != "t") for (i = 0; i < 40000; i++) print "done r" i, "by t"
+      print "'"$start"'"
+      for (i = 0; i < 5000; i++) print "create s" i, "1 by t\n" (i % 2 ? "settle" : "run 10")'
+    expect_count 1 'Node n0: up, 5000 of 5000 MB'
+    expect_count 49 'up, 0 of 5000 MB'
+  done
+done
+
+# Nor does it matter how many borrowers a result has, or how often they pin it.
+simulate '
+  print "node a 1\ntask t on a\ncreate x 2 by t"
+  for (i = 0; i < 50; i++) print "node n" i, 1000
+  for (i = 0; i < 80000; i++) print "task t" i, "on a\nlend x from t to t" i "\nuse x by t" i "\ndone x by t" i
+  print "use x by t79999\nrun 200000"'
+expect_count 1 'is using it'
