@@ -30,9 +30,14 @@ pub spec fn is_using_after(was_using: Bool, steps: [Step]) -> Bool {
 // The number of the reference that a result's creator gets.
 pub const first_number = 1
 
-pub type Ledger { pub readonly entries: Map<Int, Entry>, pub readonly last_number: Int }
+pub type Ledger {
+  pub readonly entries: Map<Int, Entry>,
+  pub readonly last_number: Int,
+  pins: Int = 0,
+}
   // A new reference can't get the number of an earlier one.
   claim every number, _ in @entries { number <= @last_number }
+  claim @pins == @entries.values().count(entry => entry.is_using)
 
 pub fn Ledger.new(creator: Task) -> Ledger {
   var entries = Map<Int, Entry>()
@@ -43,7 +48,7 @@ pub fn Ledger.new(creator: Task) -> Ledger {
 pub fn Ledger.is_in_use(self) -> Bool {
   claim result == any _, entry in @entries { entry.is_using }
 
-  @entries.any((_, entry) => entry.is_using)
+  @pins > 0
 }
 
 // Takes a step if it's the reference's next one. Returns false for a repeat, or one that's early.
@@ -76,6 +81,8 @@ pub fn Ledger.apply(edit self, number: Int, position: Int, step: Step) -> Bool {
   edit entry = @entries.get(number) else return false
   if entry.steps_taken != position { return false }
   entry.steps_taken += 1
+  if entry.is_using and step is :end_use | :release { @pins -= 1 }
+  if not entry.is_using and step is :begin_use { @pins += 1 }
   match step {
     :begin_use => entry.is_using = true
     :end_use => entry.is_using = false
@@ -97,7 +104,9 @@ pub fn Ledger.cancel(edit self, number: Int) -> Entry? {
     other == number or @entries.get(other) == (old @entries).get(other)
   }
 
-  @entries.swap_remove(number)
+  entry = try @entries.swap_remove(number)
+  if entry.is_using { @pins -= 1 }
+  entry
 }
 
 // Removes the references of tasks on departed nodes, and returns them.
@@ -111,5 +120,6 @@ pub fn Ledger.write_off(edit self, departed: Map<NodeName, Departure>) -> Map<In
 
   removed = @entries.filter((_, entry) => departed.has(entry.holder.node))
   @entries.retain((_, entry) => not departed.has(entry.holder.node))
+  @pins = @entries.count((_, entry) => entry.is_using)
   removed
 }

@@ -1,22 +1,40 @@
-// Which results a full node sends to a peer that has room.
-import ./protocol { Megabytes, ResultName }
+// Which results a full or retiring node sends to a peer that has room.
+import sorted { SortedMap }
+import ./protocol { ResultName }
 
-pub data Candidate { name: ResultName, size: Megabytes }
+pub data Candidate { name: ResultName, size: Int }
 
-// Takes the largest ones that fit, but finishes with the smallest one that's enough.
-pub fn choose(idle: [Candidate], excess: Int, room: Int) -> List<Candidate> {
-  claim every candidate in result { idle.has(candidate) }
-  claim result.is_empty() or result.sum(candidate => candidate.size) <= room
+// The results that could move now, in order of size, so that an offer needs no search.
+pub type Candidates { by_size: SortedMap<(Int, ResultName), ()> }
+  claim @by_size.is_valid()
 
-  by_size = idle.sorted_by(candidate => (candidate.size, candidate.name[..]))
-  var chosen = List<Candidate>(), total = 0
-  for at, candidate in reverse by_size {
-    if total >= excess { break }
-    smaller_is_enough = at > 0 and total + by_size[at - 1].size >= excess
-    if smaller_is_enough or total + candidate.size > room { continue }
-    chosen.push(candidate)
-    total += candidate.size
+pub fn Candidates.new() -> Candidates {
+  claim every candidate: Candidate { not result.has(candidate) }
+
+  Candidates { by_size: SortedMap.new() }
+}
+
+pub spec fn Candidates.has(self, candidate: Candidate) -> Bool {
+  @by_size.has((candidate.size, candidate.name))
+}
+
+pub fn Candidates.update(edit self, name: Str, size: Int, can_move: Bool) {
+  claim every other: Candidate {
+    @has(other)
+      == if other.name == name and other.size == size { can_move } else { (old self).has(other) }
   }
 
-  chosen
+  if can_move { _ = @by_size.put((size, name), ()) } else { _ = @by_size.remove((size, name)) }
+}
+
+pub fn Candidates.smallest_size(self) -> Int? { @by_size.first()?.key.0 }
+
+// The next one to send: the smallest that's enough if that fits, or else the largest that fits.
+pub fn Candidates.choose(self, excess: Int, room: Int) -> Candidate? {
+  claim if result is some(chosen) { @has(chosen) and chosen.size <= room }
+
+  if excess <= 0 { return none }
+  fitting = @by_size.iter().less_than((room + 1, ""))
+  (size, name) = (try (fitting.at_least((excess, "")).next() else fitting.descending().next())).key
+  Candidate { name, size }
 }

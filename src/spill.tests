@@ -1,6 +1,13 @@
 fn sizes_chosen(sizes: List<u32>, excess: Int, room: Int) -> List<u32> {
-  choose(sizes.map(size => Candidate { name: "r{size}", size }), excess, room)
-    .map(each => each.size)
+  var candidates = Candidates(), chosen = List<u32>(), total = 0
+  for at, size in sizes { candidates.update("r{at}", size, can_move: true) }
+  while candidates.choose(excess - total, room - total) is some(next) {
+    candidates.update(next.name, next.size, can_move: false)
+    chosen.push(u32(next.size))
+    total += next.size
+  }
+
+  chosen
 }
 
 test sizes_chosen {

@@ -6,7 +6,7 @@ import ./protocol {
   Address, Event, Megabytes, Message, Outbox, Reference, Refusal, Request, ResultName, Transfer,
 }
 import ./seen { Seen }
-import ./spill { Candidate }
+import ./spill { Candidate, Candidates }
 
 pub data Move { peer: NodeName, number: Int }
 
@@ -33,8 +33,10 @@ pub type Store {
   pub readonly forwardings: Map<ResultName, Forwarding> = Map(),
   pub readonly departed: Map<NodeName, Departure> = Map(),  // As far as it has heard.
   pub readonly is_retiring: Bool = false,
-  // A retiring node's smallest idle result, when it last looked. A smaller offer needs no search.
-  smallest_to_move: Megabytes? = none,
+  candidates: Candidates = Candidates(),
+  leaving: Int = 0,  // How much of `used` is on its way out.
+  // A retiring node's smallest idle result, when it last asked for room. It takes no smaller offer.
+  smallest_to_move: Int? = none,
   moves_sent: Map<NodeName, Int> = Map(),
   moves_seen: Map<NodeName, Seen> = Map(),
   waiting: Set<ResultName> = Set(),  // Every result that waits for an answer, so a retry is quick.
@@ -47,7 +49,17 @@ pub type Store {
   }
 
   claim @used == @results.values().sum(kept => kept.size)
+  claim @leaving
+    == @results.values().sum(kept => if kept.stage is :leaving(_) { kept.size } else { 0 })
   claim every name, _ in @forwardings { not @results.has(name) }
+
+  // The candidates for a move are just the results that are neither in use nor moving.
+  claim every candidate: Candidate {
+    @candidates.has(candidate)
+      == (@results.get(candidate.name) is some(kept)
+        and kept.size == candidate.size
+        and kept.can_move())
+  }
 
   // Only a request, a decline, a hand-over or a departure changes a reference or its pin.
   claim every pub method except [on_request, on_declined, on_ready] {
@@ -103,6 +115,7 @@ pub fn Store.create(edit self, name: Str, size: Megabytes, creator: Str, edit ou
   claim @keeps_all(old self)
 
   @results[name] = Kept { size, ledger: Ledger(Task { name: creator, node: @node }) }
+  @candidates.update(name, size, can_move: true)
   @used += size
   out.log(:created(name, size, creator))
   if @used - size <= @capacity < @used {
@@ -199,6 +212,7 @@ fn Store.take_step(edit self, reference: Reference, position: Int, step: Step, e
   entry = kept.ledger.entries.get(reference.number) else return
   holder = entry.holder.name
   if not kept.ledger.apply(reference.number, position, step) { return }
+  @candidates.update(reference.to, kept.size, kept.can_move())
   out.log(:recorded(reference, holder, step))
   match step {
     :lend(borrower) if @departed.has(borrower.node) => {
@@ -257,6 +271,7 @@ pub fn Store.on_declined(edit self, reference: Reference, edit out: Outbox) {
   if kept.stage is not :settled { return }
   entry = kept.ledger.cancel(reference.number) else return
   kept.untold.swap_remove(reference.number)
+  @candidates.update(reference.to, kept.size, kept.can_move())
   out.log(:taken_back(reference, entry.holder))
   @free_if_unheld(reference.to, edit out)
 }
@@ -279,6 +294,7 @@ fn Store.clear_if_unneeded(edit self, name: Str, edit out: Outbox) {
 }
 
 fn Store.free_if_unheld(edit self, name: Str, edit out: Outbox) {
+  proved require @is_home_of(name)
   claim @changes_just(old self, name)
   claim if (old @results).get(name) is some(kept) {
     if kept.ledger.entries.is_empty() {
@@ -293,6 +309,7 @@ fn Store.free_if_unheld(edit self, name: Str, edit out: Outbox) {
   kept = @results[name]
   if not kept.ledger.entries.is_empty() { return }
   out.log(:freed(name, kept.size))
+  @candidates.update(name, kept.size, can_move: false)
   @used -= kept.size
   @results.swap_remove(name)
 }
@@ -314,17 +331,16 @@ pub fn Store.check_move(self, name: Str, to: Str) {
 
 fn Kept.can_move(self) -> Bool { @stage is :settled and not @ledger.is_in_use() }
 
-spec fn Store.is_idle(self, name: Text) -> Bool {
-  @results.get(name) is some(kept) and every _, entry in kept.ledger.entries { not entry.is_using }
-}
-
 fn Store.begin_move(edit self, name: Str, to: Str, edit out: Outbox) {
-  proved require @is_idle(name)
-  claim every other: Text { @is_idle(other) == (old self).is_idle(other) }
+  proved require @results.get(name) is some(kept) and kept.can_move()
+  claim @leaving == old @leaving + (old @results)[name].size
   claim @keeps_all(old self)
 
   @moves_sent.get_or_insert(to, 0) += 1
-  @results[name].stage = :leaving(Move { peer: to, number: @moves_sent[to] })
+  edit kept = @results[name]
+  kept.stage = :leaving(Move { peer: to, number: @moves_sent[to] })
+  @leaving += kept.size
+  @candidates.update(name, kept.size, can_move: false)
   out.log(:move_begun(name, to))
   @start_waiting(name, edit out)
 }
@@ -345,13 +361,13 @@ pub fn Store.resume(edit self) {
 }
 
 fn Store.seek_room(edit self, edit out: Outbox) {
-  @smallest_to_move = @find_smallest_to_move()
+  @smallest_to_move = if @is_retiring { @candidates.smallest_size() } else { none }
   if @used > @capacity or @smallest_to_move is not none { out.ask_for_room() }
 }
 
-fn Store.find_smallest_to_move(self) -> Megabytes? {
-  if not @is_retiring { return none }
-  @results.filter_map((_, kept) => if kept.can_move() { kept.size } else { none }).min()
+// How much it has yet to find room for.
+fn Store.excess(self) -> Int {
+  @used - @leaving - if @is_retiring { 0 } else { @capacity }
 }
 
 fn Store.would_take(self, size: Megabytes) -> Bool {
@@ -365,31 +381,21 @@ pub fn Store.on_need_room(self, from: Str, edit out: Outbox) {
 pub fn Store.on_has_room(edit self, from: Str, room: Int, edit out: Outbox) {
   proved require not @departed.has(from)
   claim @keeps_all(old self)
+  claim @leaving - old @leaving <= max(room, 0)
 
   if @is_retiring and not (@smallest_to_move is some(size) and size <= room) { return }
-  limit = if @is_retiring { 0 } else { @capacity }
-  var excess = @used - limit, idle = List<Candidate>()
-  if excess <= 0 { return }
-  for name, kept in @results {
-    invariant every candidate in idle { @is_idle(candidate.name) and @is_home_of(candidate.name) }
-
-    if kept.stage is :leaving(_) { excess -= kept.size }
-    if kept.size <= room and kept.can_move() { idle.push(Candidate { name, size: kept.size }) }
-  }
-
-  chosen = spill.choose(idle, excess, room)
-  for candidate in chosen {
-    invariant every other in chosen { @is_idle(other.name) }
+  var room_left = room
+  while @candidates.choose(@excess(), room_left) is some(candidate) {
     invariant every name, kept in old @results {
       kept.stage is :settled or @keeps_frozen(name, kept)
     }
 
-    invariant @numbers_new_moves(old self)
+    invariant @numbers_new_moves(old self) and @overlooks_no_more(old self)
+    invariant @leaving - old @leaving == room - room_left and room_left >= min(room, 0)
 
+    room_left -= candidate.size
     @begin_move(candidate.name, from, edit out)
   }
-
-  @smallest_to_move = @find_smallest_to_move()
 }
 
 pub fn Store.on_transfer(edit self, from: Str, transfer: Transfer, edit out: Outbox) {
@@ -459,6 +465,7 @@ pub fn Store.on_ready(edit self, name: Str, move: Move, edit out: Outbox) {
   }
 
   @used -= kept.size
+  @leaving -= kept.size
   @results.swap_remove(name)
   @send(move.peer, :commit(name, move.number), edit out)
   out.log(:handed_over(name, move.peer))
@@ -518,7 +525,10 @@ fn Store.settle(edit self, name: Str, edit out: Outbox) {
   claim @used <= old @used
   claim @keeps_all_but_departed(old self)
 
-  @results[name].stage = :settled
+  edit kept = @results[name]
+  if kept.stage is :leaving(_) { @leaving -= kept.size }
+  kept.stage = :settled
+  @candidates.update(name, kept.size, kept.can_move())
   @write_off_departed(name, edit out)
   @start_waiting(name, edit out)
 }
@@ -536,6 +546,7 @@ fn Store.write_off_departed(edit self, name: Str, edit out: Outbox) {
     out.log(removal(Reference { to: name, number }, entry, @departed[entry.holder.node]))
   }
 
+  @candidates.update(name, kept.size, kept.can_move())
   @free_if_unheld(name, edit out)
 }
 
