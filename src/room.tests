@@ -29,3 +29,30 @@ test "a result that can move at last does so by the next retry" {
     """
   expect placement(commands, b_size: 50) == "b: b: x a: z c: y"
 }
+
+test "50 nodes that retire together have all left by their deadline" {
+  var commands = "crash b"
+  for i in 0..50 {
+    commands.add("; node new{i} 100; task k{i} on new{i}; node old{i} 100; task t{i} on old{i}")
+    commands.add("; create r{i} 60 by t{i}; lend r{i} from t{i} to k{i}; finish t{i}")
+  }
+
+  for i in 0..50 { commands.add("; retire old{i} within 100") }
+  lines = printed("create filler 100 by ann; {commands}; run 100")
+  expect lines.count(line => line.ends_with(": retired")) == 50
+  expect lines.count(line => line.ends_with(": up, 60 of 100 MB")) == 50
+}
+
+test "30 nodes that fill up together are all within their limits by tick 100" {
+  var commands = "crash a; crash b"
+  for i in 0..30 {
+    commands.add("; node new{i} 100; node old{i} 100; task t{i} on old{i}")
+  }
+
+  for i in 0..30 {
+    commands.add("; create r{i} 60 by t{i}; create s{i} 70 by t{i}")
+  }
+
+  lines = printed("{commands}; run 100")
+  expect lines.count(line => line.ends_with(": up, 70 of 100 MB")) == 30
+}
