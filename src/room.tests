@@ -1,5 +1,6 @@
 // Nodes that need room, from a script's text to what it prints. `printed` starts a script with ann
 // on a, and bo on b.
+import random
 import ./retirement { printed }
 
 // Each reported node, and the names of its results.
@@ -55,4 +56,47 @@ test "30 nodes that fill up together are all within their limits by tick 100" {
 
   lines = printed("{commands}; run 100")
   expect lines.count(line => line.ends_with(": up, 70 of 100 MB")) == 30
+}
+
+// The results that have to move are all 10 MB, so they fit whatever the order of the moves.
+test "however many nodes need room at once, all get it within 100 ticks if there's enough" (
+  seed: Int,
+) {
+  var rng = random.new(seed), nodes = List<Text>(), work = List<Text>()
+  var result_count = 0, retiring_count = 0
+  most_results = rng.between(1, 4)
+  needy_count = rng.between(1, 40)
+  for i in 0..needy_count {
+    name = "old{i}.{rng.below(1000)}"
+    nodes.push("node {name} 5; task t{i} on {name}")
+    var commands = "create pinned{i} 5 by t{i}; use pinned{i} by t{i}"
+    for _ in 0..rng.between(1, most_results) {
+      commands.add("; create r{result_count} 10 by t{i}; lend r{result_count} from t{i} to ann")
+      result_count += 1
+    }
+
+    if rng.below(2) == 0 {
+      commands.add("; finish t{i}; retire {name}")
+      retiring_count += 1
+    }
+
+    work.push(commands)
+  }
+
+  // There's just enough room, and some offers are too small for anything.
+  most_places = rng.between(1, 6)
+  var unplaced = result_count
+  while unplaced > 0 {
+    places = min(unplaced, rng.between(0, most_places))
+    nodes.push("node new{nodes.size} {10 * places + rng.between(1, 9)}")
+    unplaced -= places
+  }
+
+  if rng.below(2) == 0 { rng.shuffle(edit nodes) }
+  start = "create filler 100 by ann; crash b; {nodes.join("; ")}; run {rng.between(1, 10)}"
+  lines = printed("{start}; {work.join("; ")}; run 100")
+  expect lines.count(line => line.ends_with(": retired")) == retiring_count
+  expect not lines.any(line => line.ends_with("over its limit"))
+  expect lines.count(line => line.ends_with("#2: ann on a holds it")) == result_count
+  expect lines.count(line => line.ends_with(": up, 5 of 5 MB")) == needy_count - retiring_count
 }
