@@ -19,6 +19,8 @@ A task is *live* if it's running on a node that's up.
 11. After `settle`, a retiring node that's up has left, or its report names what's in the way: a running task, a result in use, a lack of room, or an answer that a cut link or a down node keeps from coming.
 12. A deadline ends no task before its tick, none on another node, and none after `resume` has called it off.
 13. Once its deadline has come, a retiring node that's up has no running task.
+14. However many nodes want room at once, no move overfills a node, takes a result that's in use, or loses a borrower.
+15. After `settle`, no retiring or full node that's up keeps a result that the rules would have it move.
 
 ## Other rules
 ### Decided by the owner
@@ -52,6 +54,7 @@ A task is *live* if it's running on a node that's up.
 - A holder's "is silent" or "is gone" line ends with all of that reference's loans that the home hasn't recorded, in flight or not, in the order they were made. That includes loans to tasks that aren't live. The node that it names is the one that the line is listed under.
 - A moving result can't be lent, pinned or freed until the move ends, and those requests wait. Its home takes those of its own tasks as the move ends, and the others at their next retry. A `move` to a silent node holds it up until that node answers or is expelled.
 - A full node only moves results to a node that has just offered room. It picks the largest that fit, and finishes with the smallest that's enough.
+- A node that needs room takes offers as they come, which without faults is in the order that the nodes were added. If a move is turned down, it asks again at once, but only the nodes whose offers it passed over, and in an order that's shuffled by its own name. `--seed` doesn't affect that.
 - A node keeps a small record of a reference whose loan was last sent to a home that's been expelled, since the result may turn up elsewhere. It does the same if that home has retired. It holds no result, and isn't reported.
 - A lost result is "still wanted by" each live task that holds it, or has a loan of it that it never received. That includes a cancelled loan and one made after the loss, but not a `lend` that was refused. The names are sorted, once each. Its holders can still `lend` and `use` it without a refusal, though no such loan arrives and nothing is pinned.
 - `restart` also works on a node that's up, and ends its tasks.

@@ -38,8 +38,8 @@ pub type Message =
   | ready(ResultName, number: Int)
   | no_room(ResultName, number: Int)
   | commit(ResultName, number: Int)
-  // A full or retiring node asks everyone. An answer is only a hint, but it shows that its sender
-  // is there.
+  // A full or retiring node asks everyone, and asks some again if a move is turned down. An answer
+  // is only a hint, but it shows that its sender is there.
   | need_room
   | has_room(megabytes: Int)
   // From outside the cluster. By the time that anyone hears this, the node has stopped for good.

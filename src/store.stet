@@ -6,7 +6,7 @@ import ./protocol {
   Address, Event, Megabytes, Message, Outbox, Reference, Refusal, Request, ResultName, Transfer,
 }
 import ./seen { Seen }
-import ./spill { Candidate, Candidates }
+import ./spill { Candidate, Candidates, Fallbacks }
 
 pub data Move { peer: NodeName, number: Int }
 
@@ -34,8 +34,10 @@ pub type Store {
   pub readonly departed: Map<NodeName, Departure> = Map(),  // As far as it has heard.
   pub readonly is_retiring: Bool = false,
   candidates: Candidates = Candidates(),
+  fallbacks: Fallbacks = Fallbacks(),
   leaving: Int = 0,  // How much of `used` is on its way out.
-  // A retiring node's smallest idle result, when it last asked for room. It takes no smaller offer.
+  // A retiring node's smallest idle result, when it last looked for room. It takes no smaller
+  // offer.
   smallest_to_move: Int? = none,
   moves_sent: Map<NodeName, Int> = Map(),
   moves_seen: Map<NodeName, Seen> = Map(),
@@ -361,8 +363,22 @@ pub fn Store.resume(edit self) {
 }
 
 fn Store.seek_room(edit self, edit out: Outbox) {
-  @smallest_to_move = if @is_retiring { @candidates.smallest_size() } else { none }
+  @fallbacks.note_retry(is_moving: @leaving > 0)
+  @note_smallest_to_move()
   if @used > @capacity or @smallest_to_move is not none { out.ask_for_room() }
+}
+
+// An offer that it passed over is too old to take, since its sender may have crashed or filled up.
+fn Store.ask_fallbacks(edit self, edit out: Outbox) {
+  @note_smallest_to_move()
+  if @excess() <= 0 { return }
+  for peer in @fallbacks.take_peers(@node) {
+    if not @departed.has(peer) { @send(peer, :need_room, edit out) }
+  }
+}
+
+fn Store.note_smallest_to_move(edit self) {
+  @smallest_to_move = if @is_retiring { @candidates.smallest_size() } else { none }
 }
 
 // How much it has yet to find room for.
@@ -394,8 +410,11 @@ pub fn Store.on_has_room(edit self, from: Str, room: Int, edit out: Outbox) {
     invariant @leaving - old @leaving == room - room_left and room_left >= min(room, 0)
 
     room_left -= candidate.size
+    @fallbacks.note_sent(candidate.size)
     @begin_move(candidate.name, from, edit out)
   }
+
+  @fallbacks.pass_over(from, room_left)
 }
 
 pub fn Store.on_transfer(edit self, from: Str, transfer: Transfer, edit out: Outbox) {
@@ -478,7 +497,9 @@ pub fn Store.on_no_room(edit self, name: Str, move: Move, edit out: Outbox) {
   claim @used <= old @used
   claim @keeps_all_but_departed(old self)
 
-  if @results.get(name)?.stage == :leaving(move) { @abandon_move(name, move.peer, edit out) }
+  if @results.get(name)?.stage != :leaving(move) { return }
+  @abandon_move(name, move.peer, edit out)
+  @ask_fallbacks(edit out)
 }
 
 pub fn Store.on_commit(edit self, name: Str, move: Move, edit out: Outbox) {

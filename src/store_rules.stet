@@ -312,7 +312,8 @@ spec fn Store.may_say(self, to: Text, message: Message) -> Bool {
       and @has_decided(Move { peer: to, number })
     :commit(name, number) => @results.get(name)?.stage != :leaving(Move { peer: to, number })
     :has_room(megabytes) => not @is_retiring and megabytes == @capacity - @used
-    :accepted(_, _) | :declined(_) | :need_room | :departed(_, _) => false
+    :need_room => @is_retiring or @used > @capacity
+    :accepted(_, _) | :declined(_) | :departed(_, _) => false
   }
 }
 

@@ -1,5 +1,5 @@
 #!/bin/sh
-# A node that needs room takes seconds in the built program, $PROGRAM, however many results it has.
+# Finding room takes seconds in the built program, $PROGRAM, however many results or nodes need it.
 set -eu
 
 # Runs the script that an awk program prints.
@@ -60,3 +60,25 @@ simulate '
   for (i = 0; i < 80000; i++) print "task t" i, "on a\nlend x from t to t" i "\nuse x by t" i "\ndone x by t" i
   print "use x by t79999\nrun 200000"'
 expect_count 1 'is using it'
+
+# 500 nodes need room at once, and have it by tick 100, though a further node is down.
+for pause in 'settle' 'run 100'; do
+  simulate '
+    print "node dead 100\ncrash dead"
+    for (i = 0; i < 500; i++) {
+      print "node new" i, "100\ntask k" i, "on new" i "\nnode old" i, "100\ntask t" i, "on old" i
+      print "create r" i, "60 by t" i "\nlend r" i, "from t" i, "to k" i "\nfinish t" i
+    }
+    for (i = 0; i < 500; i++) print "retire old" i, "within 100"
+    print "'"$pause"'"'
+  expect_count 500 'retired$'
+  expect_count 1 '^Report at tick \(..\|100\)$'
+
+  simulate '
+    print "node dead 100\ncrash dead"
+    for (i = 0; i < 500; i++) print "node new" i, "100\nnode old" i, "100\ntask t" i, "on old" i
+    for (i = 0; i < 500; i++) print "create r" i, "60 by t" i "\ncreate s" i, "60 by t" i
+    print "'"$pause"'"'
+  expect_count 1000 'up, 60 of 100 MB$'
+  expect_count 1 '^Report at tick \(..\|100\)$'
+done
