@@ -148,6 +148,26 @@ test "`settle` goes through each deadline, at its very tick" {
     == "{tick} a ends ann, {tick} a retires, 4294967295 b ends bo, 4294967295 b retires"
 }
 
+// When a leaves under `settle`. It has x, which bo holds too, and c has y.
+fn leaving_tick(commands: Str) -> Int? {
+  log = printed(
+    """
+      node c 10; node d 10; task cy on c; task di on d; create y 5 by cy
+      create x 40 by ann; lend x from ann to bo; {commands}; settle
+      """,
+    :events,
+  )
+  (try log.first_where(line => line.ends_with(" a retires"))).trim().cut(' ').0.to_int()
+}
+
+test leaving_tick {
+  "delay transfer 1000; retire a within 100"                                      => 100
+  "run 2; delay transfer 1000; move x to b; retire a within 100"                  => 102
+  "run 2; delay grant 1000; lend y from cy to di; lose transfer; move x to b; retire a within 100" => 102
+  "run 2; crash d; lend y from cy to di; finish ann; delay transfer 4294967295; move x to b; retire a" => 14
+  "finish ann; run 9; lend y from cy to di; lose transfer; move x to b; retire a" => 14
+}
+
 fn settled_at(commands: Str) -> Text { printed("retire a within 500; {commands}; settle")[0] }
 
 test settled_at {
