@@ -1,5 +1,5 @@
-import ./network { Weather }
-import ./rehearsal { Rehearsal }
+import ./network { Fault, Kind, Weather }
+import ./rehearsal { Rehearsal, nodes }
 
 const ann = Task { name: "ann", node: "a" }
 const bo = Task { name: "bo", node: "b" }
@@ -145,4 +145,45 @@ test "`run` skips no retry when a late message wakes a quiet cluster" {
   cluster.act(bo, :lend("x", bo))
   cluster.crash("b")
   expect_run_like_single_ticks(cluster)
+}
+
+// A copy of a drawn script's cluster, with no random faults, but more retirements and aimed faults.
+fn Rehearsal.with_retirements(edit self) -> Cluster {
+  var later = copy self
+  later.execute(:weather(Weather {}))
+  for _ in 0..@rng.below(12) {
+    ticks = u32(@rng.between(1, 60))
+    faults = [Fault.lose, :delay(ticks), :repeat(ticks)]
+    later.execute(:aim(Kind.all[@rng.below(Kind.all.size)], faults[@rng.below(faults.size)]))
+  }
+
+  for _ in 0..2 {
+    node = nodes[@rng.below(nodes.size)]
+    later.execute(:retire(node, if @rng.below(3) > 0 { u32(@rng.between(1, 80)) } else { none }))
+  }
+
+  later.cluster
+}
+
+// `run` goes on logging a release that's repeated for ever.
+fn changes_in(log: [Text]) -> List<Text> { log.filter(line => not line.contains(" ignores ")) }
+
+fn expect_settle_like_run(start: Cluster) {
+  var settled = copy start, ran = copy start
+  var settle_log = List<Text>(), run_log = List<Text>()
+  settled.settle(line => settle_log.push(line))
+  ran.run(u32(settled.now - start.now + 30), line => run_log.push(line))
+  expect changes_in(settle_log) == changes_in(run_log)
+  expect settled.members == ran.members and settled.network.in_flight().is_empty()
+}
+
+test "if a node is retiring, all happens at the same tick under `settle` as under `run`" (
+  seed: Int,
+) {
+  var script = Rehearsal(seed)
+  for _ in 0..40 {
+    for _ in 0..3 { script.advance() }
+    cluster = script.with_retirements()
+    if not cluster.retiring.is_empty() { expect_settle_like_run(cluster) }
+  }
 }
