@@ -21,6 +21,7 @@ A task is *live* if it's running on a node that's up.
 13. Once its deadline has come, a retiring node that's up has no running task.
 14. However many nodes want room at once, no move overfills a node, takes a result that's in use, or loses a borrower.
 15. After `settle`, no retiring or full node that's up keeps a result that the rules would have it move.
+16. With no random faults, `settle` has each node leave at the tick that a long enough `run` would.
 
 ## Other rules
 ### Decided by the owner
@@ -60,6 +61,7 @@ A task is *live* if it's running on a node that's up.
 - `restart` also works on a node that's up, and ends its tasks.
 - A cut link or a dead node stops a message when it arrives. The report's count of lost messages leaves those out, and counts only `lose` and `faults`. No cut stops the news of an expulsion or a retirement.
 - What a node sent before it crashed still arrives. So the report doesn't say that it keeps a claim or a pin while its release, decline or `done` is in flight. A `done` only counts if its home can still take it.
+- A `settle` that begins with a retiring node and no random faults retries at every tenth tick, as `run` does, even while messages are in flight. It may skip retries that would change nothing, and those aren't counted as sent. Any other `settle` waits for all that's in flight before it retries.
 - After a round of retries that loses messages and changes nothing, `settle` runs one with no random loss, so that it always ends.
 
 ### Retiring

@@ -1,10 +1,10 @@
 // The simulator: nodes, a network between them and a clock. It sees everything, but it decides
 // nothing about a result. That's all up to the nodes.
-part cluster_rules
+part cluster_retries, cluster_rules
 
 import ./borrower { Handle }
 import ./ledger { Departure, NodeName, Task }
-import ./network { Network, Ticks }
+import ./network { Network, Ticks, Weather }
 import ./node { Node }
 import ./protocol { Envelope, Megabytes, Outbox, Reference, Refusal, ResultName }
 import ./script { Action }
@@ -30,6 +30,10 @@ data Retirement {
   has_stopped_waiting: Bool = false,
   awaited: List<Reference> = [],  // The references whose requests were last seen to hold it up.
 }
+
+// Whether `settle` retries at every tenth tick, as `run` does, or only once nothing is in flight.
+// Under a long random delay, timely retries would pile up by the million.
+type Pace = timely | patient
 
 pub type Cluster {
   pub network: Network,
@@ -212,12 +216,14 @@ pub fn Cluster.resume(edit self, name: Str) {
 
 pub fn Cluster.deadline(self, name: Str) -> Int? { @retiring.get(name)?.deadline }
 
-fn Cluster.next_deadline(self) -> Int? {
+fn Cluster.next_deadline(self) -> Int? { @deadline_from(@now + 1) }
+
+fn Cluster.deadline_from(self, start: Int) -> Int? {
   claim every _, retirement in @retiring {
-    if retirement.deadline is some(tick) and tick > @now { result is some(next) and next <= tick }
+    if retirement.deadline is some(tick) and tick >= start { result is some(next) and next <= tick }
   }
 
-  @retiring.filter_map((_, retirement) => retirement.deadline).filter(tick => tick > @now).min()
+  @retiring.filter_map((_, retirement) => retirement.deadline).filter(tick => tick >= start).min()
 }
 
 // This ends a deadline's tick, or the restart of a node that was down then.
@@ -439,6 +445,12 @@ fn Cluster.send(edit self, envelope: Envelope) {
   }
 }
 
+fn Cluster.send_all(edit self, envelopes: [Envelope]) {
+  claim @just_passes_messages(old self)
+
+  for envelope in envelopes { @send(envelope) }
+}
+
 fn Cluster.hand_to_node(edit self, envelope: Envelope) {
   claim @just_passes_messages(old self)
 
@@ -525,7 +537,7 @@ fn Cluster.run_until<E>(edit self, end: Int, print: fn(Str) fails E) {
     @deliver_until(retry_tick, print)
     @now = retry_tick
     due = @unanswered()
-    for envelope in due { @send(envelope) }
+    @send_all(due)
     @print_log(print)
 
     // With nothing to retry, nothing happens before the next arrival.
@@ -536,35 +548,52 @@ fn Cluster.run_until<E>(edit self, end: Int, print: fn(Str) fails E) {
   @now = end
 }
 
-// Runs until more time would change nothing. When only a deadline would, it skips to that.
+// Runs until more time would change nothing.
 pub fn Cluster.settle<E>(edit self, print: fn(Str) fails E) {
   claim @ends_just_tasks_due(old self, Int.max_value())
   claim if succeeds and (old self).is_punctual() { @is_punctual() }
 
-  @settle_messages(print)
+  pace: Pace = if @retiring.is_empty() or @network.weather != Weather {} {
+    :patient
+  } else {
+    :timely
+  }
+
+  @deliver_all(@now, pace, print)
+  @retry_until_quiet(pace, print)
   while @next_deadline() is some(tick) {
     invariant @ends_just_tasks_due(old self, Int.max_value())
     invariant @is_punctual() or not (old self).is_punctual()
 
-    @now = tick
-    @meet_deadlines()
-    @print_log(print)
-    @settle_messages(print)
+    @deliver_all(tick, pace, print)
+    @retry_until_quiet(pace, print)
   }
 }
 
-// Delivers until nothing is in flight, and meets the deadlines that come meanwhile.
-fn Cluster.deliver_all<E>(edit self, print: fn(Str) fails E) {
+// Goes on until `earliest_end` has come and nothing is in flight, and meets the deadlines on the
+// way.
+fn Cluster.deliver_all<E>(edit self, earliest_end: Int, pace: Pace, print: fn(Str) fails E) {
   claim @ends_just_tasks_due(old self, Int.max_value())
   claim if succeeds and (old self).is_punctual() { @is_punctual() }
 
-  while @network.next_arrival() is some(arrival) {
+  var quiet_until = @now
+  while @now < earliest_end or @network.next_arrival() is not none {
     invariant @ends_just_tasks_due(old self, Int.max_value())
     invariant @is_punctual() or not (old self).is_punctual()
 
-    tick = min(arrival, @next_deadline() else arrival)
+    arrival = @network.next_arrival() else earliest_end
+    event = min(arrival, @next_deadline() else arrival)
+    retry_tick = max(@now + 1, quiet_until).round_up(retry_interval)
+    is_retry = pace is :timely and retry_tick <= event
+    tick = if is_retry { retry_tick } else { event }
     @deliver_until(tick, print)
     @now = tick
+    if is_retry {
+      round = @plan_round(tick)
+      @send_all(round.envelopes)
+      quiet_until = round.quiet_until
+    }
+
     @meet_deadlines()
     @print_log(print)
   }
@@ -572,23 +601,21 @@ fn Cluster.deliver_all<E>(edit self, print: fn(Str) fails E) {
 
 // Retries until a round loses no message and still has no effect, or a deadline comes before the
 // next round. Some messages may never be answered, so it can't just wait for silence.
-fn Cluster.settle_messages<E>(edit self, print: fn(Str) fails E) {
+fn Cluster.retry_until_quiet<E>(edit self, pace: Pace, print: fn(Str) fails E) {
   claim @ends_just_tasks_due(old self, Int.max_value())
   claim if succeeds and (old self).is_punctual() { @is_punctual() }
 
   loss = @network.weather.loss
-  @deliver_all(print)
-  var due = @unanswered()
+  var due = @next_round()
   while not due.is_empty() {
     invariant @ends_just_tasks_due(old self, Int.max_value())
     invariant @is_punctual() or not (old self).is_punctual()
 
-    if @next_deadline() is some(tick) and tick < @next_retry() { break }
     changes_before = @changes
     lost_before = @network.lost
-    @run_round(due, print)
+    @run_round(due, pace, print)
 
-    still_due = @unanswered()
+    still_due = @next_round()
     had_no_effect = @changes == changes_before and still_due == due
     if had_no_effect and @network.lost == lost_before { break }
 
@@ -600,20 +627,22 @@ fn Cluster.settle_messages<E>(edit self, print: fn(Str) fails E) {
   @network.weather.loss = loss
 }
 
-fn Cluster.run_round<E>(edit self, due: [Envelope], print: fn(Str) fails E) {
+// With nothing in flight, the next retries are known already, unless a deadline comes first.
+fn Cluster.next_round(edit self) -> List<Envelope> {
+  claim @just_passes_messages(old self)
+
+  if @next_deadline() is some(tick) and tick < @next_retry() { [] } else { @unanswered() }
+}
+
+fn Cluster.run_round<E>(edit self, due: [Envelope], pace: Pace, print: fn(Str) fails E) {
   claim @ends_just_tasks_due(old self, Int.max_value())
   claim if succeeds and (old self).is_punctual() { @is_punctual() }
 
   @now = @next_retry()
-  for envelope in due {
-    invariant @just_lets_nodes_leave(old self)
-
-    @send(envelope)
-  }
-
+  @send_all(due)
   @meet_deadlines()
   @print_log(print)
-  @deliver_all(print)
+  @deliver_all(@now, pace, print)
 }
 
 fn Cluster.write(edit self, text: Str) { @log.push("{"{@now}".pad_start(6)}  {text}") }

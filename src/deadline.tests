@@ -168,6 +168,18 @@ test leaving_tick {
   "finish ann; run 9; lend y from cy to di; lose transfer; move x to b; retire a" => 14
 }
 
+// Each node of the chain keeps its entry for cy, and passes on bo's release, whose `closed` is cut
+// off.
+test "`settle` ends even if each retry is still in flight at the next" {
+  var commands = """
+    node c 1; task cy on c; create x 1 by ann; lend x from ann to bo; lend x from ann to cy; settle
+    crash c; lose closed; drop x by bo; run 1; cut a b
+    """
+  for i in 0..25 { commands.add("; node n{i} 1; move x to n{i}; settle") }
+  expect timeline("{commands}; cut b n24; heal a b; retire b within 4000000000; settle")
+    .ends_with(" b retires")
+}
+
 fn settled_at(commands: Str) -> Text { printed("retire a within 500; {commands}; settle")[0] }
 
 test settled_at {

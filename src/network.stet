@@ -78,6 +78,16 @@ pub fn Network.new(seed: Int) -> Network { Network { rng: random.new(seed) } }
 
 pub fn Network.aim(edit self, kind: Kind, fault: Fault) { @aimed.push((kind, fault)) }
 
+pub fn Network.is_aimed_at(self, kind: Kind) -> Bool { @aimed.any(((target, _)) => target == kind) }
+
+pub fn Network.would_strike(self, message: Message) -> Bool { @find_aimed(message) is not none }
+
+fn Network.find_aimed(self, message: Message) -> Int? {
+  if @aimed.is_empty() { return none }
+  wanted = kinds(message)
+  @aimed.find_where(((kind, _)) => wanted.has(kind))
+}
+
 pub fn Network.cut(edit self, a: Str, b: Str) {
   @cuts.add((a, b))
   @cuts.add((b, a))
@@ -114,11 +124,7 @@ pub fn Network.send(edit self, now: Int, envelope: Envelope) -> Bool {
 }
 
 fn Network.next_fault(edit self, message: Message) -> Fault? {
-  if not @aimed.is_empty() {
-    wanted = kinds(message)
-    if @aimed.find_where(((kind, _)) => wanted.has(kind)) is some(at) { return @aimed.remove(at).1 }
-  }
-
+  if @find_aimed(message) is some(at) { return @aimed.remove(at).1 }
   if @rng.below(100) < @weather.loss { return :lose }
   if @rng.below(100) < @weather.repeats { return :repeat(@random_delay()) }
   none

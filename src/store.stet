@@ -386,6 +386,10 @@ fn Store.excess(self) -> Int {
   @used - @leaving - if @is_retiring { 0 } else { @capacity }
 }
 
+pub fn Store.smallest_useful_offer(self) -> Int? {
+  if @excess() > 0 { @candidates.smallest_size() } else { none }
+}
+
 fn Store.would_take(self, size: Megabytes) -> Bool {
   not @is_retiring and @used + size <= @capacity
 }
