@@ -31,6 +31,16 @@ test "a result that can move at last does so by the next retry" {
   expect placement(commands, b_size: 50) == "b: b: x a: z c: y"
 }
 
+test "a deadline that frees room lets an overdue node have it" {
+  expect placement("""
+    node c 10; node h 50; task cy on c; task k on h
+    create w 50 by k; lend w from k to cy; drop w by k
+    create x 40 by ann; lend x from ann to k; create y 60 by bo; lend y from bo to k
+    retire a within 1000; retire b within 2000; retire c within {each(3000..3010)}; settle
+    """)
+    == "a: b: y c: h: x"
+}
+
 test "50 nodes that retire together have all left by their deadline" {
   var commands = "crash b"
   for i in 0..50 {
