@@ -165,6 +165,30 @@ fn Rehearsal.with_retirements(edit self) -> Cluster {
   later.cluster
 }
 
+// The bystander leaves midway between two retries, so that none could meet the news of that.
+test "whatever is stuck, a bystander's deadline costs no more messages than its leaving at once" (
+  seed: Int,
+) {
+  idler = Task { name: "idler", node: "bystander" }
+  var script = Rehearsal(seed)
+  for _ in 0..30 {
+    for _ in 0..4 { script.advance() }
+    var at_once = script.with_retirements()
+    at_once.add_node(idler.node, 1)
+    at_once.act(idler, :start)
+    at_once.settle(_ => {})
+    at_once.run(u32(305 - at_once.now % 10), _ => {})  // Stuck messages use up their aimed faults.
+
+    var later = copy at_once
+    later.retire(idler.node, 1000)
+    later.settle(_ => {})
+    at_once.act(idler, :finish)
+    at_once.retire(idler.node, none)
+    at_once.settle(_ => {})
+    expect later.network.sent <= at_once.network.sent
+  }
+}
+
 // `run` goes on logging a release that's repeated for ever.
 fn changes_in(log: [Text]) -> List<Text> { log.filter(line => not line.contains(" ignores ")) }
 
