@@ -75,4 +75,4 @@ A task is *live* if it's running on a node that's up.
 ### Deadlines
 - A deadline is met after its tick's messages have arrived and its retries have been sent. Nodes with the same deadline go in order of name, and each leaves, if it can, before the next ends its tasks.
 - An overdue node goes on retiring, and leaves as soon as nothing would be lost. `resume` still calls that off, but brings no task back.
-- `settle` takes the clock to a down node's deadline too, but not to one that has ended. It skips the retries on the way that would change nothing, so they aren't counted as sent.
+- `settle` takes the clock to a down node's deadline too, but not to one that has ended. On the way to a deadline, it may skip retries that would change nothing, even with random faults.

@@ -6,7 +6,7 @@ import ./borrower { Handle }
 import ./ledger { Departure, NodeName, Task }
 import ./network { Network, Ticks, Weather }
 import ./node { Node }
-import ./protocol { Envelope, Megabytes, Outbox, Reference, Refusal, ResultName }
+import ./protocol { Envelope, Megabytes, Message, Outbox, Reference, Refusal, ResultName }
 import ./script { Action }
 import ./wording { event_text, message_text }
 
@@ -45,6 +45,7 @@ pub type Cluster {
   pub readonly cancelled_loans: List<Loan> = [],
   departed: Map<NodeName, Departure> = Map(),
   retiring: Map<NodeName, Retirement> = Map(),
+  lookout: Lookout = Lookout {},
   changes: Int = 0,  // How many events have changed a node's state.
   detail: Detail,
   log: List<Text> = [],
@@ -258,6 +259,7 @@ fn Cluster.stop_waiting(edit self, name: Str) {
   edit retirement = @retiring.get(name) else return  // It has just left, in another node's wake.
   retirement.has_stopped_waiting = true
   @changes += 1
+  @lookout.stuck.swap_remove(name)
   tasks = @members[name].node.borrower.tasks.keys().sorted()
   spec before = self
   for at, task in tasks {
@@ -392,6 +394,7 @@ fn Cluster.dispatch(edit self, from: Str, out: Outbox) {
     match event {
       :created(name, _, _) => @is_freed[name] = false
       :freed(name, _) => @is_freed[name] = true
+      :move_begun(_, _) => @lookout.stuck.swap_remove(from)
       :received(reference, task) => @note_receipt(reference.to, Task { name: task, node: from })
       :written_off(reference, holder, steps_taken) =>
         @note_write_off(reference, holder, steps_taken)
@@ -425,13 +428,15 @@ fn Cluster.envelopes(self, from: Str, out: Outbox) -> List<Envelope> {
   var envelopes = List<Envelope>()
   for (to, message) in out.messages { envelopes.push(Envelope { from, to, message }) }
   for message in out.broadcasts {
-    for to, _ in @members {
-      is_peer = to != from and not @members[from].node.store.departed.has(to)
-      if is_peer { envelopes.push(Envelope { from, to, message }) }
-    }
+    for to in @peers(from) { envelopes.push(Envelope { from, to, message }) }
   }
 
   envelopes
+}
+
+fn Cluster.peers(self, name: Str) -> List<NodeName> {
+  departed = @members[name].node.store.departed
+  @members.filter_map((peer, _) => if peer == name or departed.has(peer) { none } else { peer })
 }
 
 // What a node says to itself doesn't cross the network.
@@ -455,6 +460,7 @@ fn Cluster.hand_to_node(edit self, envelope: Envelope) {
   claim @just_passes_messages(old self)
 
   var out = Outbox()
+  @note_delivery(envelope)
   @members[envelope.to].node.receive(envelope.from, envelope.message, edit out)
   @dispatch(envelope.to, out)
 }
@@ -490,22 +496,22 @@ fn Cluster.unanswered(edit self) -> List<Envelope> {
 
   var envelopes = List<Envelope>()
   for name in @members.keys() {
-    edit member = @members[name]
-    if member.status is not :up { continue }
-
-    // A node only hears of real departures, so if it knows of as many, it knows of them all.
-    if member.node.store.departed.size < @departed.size {
-      for other, how in @departed {
-        if not member.node.store.departed.has(other) { envelopes.push(news(other, how, name)) }
-      }
-    }
-
+    if @members[name].status is not :up { continue }
     var out = Outbox()
-    member.node.retry(edit out)
+    @members[name].node.retry(edit out)
+    envelopes.append(@unheard_news(name))
     envelopes.append(@envelopes(name, out))
   }
 
   envelopes
+}
+
+fn Cluster.unheard_news(self, name: Str) -> List<Envelope> {
+  heard = @members[name].node.store.departed
+
+  // A node only hears of real departures, so if it knows of as many, it knows of them all.
+  if heard.size == @departed.size { return [] }
+  @departed.filter_map((other, how) => if heard.has(other) { none } else { news(other, how, name) })
 }
 
 fn Cluster.next_retry(self) -> Int { (@now + 1).round_up(retry_interval) }
@@ -559,6 +565,7 @@ pub fn Cluster.settle<E>(edit self, print: fn(Str) fails E) {
     :timely
   }
 
+  @lookout = @new_lookout()
   @deliver_all(@now, pace, print)
   @retry_until_quiet(pace, print)
   while @next_deadline() is some(tick) {
@@ -627,11 +634,13 @@ fn Cluster.retry_until_quiet<E>(edit self, pace: Pace, print: fn(Str) fails E) {
   @network.weather.loss = loss
 }
 
-// With nothing in flight, the next retries are known already, unless a deadline comes first.
+// With nothing in flight, the next retries are known already, unless a deadline comes first. Once
+// the last deadline has passed, none is skipped.
 fn Cluster.next_round(edit self) -> List<Envelope> {
   claim @just_passes_messages(old self)
 
-  if @next_deadline() is some(tick) and tick < @next_retry() { [] } else { @unanswered() }
+  deadline = @next_deadline() else return @unanswered()
+  if deadline < @next_retry() { [] } else { @plan_round(@next_retry()).envelopes }
 }
 
 fn Cluster.run_round<E>(edit self, due: [Envelope], pace: Pace, print: fn(Str) fails E) {

@@ -170,12 +170,17 @@ test "whatever is stuck, a bystander's deadline costs no more messages than its 
   seed: Int,
 ) {
   idler = Task { name: "idler", node: "bystander" }
+  keeper = Task { name: "keeper", node: "kept" }
   var script = Rehearsal(seed)
   for _ in 0..30 {
     for _ in 0..4 { script.advance() }
     var at_once = script.with_retirements()
-    at_once.add_node(idler.node, 1)
-    at_once.act(idler, :start)
+    for task in [idler, keeper] {
+      at_once.add_node(task.node, 1)
+      at_once.act(task, :start)
+    }
+
+    at_once.retire(keeper.node, none)  // This has both copies settle at the same pace.
     at_once.settle(_ => {})
     at_once.run(u32(305 - at_once.now % 10), _ => {})  // Stuck messages use up their aimed faults.
 

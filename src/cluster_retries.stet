@@ -11,20 +11,178 @@ data Round { envelopes: List<Envelope> = [], quiet_until: Int = 0 }
 // How far a message would go as things stand, and which node would take it, if any.
 data Route { hops: Int, end: NodeName? }
 
+// One node's retries, without those that are futile for the rest of this `settle`.
+data Turn { node: NodeName, envelopes: List<Envelope>, asks_for_room: Bool }
+
+// The most that a node might offer in this round.
+data Offer { node: NodeName, room: Int }
+
+// What a `settle` has learned. No node crashes or restarts during one, and no link is healed.
+data Lookout {
+  last_word: Int = 0,  // When the last message from a node that's down arrives.
+  // The nodes whose retries are all futile, apart from `need_room`, and whom those are for.
+  stuck: Map<NodeName, Set<NodeName>> = Map(),
+}
+
+fn Cluster.new_lookout(self) -> Lookout {
+  var last_word = 0
+  for flight in @network.in_flight() {
+    if @members.get(flight.envelope.from)?.status == :down {
+      last_word = max(last_word, flight.arrival)
+    }
+  }
+
+  Lookout { last_word }
+}
+
+// Call this before the message is delivered. Its node stays stuck only if it can't add, change or
+// end a retry. If an offer starts a move, `dispatch` sees that.
+fn Cluster.note_delivery(edit self, envelope: Envelope) {
+  claim identical(self, Cluster { ..old self, lookout: @lookout })
+
+  awaited = @lookout.stuck.get(envelope.to) else return
+  node = @members[envelope.to].node
+  stays_stuck = match envelope.message {
+    :request(request) =>
+      not awaited.has(request.origin) and not request.steps.any(step => step is :lend(_))
+    :confirmed(reference, _) | :closed(reference, _) | :grant(reference, _, _) =>
+      node.borrower.handles.get(reference)?.pending.is_empty() else true
+    :accepted(_, _) | :declined(_) => not awaited.has(envelope.from)
+    :transfer(_) => false
+    :ready(name, _) | :no_room(name, _) | :commit(name, _) =>
+      node.store.results.get(name)?.peer() is none
+    :need_room | :has_room(_) => true
+    :departed(other, _) => not awaited.has(other)
+  }
+
+  if not stays_stuck { @lookout.stuck.swap_remove(envelope.to) }
+}
+
 // A retry that would change nothing as things stand may yet meet the effects of another message, or
-// of a deadline. So a round is only skipped if none of those is near.
+// of a deadline. So a whole round is only skipped if none of those is near.
 fn Cluster.plan_round(edit self, tick: Int) -> Round {
   claim @just_passes_messages(old self)
 
-  envelopes = @unanswered()
-  span = max(ticks_to_offer, envelopes.map(envelope => @route(envelope).hops).max() else 0)
+  turns = @take_turns()
+  var span = ticks_to_offer, stirred = Set<NodeName>()
+  for turn in turns {
+    for envelope in turn.envelopes {
+      span = max(span, @route(envelope).hops)
+      @add_stirred(envelope, edit stirred)
+    }
+  }
+
+  arrival = @network.next_arrival() else Int.max_value()
+  if arrival <= tick + span {
+    for flight in @network.in_flight() {
+      if flight.arrival <= tick + span { @add_stirred(flight.envelope, edit stirred) }
+    }
+  }
+
+  offers = @possible_offers(stirred)
+  leavers = @possible_leavers(tick)
   deadline = @deadline_from(tick) else Int.max_value()
-  is_busy = deadline <= tick + span
-    or envelopes.any(envelope => @has_effect(envelope))
-    or @network.in_flight()
-      .any(flight => flight.arrival <= tick + span and @has_effect(flight.envelope))
+  var envelopes = List<Envelope>(), is_busy = deadline <= tick + span or not stirred.is_empty()
+  for turn in take turns {
+    envelopes.append(take turn.envelopes)
+    if not turn.asks_for_room { continue }
+    for to in @worth_asking(turn.node, offers, stirred, leavers) {
+      envelopes.push(Envelope { from: turn.node, to, message: :need_room })
+      is_busy = true
+    }
+  }
+
   if is_busy { return Round { envelopes } }
-  Round { quiet_until: min(deadline, @network.next_arrival() else deadline) - span }
+  Round { quiet_until: min(deadline, arrival) - span }
+}
+
+fn Cluster.take_turns(edit self) -> List<Turn> {
+  claim @just_passes_messages(old self)
+
+  var turns = List<Turn>()
+  for node in @members.keys() {
+    if @members[node].status is not :up { continue }
+    var out = Outbox(), envelopes = @unheard_news(node)
+    if @lookout.stuck.has(node) {
+      @members[node].node.store.seek_room(edit out)
+    } else {
+      @members[node].node.retry(edit out)
+      hopeful = out.messages.filter(((to, message)) => not @is_futile(node, to, message))
+      if hopeful.is_empty() {
+        @lookout.stuck[node] = Set.of(out.messages.map(sent => sent.0))
+      }
+
+      for (to, message) in take hopeful { envelopes.push(Envelope { from: node, to, message }) }
+    }
+
+    turns.push(Turn { node, envelopes, asks_for_room: not out.broadcasts.is_empty() })
+  }
+
+  turns
+}
+
+// Adds the nodes whose room or results this message or its answer may be about to change.
+fn Cluster.add_stirred(self, envelope: Envelope, edit stirred: Set<NodeName>) {
+  if not @has_effect(envelope) { return }
+  stirred.add(envelope.from)
+  stirred.add(envelope.to)
+  if @route(envelope).end is some(end) { stirred.add(end) }
+}
+
+// What a deadline frees is too late for its own tick's round.
+fn Cluster.possible_offers(self, stirred: Set<NodeName>) -> List<Offer> {
+  @members.filter_map((node, member) => {
+    store = member.node.store
+    if member.status is not :up or store.is_retiring { return none }
+    Offer { node, room: store.capacity - if stirred.has(node) { 0 } else { store.used } }
+  })
+}
+
+// The nodes that meet a deadline at this tick, and those that might leave in their wake.
+fn Cluster.possible_leavers(self, tick: Int) -> Set<NodeName> {
+  if @deadline_from(tick) != tick { return Set() }
+  Set.of(
+    @retiring.keys().filter(node => @deadline(node) == tick or @members[node].node.is_drained())
+  )
+}
+
+fn Cluster.worth_asking(
+  self,
+  asker: Str,
+  offers: [Offer],
+  stirred: Set<NodeName>,
+  leavers: Set<NodeName>,
+) -> List<NodeName> {
+  if @network.is_aimed_at(:need_room) { return @peers(asker) }
+
+  // Unlike a retiring node, a full one takes an offer for a result that has only just become idle.
+  store = @members[asker].node.store
+  wants_any = @network.is_aimed_at(:has_room)
+    or stirred.has(asker)
+    or (not store.is_retiring and not leavers.is_empty() and store.is_held_up_by(leavers))
+  least = if wants_any { 1 } else { store.smallest_useful_offer() else return [] }
+  offers
+    .filter(
+      offer => offer.room >= least and offer.node != asker and @gets_through(asker, offer.node)
+    )
+    .map(offer => offer.node)
+}
+
+// Whether a retry is sure to change nothing for the rest of this `settle`.
+fn Cluster.is_futile(self, from: Str, to: Str, message: Message) -> Bool {
+  if @network.would_strike(message) { return false }
+  not @gets_through(from, to)
+    or (message is :request(request) and @stays_frozen(to, request.reference.to))
+}
+
+fn Cluster.stays_frozen(self, home: Str, name: Str) -> Bool {
+  kept = @members[home].node.store.results.get(name) else return false
+  peer = kept.peer() else return false
+  match @members[peer].status {
+    :down => @lookout.last_word <= @now
+    :up => @network.is_cut(home, peer) and not @retiring.has(peer)
+    :expelled | :retired => false
+  }
 }
 
 fn Cluster.gets_through(self, from: Str, to: Str) -> Bool {
@@ -52,19 +210,8 @@ fn Cluster.has_effect(self, envelope: Envelope) -> Bool {
   crosses_network = envelope.from != envelope.to or route.hops > 1
   if crosses_network and @network.would_strike(envelope.message) { return true }
   end = route.end else return false
-  store = @members[end].node.store
-  if envelope.message is :need_room {
-    least = if @network.is_aimed_at(:has_room) {
-      some(1)
-    } else {
-      @members[envelope.from].node.store.smallest_useful_offer()
-    }
-
-    return not store.is_retiring and least is some(size) and size <= store.capacity - store.used
-  }
-
   :request(request) = envelope.message else return true
-  kept = store.results.get(request.reference.to)
+  kept = @members[end].node.store.results.get(request.reference.to)
   if kept?.stage is some(:leaving(_) | :arriving(_)) { return false }
   @gets_through(end, request.origin) or match kept?.ledger.entries.get(request.reference.number) {
     some(entry) =>

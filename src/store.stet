@@ -333,6 +333,26 @@ pub fn Store.check_move(self, name: Str, to: Str) {
 
 fn Kept.can_move(self) -> Bool { @stage is :settled and not @ledger.is_in_use() }
 
+// The other node of its move, if it's moving.
+pub fn Kept.peer(self) -> Str? {
+  match @stage {
+    :settled => none
+    :leaving(move) | :arriving(move) => move.peer
+  }
+}
+
+fn Kept.involves(self, node: Str) -> Bool {
+  @peer() == node or @ledger.entries.any((_, entry) => entry.holder.node == node)
+}
+
+// Whether one of these nodes keeps a result from being idle, by a use or a move.
+pub fn Store.is_held_up_by(self, nodes: Set<NodeName>) -> Bool {
+  @results.any((_, kept) => {
+    (kept.peer() is some(peer) and nodes.has(peer))
+      or kept.ledger.entries.any((_, entry) => entry.is_using and nodes.has(entry.holder.node))
+  })
+}
+
 fn Store.begin_move(edit self, name: Str, to: Str, edit out: Outbox) {
   proved require @results.get(name) is some(kept) and kept.can_move()
   claim @leaving == old @leaving + (old @results)[name].size
@@ -362,7 +382,7 @@ pub fn Store.resume(edit self) {
   @is_retiring = false
 }
 
-fn Store.seek_room(edit self, edit out: Outbox) {
+pub fn Store.seek_room(edit self, edit out: Outbox) {
   @fallbacks.note_retry(is_moving: @leaving > 0)
   @note_smallest_to_move()
   if @used > @capacity or @smallest_to_move is not none { out.ask_for_room() }
@@ -592,7 +612,10 @@ pub fn Store.on_departed(edit self, node: Str, how: Departure, edit out: Outbox)
   if @departed.has(node) { return }
   @departed[node] = how
   out.log(:heard_of_departure(node, how))
-  forwarded = @forwardings.keys()
+  forwarded = @forwardings.filter_map((name, forwarding) => {
+    if forwarding.untold.any((_, holder) => holder.node == node) { copy name } else { none }
+  })
+
   for at, name in forwarded {
     invariant @keeps_forwarding(old self, none) and @overlooks_no_more(old self)
     invariant every other, forwarding in @forwardings {
@@ -603,7 +626,7 @@ pub fn Store.on_departed(edit self, node: Str, how: Departure, edit out: Outbox)
   }
 
   // Neither copy of a moving result has changed, so the one that's left is complete.
-  names = @results.keys()
+  names = @results.filter_map((name, kept) => if kept.involves(node) { copy name } else { none })
   for at, name in names {
     invariant @reuses_no_number(old self) and @adds_no_result(old self)
     invariant @overlooks_no_more(old self)

@@ -28,7 +28,7 @@ loans='
   for (i = 0; i < 40000; i++) print "create x" i, "1 by k\nlend x" i, "from k to d"'
 simulate "$loans; $nodes; $deadlines"
 expect_count 1000 'retired$'
-expect_count 40000 'in transit (dead is down)'
+expect_count 40000 'd on dead is silent'
 
 # Each deadline releases a reference at the home of those loans, on a good network or a bad one.
 for faults in 'faults' 'faults lose 20 repeat 20 delay 9'; do
@@ -68,3 +68,10 @@ simulate 'print "node h 1\ntask k on h\ncreate x 1 by k"'"; $nodes"'
   print "settle\ncrash h"
   for (i = 0; i < 1000; i++) print "finish t" i'"; $deadlines"
 expect_count 1000 'retired$'
+
+# Nor do many slow messages hold `settle` up, beside those loans and the most distant deadline.
+simulate "$loans"'
+  print "node a 1\ntask t on a\nfaults delay 4294967295"
+  for (i = 0; i < 40000; i++) print "lend x" i, "from k to t"
+  print "faults\nretire a within 4294967295\nsettle"'
+expect_count 1 'retired$'
