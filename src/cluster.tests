@@ -1,5 +1,7 @@
+import ./driver
 import ./network { Fault, Kind, Weather }
 import ./rehearsal { Rehearsal, nodes }
+import ./script { parse }
 
 const ann = Task { name: "ann", node: "a" }
 const bo = Task { name: "bo", node: "b" }
@@ -215,4 +217,54 @@ test "if a node is retiring, all happens at the same tick under `settle` as unde
     cluster = script.with_retirements()
     if not cluster.retiring.is_empty() { expect_settle_like_run(cluster) }
   }
+}
+
+// a is retiring, and x will only fit on b, once cy lets go of w.
+const a_lacks_room = """
+  create w 10 by bo; lend w from bo to cy; drop w by bo; create y 9 by cy; create z 9 by di
+  create x 8 by ann; lend x from ann to bo; settle; retire a; run 5
+  """
+
+const a_is_full =
+  "create x 8 by ann; lend x from ann to cy; settle; use x by cy; settle; create y 11 by ann"
+
+const bo_holds_x = "create x 8 by ann; lend x from ann to bo; settle"
+
+// In each of these, a retry that looks futile matters after all, for some number of TICKS.
+fn close_calls() -> List<Text> {
+  [
+    // Room appears while the question is on its way.
+    "{a_lacks_room}; delay release TICKS; drop w by cy; crash c",
+    "{a_lacks_room}; retire c within TICKS",
+    // A full node's result becomes idle while the offers are.
+    "{a_is_full}; delay done TICKS; done x by cy; crash c",
+    "{a_is_full}; retire c within TICKS",
+    "{a_is_full}; cut a c; lend x from cy to di; retire c within 1; retire d within TICKS",
+    "create x 8 by ann; cut a c; move x to c; create y 11 by ann; retire c within TICKS",
+    """
+      create x 8 by di; lend x from di to cy; settle; cut c d; cut a c; move x to a; settle; heal c d
+      use x by cy; run 2; create y 11 by ann; delay done TICKS; done x by cy; crash c
+      """,
+    // A move that looks stuck ends while a request is.
+    "{bo_holds_x}; create y 9 by cy; delay no_room TICKS; move x to c; run 1; crash c; drop x by bo",
+    "{bo_holds_x}; cut a c; move x to c; drop x by bo; retire c within TICKS",
+    // Futile messages use up faults that would otherwise strike later ones.
+    "{a_lacks_room}; {"lose need_room; ".repeat(13)}retire c within TICKS",
+    "{a_lacks_room}; {"lose has_room; ".repeat(3)}retire c within TICKS",
+    "{bo_holds_x}; crash d; {"lose grant; ".repeat(4)}create y 1 by cy; lend y from cy to di; use x by ann; retire a within TICKS",
+  ]
+}
+
+test "`settle` skips no retry that meets the effects of a slow message, a deadline or a fault" {
+  cast = """
+    node a 10; node b 10; node c 10; node d 10; node e 1
+    task ann on a; task bo on b; task cy on c; task di on d; task ed on e; retire e
+    """
+  commands = close_calls()[each(0..close_calls().size)].replace("TICKS", "{each(35..45)}")
+  var cluster = Cluster(0, :events)
+  for line in parse("{cast}; {commands}".replace("; ", "\n")) {
+    driver.execute(edit cluster, line.command, _ => {})
+  }
+
+  expect_settle_like_run(cluster)
 }
