@@ -367,7 +367,9 @@ fn Cluster.may_leave(edit self, name: Str) -> Bool {
   }
 
   references = @members[name].node.borrower.handles.keys()
-  @retiring[name].awaited = references.filter(reference => @answerer(name, reference) is not none)
+  awaited = references.filter(reference => @answerer(name, reference) is not none)
+  prove if awaited.is_empty() { @is_dispensable(name) }
+  @retiring[name].awaited = awaited
   @retiring[name].awaited.is_empty()
 }
 
@@ -566,13 +568,16 @@ pub fn Cluster.settle<E>(edit self, print: fn(Str) fails E) {
   }
 
   @lookout = @new_lookout()
+  prove @just_passes_messages(old self)
   @deliver_all(@now, pace, print)
+  prove @ends_just_tasks_due(old self, Int.max_value())
   @retry_until_quiet(pace, print)
   while @next_deadline() is some(tick) {
     invariant @ends_just_tasks_due(old self, Int.max_value())
     invariant @is_punctual() or not (old self).is_punctual()
 
     @deliver_all(tick, pace, print)
+    prove @ends_just_tasks_due(old self, Int.max_value())
     @retry_until_quiet(pace, print)
   }
 }
@@ -589,21 +594,31 @@ fn Cluster.deliver_all<E>(edit self, earliest_end: Int, pace: Pace, print: fn(St
     invariant @is_punctual() or not (old self).is_punctual()
 
     arrival = @network.next_arrival() else earliest_end
-    event = min(arrival, @next_deadline() else arrival)
-    retry_tick = max(@now + 1, quiet_until).round_up(retry_interval)
-    is_retry = pace is :timely and retry_tick <= event
-    tick = if is_retry { retry_tick } else { event }
-    @deliver_until(tick, print)
-    @now = tick
-    if is_retry {
-      round = @plan_round(tick)
-      @send_all(round.envelopes)
-      quiet_until = round.quiet_until
-    }
-
+    @go_toward(min(arrival, @next_deadline() else arrival), pace, edit quiet_until, print)
     @meet_deadlines()
     @print_log(print)
   }
+}
+
+// Takes the clock to this tick, or to a retry before it that can't be skipped.
+fn Cluster.go_toward<E>(
+  edit self,
+  tick: Int,
+  pace: Pace,
+  edit quiet_until: Int,
+  print: fn(Str) fails E,
+) {
+  claim @just_lets_nodes_leave(old self)
+
+  retry_tick = max(@now + 1, quiet_until).round_up(retry_interval)
+  is_retry = pace is :timely and retry_tick <= tick
+  stop = if is_retry { retry_tick } else { tick }
+  @deliver_until(stop, print)
+  @now = stop
+  if not is_retry { return }
+  round = @plan_round(stop)
+  @send_all(round.envelopes)
+  quiet_until = round.quiet_until
 }
 
 // Retries until a round loses no message and still has no effect, or a deadline comes before the

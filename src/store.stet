@@ -25,6 +25,8 @@ pub data Kept {
 // What a former home keeps, until everyone who might still ask here knows better.
 pub data Forwarding { to: Address, untold: Map<Int, Task> }
 
+fn Forwarding.awaits(self, node: Str) -> Bool { @untold.any((_, holder) => holder.node == node) }
+
 pub type Store {
   pub readonly node: NodeName,
   pub readonly capacity: Megabytes,
@@ -164,6 +166,7 @@ fn Store.take_steps(edit self, request: Request, edit out: Outbox) {
   claim @edits_just(old self, request.reference)
   claim @has_served(old self, request) and @lists_loans(old self, request, request.steps.size)
   claim @ignores_if_unlisted(old self, request.reference)
+  claim before Outbox.send(_, _, said) { said is not :request(_) | :declined(_) }
 
   reference = request.reference
   for offset, step in request.steps {
@@ -176,6 +179,7 @@ fn Store.take_steps(edit self, request: Request, edit out: Outbox) {
 
     spec before = self
     @take_step(reference, request.first + offset, step, edit out)
+    proof edits_add_up(old self, before, self, reference)
     prove every borrower: Task {
       if before.lists_new(old self, reference.to, borrower)
           and (old self).entry(reference.to, reference.number) is not none {
@@ -209,6 +213,8 @@ fn Store.take_step(edit self, reference: Reference, position: Int, step: Step, e
       and (old self).entry(reference.to, reference.number)?.steps_taken == position {
     @departed.has(borrower.node) or @lists_new(old self, reference.to, borrower)
   }
+
+  claim before Outbox.send(_, _, said) { said is not :request(_) | :declined(_) }
 
   edit kept = @results[reference.to]
   entry = kept.ledger.entries.get(reference.number) else return
@@ -287,6 +293,32 @@ fn Store.stop_forwarding_for(edit self, reference: Reference, edit out: Outbox) 
 fn Store.stop_forwarding_for_departed(edit self, name: Str, edit out: Outbox) {
   @forwardings[name].untold.retain((_, holder) => not @departed.has(holder.node))
   @clear_if_unneeded(name, edit out)
+}
+
+fn Store.stop_forwarding_for_tasks_on(edit self, node: Str, edit out: Outbox) {
+  claim identical(self, Store { ..old self, forwardings: @forwardings })
+  claim @keeps_forwarding(old self, none) and @overlooks_no_more(old self)
+  claim every name, forwarding in @forwardings {
+    @needs_forwarding(forwarding)
+      or (identical((old @forwardings).get(name), forwarding) and not forwarding.awaits(node))
+  }
+
+  names = @forwardings.filter_map((name, forwarding) => if forwarding.awaits(node) {
+    copy name
+  } else {
+    none
+  })
+
+  for at, name in names {
+    invariant @keeps_forwarding(old self, none) and @overlooks_no_more(old self)
+    invariant every other, forwarding in @forwardings {
+      names[at..].has(other)
+        or @needs_forwarding(forwarding)
+        or (identical((old @forwardings).get(other), forwarding) and not forwarding.awaits(node))
+    }
+
+    @stop_forwarding_for_departed(name, edit out)
+  }
 }
 
 fn Store.clear_if_unneeded(edit self, name: Str, edit out: Outbox) {
@@ -422,6 +454,7 @@ pub fn Store.on_has_room(edit self, from: Str, room: Int, edit out: Outbox) {
   proved require not @departed.has(from)
   claim @keeps_all(old self)
   claim @leaving - old @leaving <= max(room, 0)
+  claim before Outbox.send(_, _, said) { said is not :request(_) | :declined(_) }
 
   if @is_retiring and not (@smallest_to_move is some(size) and size <= room) { return }
   var room_left = room
@@ -520,6 +553,7 @@ pub fn Store.on_no_room(edit self, name: Str, move: Move, edit out: Outbox) {
   claim @settles_if_at(old self, name, :leaving(move))
   claim @used <= old @used
   claim @keeps_all_but_departed(old self)
+  claim before Outbox.send(_, _, said) { said is not :request(_) | :declined(_) }
 
   if @results.get(name)?.stage != :leaving(move) { return }
   @abandon_move(name, move.peer, edit out)
@@ -530,6 +564,7 @@ pub fn Store.on_commit(edit self, name: Str, move: Move, edit out: Outbox) {
   claim @settles_if_at(old self, name, :arriving(move))
   claim @used <= old @used
   claim @keeps_all_but_departed(old self)
+  claim before Outbox.send(_, _, said) { said is not :request(_) | :declined(_) }
 
   if @results.get(name)?.stage == :arriving(move) { @take_over(name, move.peer, edit out) }
 }
@@ -592,6 +627,9 @@ fn Store.write_off_departed(edit self, name: Str, edit out: Outbox) {
   }
 
   @candidates.update(name, kept.size, kept.can_move())
+  prove @overlooks_no_more(old self)
+    and @changes_just(old self, name)
+    and @reuses_no_number(old self)
   @free_if_unheld(name, edit out)
 }
 
@@ -608,22 +646,12 @@ pub fn Store.on_departed(edit self, node: Str, how: Departure, edit out: Outbox)
 
   claim @used <= old @used
   claim @keeps_all_but_departed(old self)
+  claim before Outbox.send(_, _, said) { said is not :request(_) | :declined(_) }
 
   if @departed.has(node) { return }
   @departed[node] = how
   out.log(:heard_of_departure(node, how))
-  forwarded = @forwardings.filter_map((name, forwarding) => {
-    if forwarding.untold.any((_, holder) => holder.node == node) { copy name } else { none }
-  })
-
-  for at, name in forwarded {
-    invariant @keeps_forwarding(old self, none) and @overlooks_no_more(old self)
-    invariant every other, forwarding in @forwardings {
-      forwarded[at..].has(other) or @needs_forwarding(forwarding)
-    }
-
-    @stop_forwarding_for_departed(name, edit out)
-  }
+  @stop_forwarding_for_tasks_on(node, edit out)
 
   // Neither copy of a moving result has changed, so the one that's left is complete.
   names = @results.filter_map((name, kept) => if kept.involves(node) { copy name } else { none })

@@ -125,6 +125,12 @@ spec fn Store.edits_just(self, before: Store, reference: Reference) -> Bool {
     and @adds_no_departed(before, reference.to)
 }
 
+proof fn edits_add_up(first: Store, second: Store, third: Store, reference: Reference) {
+  require second.edits_just(first, reference), third.edits_just(second, reference)
+  require identical(third.departed, second.departed)
+  claim third.edits_just(first, reference)
+}
+
 spec fn Store.settles_just(self, before: Store, name: Text) -> Bool {
   @changes_just(before, name)
     and before.results.get(name) is some(was)
