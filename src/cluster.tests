@@ -68,6 +68,38 @@ test "whenever a script settles, more time would change nothing" (seed: Int) {
   }
 }
 
+// A full node counts a result whose move is stuck as gone.
+test "after `settle`, no full or retiring node keeps a result that could move" (seed: Int) {
+  var script = Rehearsal(seed)
+  for _ in 0..30 {
+    for _ in 0..4 { script.advance() }
+    var cluster = if script.rng.below(2) == 0 {
+      script.with_retirements()
+    } else {
+      copy script.cluster
+    }
+
+    cluster.settle(_ => {})
+    stores = cluster.members.values()
+      .filter(member => member.status is :up)
+      .map(member => member.node.store)
+    for store in stores {
+      staying = store.results.values().filter(kept => kept.stage is not :leaving(_))
+      if not store.is_retiring and staying.sum(kept => Int(kept.size)) <= store.capacity {
+        continue
+      }
+
+      for kept in staying.filter(each => each.stage is :settled and not each.ledger.is_in_use()) {
+        for other in stores {
+          expect other.is_retiring
+            or cluster.network.is_cut(store.node, other.node)
+            or other.used + kept.size > other.capacity
+        }
+      }
+    }
+  }
+}
+
 // No network lies between a task and its own node, so only a move can make its requests wait.
 test "a home has recorded all that its own tasks did, unless the result is moving" (seed: Int) {
   var script = Rehearsal(seed)
