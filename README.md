@@ -46,7 +46,7 @@ There's one command on each line, and `#` starts a comment. A command acts on it
 | `faults [lose PERCENT] [repeat PERCENT] [delay TICKS]` | Sets the random faults, and turns off those that it leaves out. A message takes from 1 to TICKS ticks |
 | `lose KIND`, `delay KIND TICKS`, `repeat KIND TICKS` | Aims a fault at the next message of that kind between two nodes. A repeat arrives TICKS later |
 | `run TICKS` | Lets time pass. At every tenth tick, nodes send again what's unanswered |
-| `settle` | Delivers all that's in flight and has the nodes retry, until nothing more changes. It goes on through every deadline |
+| `settle` | Delivers all that's in flight and has the nodes retry, until nothing more changes. It goes on through every deadline. With no random faults, each node leaves at the tick that it would under a long `run` |
 | `report [NODE]` | Prints a report, or just one node's part. A script that ends with neither gets a whole report |
 
 The kinds of message are `lend`, `use`, `done` and `release`, with the answers `confirmed` and `closed`; `grant`, with `accepted` and `declined`; `transfer`, `ready`, `no_room` and `commit` for a move; `need_room` and `has_room`; and the news `expelled` and `retired`.
@@ -88,11 +88,12 @@ A lost result is wanted by the tasks that hold it, and by those whose loan of it
 ## How the nodes do it
 - **Borrowing.** A result's home keeps a ledger of numbered references (src/ledger.stet). A loan goes through the home, which lists the new reference and then grants it. The ledger takes a reference's steps once each and in order, so the lender's reference covers a loan until it's listed.
 - **Moving.** The ledger is frozen and sent with the data. The old home deletes its copy once the new one is ready, and the new one takes over when it hears that (src/store.stet).
+- **Finding room.** A full or retiring node asks everyone, and takes the offers as they come. If another node gets there first, it asks the other offerers again, in an order of its own, so that many nodes can find room at once (src/spill.stet).
 - **Forwarding.** The old home passes requests on until each borrower has accepted the new address, let go or departed.
 - **Departing.** A node departs by being expelled or by retiring. The news of either ends the moves, forwarding entries and references that waited for it. It's the simulator that judges when a retiring node may leave, since no node can tell that a result is lost.
 - **Silence.** Nodes have no clock and no timeouts (src/node.stet). They only retry.
 
-src/cluster.stet and src/network.stet are the simulator. NOTES.md has the rules, and the choices that SPEC.md left open.
+src/cluster.stet and src/network.stet are the simulator, and src/cluster_retries.stet works out which retries `settle` can skip. NOTES.md has the rules, and the choices that SPEC.md left open.
 
 ## What's proved, and what's tested
 The numbers are those of the rules in NOTES.md. The claims are on `Node.receive`, and on `Store`, `Borrower` and their methods. src/store_rules.stet and src/borrower_rules.stet define their terms. Those on leaving and on deadlines are in src/cluster.stet and on `execute` in src/driver.stet, with their terms in src/cluster_rules.stet.
@@ -122,6 +123,9 @@ The numbers are those of the rules in NOTES.md. The claims are on `Node.receive`
 - A new move's number is above all that the node gave that peer in earlier turns. A node never forgets that it has decided on a move, so a late copy of a transfer stores nothing.
 - No message takes a node over its memory limit, or further over it.
 
+**Offers of room (14)**
+- A node's list of candidates for a move has just its results that are neither pinned nor moving. It picks from that list, and sends no more on one offer than was offered.
+
 **Forwarding (6)**
 - A hand-over leaves a forwarding entry for every borrower whose node hasn't departed, and requests are passed on unchanged.
 - A borrower stays in that entry until it accepts that address or a newer one, declines or departs, or the result comes back.
@@ -141,9 +145,9 @@ The numbers are those of the rules in NOTES.md. The claims are on `Node.receive`
 - After each command, a retiring node that's up and whose deadline has come has no running task.
 
 ### Where the proofs stop
-- **That the nodes together keep rules 1 to 7, 10 and 11 is only tested.** A message is proved true of its sender as it's sent, and the proofs don't say that it's still true when it arrives. Nor do they say that a task starts reading only once its home has the pin, or that retries get everything through in the end.
+- **That the nodes together keep rules 1 to 7, 10, 11, 14 and 15 is only tested.** A message is proved true of its sender as it's sent, and the proofs don't say that it's still true when it arrives. Nor do they say that a task starts reading only once its home has the pin, or that retries get everything through in the end.
 - They take it that no name is used for a second task or result. The script reader refuses that, which is only tested.
-- They cover all that a node sends, except for when it broadcasts `need_room`. They don't cover its log, the report or the rest of the simulator, so what rules 8 and 9 say of the report is only tested. So is that a retiring node does move its results, and does leave. Nothing is proved about how soon it leaves.
+- They cover all that a node sends, except for when it broadcasts `need_room`. They don't cover its log, the report or the rest of the simulator, so what rules 8 and 9 say of the report is only tested. So is that a retiring node does move its results, and does leave. Nothing is proved about how soon it leaves or finds room, so it's only tested that `settle` has it leave when `run` would (16).
 - **That a deadline ends no task early (12) is only partly proved.** The proofs look at the start and end of a command, so they'd allow a task to end too soon within a `settle`, or within a `run` that reaches its deadline. The exact tick is only tested.
 - It's also only tested that `within` does set a deadline, that no other command adds or shifts one, even after `resume`, and that `settle` reaches it.
 - It's the simulator that drops an expelled node's messages in flight. Without that, a late `ready` could make an old home delete the last copy.
@@ -155,7 +159,9 @@ The numbers are those of the rules in NOTES.md. The claims are on `Node.receive`
 - src/retirement.tests retires a node at many moments of such scripts, with and without a deadline. With no expulsion, it checks that nothing is lost, and that every holder can still lend, use and release (10). Even with one, it checks that after `settle` the report names something that's really in the way (11).
 - Those scripts have deadlines too. src/rehearsal.tests checks rules 12 and 13 against the log after each command, and src/deadline.tests that an overdue node stays just while its leaving would lose something.
 - On those scripts, src/cluster.tests checks that more time after `settle` changes no node, that `run` matches going a tick at a time, and that only a move makes a task wait for its own node. src/driver.tests checks that the log is printed as the run goes.
-- Reading scripts, the network and the choice of results to spill have tests of their own. test/ runs the built program, with up to 40,000 results.
+- With a retiring node and no random faults, src/cluster.tests checks that `settle` logs each change at the same tick as `run` (16), on drawn scripts and on cases where a retry only just matters. It also checks that a bystander's deadline adds no messages.
+- src/room.tests draws clusters in which up to 40 nodes need room at once, and there's just enough. Within 100 ticks, all have left or are within their limits, with every pin and borrower kept (14). That none keeps a result that could move (15) is checked in src/node.tests once messages get through, and in src/cluster.tests after `settle`.
+- Reading scripts, the network and the choice of results to spill have tests of their own. test/ runs the built program, with up to 40,000 results, 500 nodes that need room at once, or 1,000 deadlines.
 
 ### Checked at run time
 A node stops the program if a reference is closed while its task holds it, if a home confirms steps that were never queued, if it would store a result that it already has, or if a running task is started again.
