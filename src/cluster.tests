@@ -210,7 +210,7 @@ test "whatever is stuck, a bystander's deadline costs no more messages than its 
     for _ in 0..4 { script.advance() }
     var at_once = script.with_retirements()
     for task in [idler, keeper] {
-      at_once.add_node(task.node, 1)
+      at_once.add_node(task.node, 0)  // No result can move there.
       at_once.act(task, :start)
     }
 
