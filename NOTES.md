@@ -1,7 +1,9 @@
 # Notes
 
 ## Open questions
-None.
+Each has the answer that the program gives today.
+
+- Should `settle` retry on time even if no node is retiring, or under random faults? No, it waits for what's in flight first, since the ticket only calls for other ticks where a node leaves with no random faults. So under `faults`, a slow message can make a node leave later than `run` would.
 
 ## Rules that must always hold
 A task is *live* if it's running on a node that's up.
