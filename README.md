@@ -85,6 +85,16 @@ After an expulsion, these lines say who's left without an input. They name only 
 
 A lost result is wanted by the tasks that hold it, and by those whose loan of it never arrived. A cancelled loan keeps its line even if the borrower gets the result by another loan.
 
+## Limits
+**Under `faults`, use `run` to learn when a node leaves.** With random faults on, `settle` waits for every message in flight before the nodes retry. So one slow message can make a node leave later than it would under `run`.
+
+Most scripts with 40,000 results or 1,000 nodes take seconds. These are known to cost more:
+- `run` sends every retry, so the longest one, `run 4294967295`, takes minutes if anything stays unanswered. `settle` is the quick way to a distant deadline.
+- It's slow to queue 100,000 steps, such as `use` and `done`, on one borrowed reference before any time passes.
+- It's slow for an overdue node to wait on 40,000 unrecorded loans, if their borrowers finish newest first.
+- `settle` takes about 20 seconds if each of 1,000 deadlines moves a result onto a node that has 40,000 stuck loans, such as loans to a crashed node.
+- `settle` needs about 600 MB of memory for 1,000 nodes that lack room, since in its last round each of them asks all the others.
+
 ## How the nodes do it
 - **Borrowing.** A result's home keeps a ledger of numbered references (src/ledger.stet). A loan goes through the home, which lists the new reference and then grants it. The ledger takes a reference's steps once each and in order, so the lender's reference covers a loan until it's listed.
 - **Moving.** The ledger is frozen and sent with the data. The old home deletes its copy once the new one is ready, and the new one takes over when it hears that (src/store.stet).
@@ -123,7 +133,7 @@ The numbers are those of the rules in NOTES.md. The claims are on `Node.receive`
 - A new move's number is above all that the node gave that peer in earlier turns. A node never forgets that it has decided on a move, so a late copy of a transfer stores nothing.
 - No message takes a node over its memory limit, or further over it.
 
-**Offers of room (14)**
+**Offers of room (4, 5)**
 - A node's list of candidates for a move has just its results that are neither pinned nor moving. It picks from that list, and sends no more on one offer than was offered.
 
 **Forwarding (6)**
@@ -145,9 +155,9 @@ The numbers are those of the rules in NOTES.md. The claims are on `Node.receive`
 - After each command, a retiring node that's up and whose deadline has come has no running task.
 
 ### Where the proofs stop
-- **That the nodes together keep rules 1 to 7, 10, 11, 14 and 15 is only tested.** A message is proved true of its sender as it's sent, and the proofs don't say that it's still true when it arrives. Nor do they say that a task starts reading only once its home has the pin, or that retries get everything through in the end.
+- **That the nodes together keep rules 1 to 7, 10, 11 and 14 is only tested.** A message is proved true of its sender as it's sent, and the proofs don't say that it's still true when it arrives. Nor do they say that a task starts reading only once its home has the pin, or that retries get everything through in the end.
 - They take it that no name is used for a second task or result. The script reader refuses that, which is only tested.
-- They cover all that a node sends, except for when it broadcasts `need_room`. They don't cover its log, the report or the rest of the simulator, so what rules 8 and 9 say of the report is only tested. So is that a retiring node does move its results, and does leave. Nothing is proved about how soon it leaves or finds room, so it's only tested that `settle` has it leave when `run` would (16).
+- They cover all that a node sends, except for when it broadcasts `need_room`. They don't cover its log, the report or the rest of the simulator, so what rules 8 and 9 say of the report is only tested. So is that a retiring node does move its results, and does leave. Nothing is proved about how soon it leaves or finds room, so it's only tested that `settle` has it leave when `run` would (15).
 - **That a deadline ends no task early (12) is only partly proved.** The proofs look at the start and end of a command, so they'd allow a task to end too soon within a `settle`, or within a `run` that reaches its deadline. The exact tick is only tested.
 - It's also only tested that `within` does set a deadline, that no other command adds or shifts one, even after `resume`, and that `settle` reaches it.
 - It's the simulator that drops an expelled node's messages in flight. Without that, a late `ready` could make an old home delete the last copy.
@@ -159,8 +169,8 @@ The numbers are those of the rules in NOTES.md. The claims are on `Node.receive`
 - src/retirement.tests retires a node at many moments of such scripts, with and without a deadline. With no expulsion, it checks that nothing is lost, and that every holder can still lend, use and release (10). Even with one, it checks that after `settle` the report names something that's really in the way (11).
 - Those scripts have deadlines too. src/rehearsal.tests checks rules 12 and 13 against the log after each command, and src/deadline.tests that an overdue node stays just while its leaving would lose something.
 - On those scripts, src/cluster.tests checks that more time after `settle` changes no node, that `run` matches going a tick at a time, and that only a move makes a task wait for its own node. src/driver.tests checks that the log is printed as the run goes.
-- With a retiring node and no random faults, src/cluster.tests checks that `settle` logs each change at the same tick as `run` (16), on drawn scripts and on cases where a retry only just matters. It also checks that a bystander's deadline adds no messages.
-- src/room.tests draws clusters in which up to 40 nodes need room at once, and there's just enough. Within 100 ticks, all have left or are within their limits, with every pin and borrower kept (14). That none keeps a result that could move (15) is checked in src/node.tests once messages get through, and in src/cluster.tests after `settle`.
+- With a retiring node and no random faults, src/cluster.tests checks that `settle` logs each change at the same tick as `run` (15), on drawn scripts and on cases where a retry only just matters. It also checks that a bystander's deadline adds no messages.
+- src/room.tests draws clusters in which up to 40 nodes need room at once, and there's just enough. Within 100 ticks, all have left or are within their limits, with every pin and borrower kept (4, 5). That none keeps a result that could move (14) is checked in src/node.tests once messages get through, and in src/cluster.tests after `settle`.
 - Reading scripts, the network and the choice of results to spill have tests of their own. test/ runs the built program, with up to 40,000 results, 500 nodes that need room at once, or 1,000 deadlines.
 
 ### Checked at run time
