@@ -1,5 +1,5 @@
 // These tests run the real main on a simulated machine.
-import server/scenarios { CommandResult, run_command }
+import server/scenarios { CommandResult, run_command, write_file }
 
 const opening = """
   node a 10
@@ -154,8 +154,265 @@ test "each exit code" with scenarios {
     expect run_command("in").exit_code == 0
     expect run_command("", input: "node a 1\nrun")
       == CommandResult { exit_code: 1, stderr: "borrowsim: line 2: expected: run TICKS\n" }
-    expect run_command("x")
-      == CommandResult { exit_code: 2, stderr: "borrowsim: \"x\": no such file or folder\n" }
+    expect run_command("missing.txt") == CommandResult {
+      exit_code: 2,
+      stderr: "borrowsim: \"missing.txt\": no such file or folder\n",
+    }
+
     expect run_command("--show nothing in").exit_code == 2
+  })
+}
+
+// Runs a script that doesn't begin with the opening, and compares all that's printed.
+fn expect_output(options: Str, commands: Str, output: Str) {
+  expect run_command(options, input: commands.replace("; ", "\n"))
+    == CommandResult { exit_code: 0, stdout: "{output}\n" }
+}
+
+test "a release that's repeated late is ignored, and the newer reference stays" with scenarios {
+  with_tool(() => {
+    expect_output(
+      "",
+      """
+        node a 100; node b 100; task ann on a; task bo on b; create x 40 by ann
+        lend x from ann to bo; settle; repeat release 20; drop x by bo; run 5
+        lend x from ann to bo; drop x by ann; settle; report a
+        """,
+      """
+        > node a 100
+        > node b 100
+        > task ann on a
+        > task bo on b
+        > create x 40 by ann
+             0  a stores x (40 MB) for ann
+        > lend x from ann to bo
+             0  a records that ann lends x to bo
+        > settle
+             1  b hands x#2 to bo
+        > repeat release 20
+        > drop x by bo
+        > run 5
+             3  a records that bo has released x#2
+        > lend x from ann to bo
+             7  a records that ann lends x to bo
+        > drop x by ann
+             7  a records that ann has released x#1
+        > settle
+             8  b hands x#3 to bo
+            23  a ignores a repeated release of x#2
+        > report a
+        Node a: up, 40 of 100 MB
+          x (40 MB) is held:
+            x#3: bo on b holds it
+        """,
+    )
+  })
+}
+
+test "a use that's sent to a former home pins the result at its new one" with scenarios {
+  with_tool(() => {
+    expect_output(
+      "--show messages",
+      """
+        node a 100; node b 100; task ann on a; task bo on b; create x 40 by ann
+        lend x from ann to bo; settle; finish ann; node c 100; move x to c; run 2; use x by bo
+        report a; settle; report c
+        """,
+      """
+        > node a 100
+        > node b 100
+        > task ann on a
+        > task bo on b
+        > create x 40 by ann
+             0  a stores x (40 MB) for ann
+        > lend x from ann to bo
+             0  a records that ann lends x to bo
+        > settle
+             1    a -> b: grant x#2 for bo, at a
+             1  b hands x#2 to bo
+             2    b -> a: accepted x#2
+        > finish ann
+             2  a records that ann has released x#1
+        > node c 100
+        > move x to c
+             2  a starts moving x to c
+        > run 2
+             3    a -> c: transfer x
+             4    c -> a: ready x
+             4  a hands x over to c, and leaves a forwarding entry
+        > use x by bo
+        > report a
+        Node a: up, 0 of 100 MB
+          x is forwarded to c, until a hears from b
+        > settle
+             5    a -> c: commit x
+             5  c takes over x from a, with 1 reference
+             5    a -> b: grant x#2 for bo, at c
+             5    b -> a: use x#2
+             6    c -> b: grant x#2 for bo, at c
+             6    b -> a: accepted x#2
+             6  a clears its forwarding entry for x
+             6    a -> c: use x#2
+             6  c pins x for bo
+             7    b -> c: accepted x#2
+             7    c -> b: confirmed x#2
+        > report c
+        Node c: up, 40 of 100 MB
+          x (40 MB) is held:
+            x#2: bo on b is using it
+        """,
+    )
+  })
+}
+
+test "a delayed release frees its result when it arrives" with scenarios {
+  with_tool(() => {
+    expect_output(
+      "",
+      """
+        node a 100; node b 100; task ann on a; task bo on b; create x 40 by ann
+        lend x from ann to bo; settle; drop x by ann; delay release 50; drop x by bo; settle
+        report a
+        """,
+      """
+        > node a 100
+        > node b 100
+        > task ann on a
+        > task bo on b
+        > create x 40 by ann
+             0  a stores x (40 MB) for ann
+        > lend x from ann to bo
+             0  a records that ann lends x to bo
+        > settle
+             1  b hands x#2 to bo
+        > drop x by ann
+             2  a records that ann has released x#1
+        > delay release 50
+        > drop x by bo
+        > settle
+            53  a records that bo has released x#2
+            53  a frees x (40 MB)
+        > report a
+        Node a: up, 0 of 100 MB
+        """,
+    )
+  })
+}
+
+test "each refusal names its line, and the script goes on" with scenarios {
+  with_tool(() => {
+    expect_output(
+      "--show reports",
+      """
+        node a 100; node b 100; task ann on a; task bo on b; create x 40 by ann; done x by ann
+        use x by ann; use x by ann; move x to b; done x by ann; move x to a
+        lend x from ann to bo; use x by bo; move x to b; move x to b; finish ann; finish ann
+        finish bo; settle; move x to a; report b
+        """,
+      """
+        line 6 is refused: ann isn't using x
+        line 8 is refused: ann is already using x
+        line 9 is refused: x is in use
+        line 11 is refused: x is already on a
+        line 13 is refused: bo doesn't hold x (a loan only arrives by `run` or `settle`)
+        line 15 is refused: x is already moving
+        line 17 is refused: ann isn't running
+        line 20 is refused: no node has x
+        Node b: up, 0 of 100 MB
+        """,
+    )
+  })
+}
+
+test "a task with two references uses the older, and drops the newer first" with scenarios {
+  with_tool(() => {
+    expect_output(
+      "--show reports",
+      """
+        node a 100; node b 100; task ann on a; task bo on b; create x 40 by ann
+        lend x from ann to bo; lend x from ann to bo; finish ann; settle; use x by bo; settle
+        report a; drop x by bo; settle; report a; drop x by bo; report a; settle; report a
+        """,
+      """
+        Node a: up, 40 of 100 MB
+          x (40 MB) is held:
+            x#2: bo on b is using it
+            x#3: bo on b holds it
+        Node a: up, 40 of 100 MB
+          x (40 MB) is held:
+            x#2: bo on b is using it
+        Node a: up, 40 of 100 MB
+          x (40 MB) is held:
+            x#2: bo on b has dropped it, but a hasn't recorded the release
+        Node a: up, 0 of 100 MB
+        """,
+    )
+  })
+}
+
+test "a move is called off if the other node is too small, or is expelled" with scenarios {
+  with_tool(() => {
+    expect_output(
+      "--show reports",
+      """
+        node a 100; node b 100; task ann on a; task bo on b; create x 40 by ann; node c 39
+        move x to c; settle; report a; crash b; move x to b; drop x by ann; run 1000; report a
+        expel b; settle; report a
+        """,
+      """
+        Node a: up, 40 of 100 MB
+          x (40 MB) is held:
+            x#1: ann on a holds it
+        Node a: up, 40 of 100 MB
+          x (40 MB) is held until its move to b ends (b is down):
+            x#1: ann on a has dropped it, but a hasn't recorded the release
+        Node a: up, 0 of 100 MB
+        """,
+    )
+  })
+}
+
+test "a script with comments is read from a file" with scenarios {
+  with_tool(() => {
+    write_file(
+      "overdue.txt",
+      """
+        # An unrecorded loan keeps an overdue node.
+
+        node a 100
+        node b 100
+        task ann on a
+        task bo on b
+        create x 40 by ann
+        node c 100
+        task cy on c
+        lend x from ann to bo
+        finish ann
+        run 10
+        cut a b  # bo can't reach x's home
+        lend x from bo to cy
+        retire b within 5
+        run 100
+        report b
+        heal
+        settle
+        report b
+        report a
+
+        """,
+    )
+    expect_output(
+      "--show reports overdue.txt",
+      "",
+      """
+        Node b: up and retiring, 0 of 100 MB
+          Awaiting answers from: a
+          Overdue since tick 15
+        Node b: retired
+        Node a: up, 40 of 100 MB
+          x (40 MB) is held:
+            x#3: cy on c holds it
+        """,
+    )
   })
 }
