@@ -1,7 +1,7 @@
 import ./driver
 import ./network { Fault, Kind, Weather }
+import ./printing { parse_commands }
 import ./rehearsal { Rehearsal, nodes }
-import ./script { parse }
 
 const ann = Task { name: "ann", node: "a" }
 const bo = Task { name: "bo", node: "b" }
@@ -294,7 +294,7 @@ test "`settle` skips no retry that meets the effects of a slow message, a deadli
     """
   commands = close_calls()[each(0..close_calls().size)].replace("TICKS", "{each(35..45)}")
   var cluster = Cluster(0, :events)
-  for line in parse("{cast}; {commands}".replace("; ", "\n")) {
+  for line in parse_commands("{cast}; {commands}") {
     driver.execute(edit cluster, line.command, _ => {})
   }
 

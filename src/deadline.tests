@@ -1,9 +1,7 @@
 // A retirement with a deadline, from a script's text to what it prints. `printed` starts a script
 // with ann on a, and bo on b.
-import ./driver
+import ./printing { headings, printed, printed_by, refusal }
 import ./rehearsal { Rehearsal, nodes }
-import ./retirement { headings, printed, refusal }
-import ./script
 
 test "`within` is refused just as a plain `retire` is" {
   start = each("retire a", "retire a within 9", "crash a", "expel a", "finish ann; retire a")
@@ -41,9 +39,7 @@ test "at its deadline, a node ends its tasks in order of name, and leaves" {
     node a 100; task ann on a; task al on a; create x 40 by al
     retire a within 5; run 8; finish ann; report a
     """
-  var log = List<Text>()
-  driver.run(script.parse(text.replace("; ", "\n")), 0, :events, line => log.push(line))
-  expect log[5..] == [
+  expect printed_by(text, :events)[5..] == [
     "> retire a within 5",
     "> run 8",
     "     5  a ends al at its deadline",

@@ -78,6 +78,15 @@ pub fn Rehearsal.advance(edit self) {
   @execute(command)
 }
 
+pub fn Rehearsal.let_messages_through(edit self) {
+  @execute(:heal_all)
+  for node in nodes {
+    if @statuses[node] is :down { @execute(:restart(node)) }
+  }
+
+  @execute(:settle)
+}
+
 fn Rehearsal.new_task(self, node: Str) -> Command {
   :act(Task { name: "t{@tasks.size}", node }, :start)
 }

@@ -1,7 +1,6 @@
-import ./driver
 import ./ledger { Step, Task }
+import ./printing { printed_by }
 import ./rehearsal { Lending, Rehearsal, capacity, nodes }
-import ./script
 
 // ann has created x on a, and bo on b holds the only reference to it.
 const opening = """
@@ -17,12 +16,6 @@ const opening = """
   settle
 
   """
-
-fn printed_by(commands: Str) -> List<Text> {
-  var printed = List<Text>()
-  driver.run(script.parse(commands.replace("; ", "\n")), 0, :reports, line => printed.push(line))
-  printed
-}
 
 fn report_after(commands: Str) -> List<Text> { printed_by(opening + commands) }
 
@@ -98,8 +91,7 @@ test "a crashed node's `done` is reported just if it goes on to unpin" (turns: L
   }
 
   commands.append(["crash b", "report", "settle"])
-  var printed = ""
-  driver.run(script.parse(opening + commands.join("\n")), 0, :events, line => printed.add(line))
+  printed = printed_by(opening + commands.join("\n"), :events).join("\n")
   (so_far, some(later)) = printed.cut_text("Messages:") else panic("there's a report")
   expect so_far.contains("`done` is in flight") == later.contains("unpins x")
 }
@@ -644,13 +636,8 @@ test "once all else gets through, just the loans reported as cancelled haven't a
     later.execute(:run(u32(drawn.rng.between(1, 12))))
     early = lines(later.cluster).filter(line => line.starts_with("Cancelled"))
 
-    later.execute(:heal_all)
-    for node in nodes {
-      if later.statuses[node] is :down { later.execute(:restart(node)) }
-    }
-
-    running = copy later.live
-    later.execute(:settle)
+    running = later.live.filter(task => later.statuses[task.node] is not :down)
+    later.let_messages_through()
     ended = running.filter(task => not later.live.has(task))
     last = lines(later.cluster).filter(line => line.starts_with("Cancelled"))
     missing = later.awaited_loans()

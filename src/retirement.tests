@@ -1,26 +1,9 @@
-// Retiring a node, from a script's text to what it prints.
-import ./cluster { Detail }
-import ./driver
+// Retiring a node, from a script's text to what it prints. `printed` starts a script with ann on a,
+// and bo on b.
 import ./ledger { Task }
+import ./printing { headings, printed, refusal }
 import ./rehearsal { Rehearsal, nodes }
 import ./report
-import ./script
-
-// All that's printed by a script that starts with ann on a, and bo on b.
-pub fn printed(commands: Str, detail: Detail = :reports, b_size: Int = 100) -> List<Text> {
-  text = "node a 100; node b {b_size}; task ann on a; task bo on b; {commands}"
-  var lines = List<Text>()
-  driver.run(script.parse(text.replace("; ", "\n")), 0, detail, line => lines.push(line))
-  lines
-}
-
-pub fn headings(commands: Str) -> Text {
-  printed(commands).filter_map(line => line.strip_prefix("Node ").map(rest => "{rest}")).join(" | ")
-}
-
-pub fn refusal(commands: Str) -> Text {
-  printed("create x 40 by bo; {commands}")[0].cut_text(" is refused: ").1 else "none"
-}
 
 test refusal {
   "retire a; retire a"                            => "a is retiring"
@@ -332,15 +315,6 @@ fn Rehearsal.with_a_retirement(edit self, has_deadline: Bool) -> Rehearsal {
 
   for _ in 0..@rng.below(10) { later.advance() }
   later
-}
-
-fn Rehearsal.let_messages_through(edit self) {
-  @execute(:heal_all)
-  for node in nodes {
-    if @statuses[node] is :down { @execute(:restart(node)) }
-  }
-
-  @execute(:settle)
 }
 
 fn Rehearsal.lines_with(self, words: Str) -> List<Text> {

@@ -1,7 +1,7 @@
 // Nodes that need room, from a script's text to what it prints. `printed` starts a script with ann
 // on a, and bo on b.
 import random
-import ./retirement { printed }
+import ./printing { printed }
 
 // Each reported node, and the names of its results.
 fn placement(commands: Str, b_size: Int = 100) -> Text {
