@@ -74,7 +74,7 @@ test "after `settle`, no full or retiring node keeps a result that could move" (
   for _ in 0..30 {
     for _ in 0..4 { script.advance() }
     var cluster = if script.rng.below(2) == 0 {
-      script.with_retirements()
+      script.cluster_with_just_aimed_faults()
     } else {
       copy script.cluster
     }
@@ -182,7 +182,7 @@ test "`run` skips no retry when a late message wakes a quiet cluster" {
 }
 
 // A copy of a drawn script's cluster, with no random faults, but more retirements and aimed faults.
-fn Rehearsal.with_retirements(edit self) -> Cluster {
+fn Rehearsal.cluster_with_just_aimed_faults(edit self) -> Cluster {
   var later = copy self
   later.execute(:weather(Weather {}))
   for _ in 0..@rng.below(12) {
@@ -208,7 +208,7 @@ test "whatever is stuck, a bystander's deadline costs no more messages than its 
   var script = Rehearsal(seed)
   for _ in 0..30 {
     for _ in 0..4 { script.advance() }
-    var at_once = script.with_retirements()
+    var at_once = script.cluster_with_just_aimed_faults()
     for task in [idler, keeper] {
       at_once.add_node(task.node, 0)  // No result can move there.
       at_once.act(task, :start)
@@ -246,7 +246,7 @@ test "if a node is retiring, all happens at the same tick under `settle` as unde
   var script = Rehearsal(seed)
   for _ in 0..40 {
     for _ in 0..3 { script.advance() }
-    cluster = script.with_retirements()
+    cluster = script.cluster_with_just_aimed_faults()
     if not cluster.retiring.is_empty() { expect_settle_like_run(cluster) }
   }
 }

@@ -201,7 +201,7 @@ test "a node that leaves before its deadline does just what it would without one
 
 const ann_holds_y = "create y 30 by bo; lend y from bo to ann; run 10"
 
-const only_bo_holds_y: List<Text> = [
+const bo_holds_y_on_b: List<Text> = [
   "Node b: up, 30 of 100 MB",
   "  y (30 MB) is held:",
   "    y#1: bo on b holds it",
@@ -213,7 +213,7 @@ test "a node leaves without answers to its releases, and the homes take back pin
     drop z by bo; settle; use y by ann; settle
     cut a b; retire a within 30; run 30; report a; settle; report b
     """)
-    == ["Node a: retired"] + only_bo_holds_y
+    == ["Node a: retired"] + bo_holds_y_on_b
 }
 
 test "a distant deadline ends the wait for an earlier release" {
@@ -227,7 +227,7 @@ test "a distant deadline ends the wait for an earlier release" {
       "  Deadline: tick 4294967305",
       "Node a: retired",
       "Node c: retired",
-    ] + only_bo_holds_y
+    ] + bo_holds_y_on_b
 }
 
 // ann can't reach y's home from the end of these commands until after a's deadline.
@@ -274,7 +274,9 @@ fn Rehearsal.needs(self, node: Str) -> Bool {
   not @cluster.members[node].node.store.results.is_empty()
     or @forwardings.any((from, _) => from.0 == node)
     or @loans.any(
-      loan => loan.outcome is :unrecorded and lenders.has(loan.lender) and @live.has(loan.borrower)
+      loan => loan.outcome is :unrecorded
+        and lenders.has(loan.lender)
+        and @unended.has(loan.borrower)
     )
 }
 

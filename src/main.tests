@@ -16,7 +16,7 @@ fn with_tool(scene: fn()) {
 }
 
 // What's printed before the report, when these lines follow the opening.
-fn printed(options: Str, lines: Str) -> Text {
+fn before_report(options: Str, lines: Str) -> Text {
   outcome = run_command(options, input: opening + lines)
   expect outcome.exit_code == 0 and outcome.stderr == ""
   outcome.stdout.cut_text("\nReport at tick").0
@@ -24,7 +24,7 @@ fn printed(options: Str, lines: Str) -> Text {
 
 // The log, from the first of these lines on.
 fn log(lines: Str, options: Str = "") -> Text {
-  printed(options, lines).cut_text("for ann\n").1 else panic("the opening wasn't logged")
+  before_report(options, lines).cut_text("for ann\n").1 else panic("the opening wasn't logged")
 }
 
 test "a repeated release leaves a later loan alone" with scenarios {
@@ -143,7 +143,7 @@ table Refused    | lines: Str                           | reason: Str {
 test "a refusal gives its reason, however little is shown" with scenarios {
   with_tool(() => {
     for refused in Refused.all {
-      expect printed("--show reports", refused.lines).lines()[0]
+      expect before_report("--show reports", refused.lines).lines()[0]
         == "line {6 + refused.lines.lines().size} is refused: {refused.reason}"
     }
   })

@@ -38,7 +38,8 @@ pub data Rehearsal {
   deadlines: Map<Text, Int> = Map(),
   cuts: List<(Text, Text)> = [],
   tasks: List<Task> = [],
-  live: List<Task> = [],
+  // A crashed node's tasks stay here until it restarts, and an expelled node's stay for good.
+  unended: List<Task> = [],
   holds: Map<Text, Hold> = Map(),  // By label, such as x#2, in the order of arrival.
   loans: List<Lending> = [],
   results: Map<Text, Result> = Map(),
@@ -59,9 +60,9 @@ pub fn Rehearsal.new(seed: Int, detail: Detail = :events) -> Rehearsal {
 
 pub fn Rehearsal.is_cut(self, a: Str, b: Str) -> Bool { @cuts.has((a, b)) or @cuts.has((b, a)) }
 
-// `live` keeps a crashed node's tasks until it restarts, and an expelled one's for good.
-pub fn Rehearsal.is_up_and_running(self, task: Task) -> Bool {
-  @live.has(task) and @statuses[task.node] is :up
+// As NOTES.md has it: the task is running on a node that's up.
+pub fn Rehearsal.is_live(self, task: Task) -> Bool {
+  @unended.has(task) and @statuses[task.node] is :up
 }
 
 pub fn Rehearsal.has_arrived(self, loan: Lending) -> Bool {
@@ -70,7 +71,7 @@ pub fn Rehearsal.has_arrived(self, loan: Lending) -> Bool {
 
 // The loans that live tasks have yet to receive.
 pub fn Rehearsal.awaited_loans(self) -> List<Lending> {
-  @loans.filter(loan => @is_up_and_running(loan.borrower) and not @has_arrived(loan))
+  @loans.filter(loan => @is_live(loan.borrower) and not @has_arrived(loan))
 }
 
 pub fn Rehearsal.advance(edit self) {
@@ -95,7 +96,7 @@ fn Rehearsal.draw(edit self) -> Command {
   node = nodes[@rng.below(nodes.size)]
   other = nodes[@rng.below(nodes.size)]
   kind = Kind.all[@rng.below(Kind.all.size)]
-  task = @rng.choice(@live) else return @new_task(node)
+  task = @rng.choice(@unended) else return @new_task(node)
   create = Command.act(task, :create("r{@results.size}", u32(@rng.between(1, 8))))
   held = @holds.values().filter(hold => not hold.is_dropped())
   hold = @rng.choice(held) else return create
@@ -144,7 +145,7 @@ pub fn Rehearsal.execute(edit self, command: Command) {
     :resume(node) => @end_retirement(node)
     :restart(node) => {
       @statuses[node] = :up
-      for task in @live.filter(task => task.node == node) { @note_action(task, :finish) }
+      for task in @unended.filter(task => task.node == node) { @note_action(task, :finish) }
     }
     :cut(a, b) => @cuts.push((a, b))
     :heal(a, b) => @cuts.retain(cut => cut != (a, b) and cut != (b, a))
@@ -160,7 +161,7 @@ pub fn Rehearsal.execute(edit self, command: Command) {
   // Rule 13.
   for node, tick in @deadlines {
     if tick <= @cluster.now and @statuses[node] is :up {
-      expect @live.all(task => task.node != node)
+      expect @unended.all(task => task.node != node)
     }
   }
 }
@@ -193,7 +194,7 @@ fn Rehearsal.note_action(edit self, task: Task, action: Action) {
     :drop(name) => (name, Step.release)
     :start => {
       @tasks.push(task)
-      @live.push(task)
+      @unended.push(task)
       return
     }
     :create(name, size) => {
@@ -202,7 +203,7 @@ fn Rehearsal.note_action(edit self, task: Task, action: Action) {
       return
     }
     :finish => {
-      @live.retain(other => other != task)
+      @unended.retain(other => other != task)
       for _, edit hold in @holds {
         if hold.task == task { hold.steps.push_unique(:release) }
       }
@@ -241,12 +242,12 @@ fn Rehearsal.read_log(edit self, tick: Int, words: [Str]) {
     [node, "ends", name, "at", "its", "deadline"] => {
       // Rule 12.
       expect @deadlines.get(node) == tick and @statuses[node] is :up
-      expect @live.filter(task => task.node == node).map(task => task.name).min() == name
+      expect @unended.filter(task => task.node == node).map(task => task.name).min() == name
       @note_action(Task { name, node }, :finish)
     }
     [node, "retires"] => {
       expect @retiring.has(node) and @statuses[node] is :up
-      expect @live.all(task => task.node != node)
+      expect @unended.all(task => task.node != node)
       expect @forwardings.all((from, _) => from.0 != node)
       @note_departure(node, :retired)
     }

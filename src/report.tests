@@ -152,7 +152,7 @@ fn reports_of(commands: Str) -> List<Text> {
   printed_by("{cast}; {commands}")
 }
 
-const only_bo_holds_x = "create x 40 by ann; lend x from ann to bo; drop x by ann; settle"
+const ann_lent_and_dropped_x = "create x 40 by ann; lend x from ann to bo; drop x by ann; settle"
 
 test "a silent lender's line names the loans that an expulsion would cancel" {
   expect why("cut a b; lend x from bo to cy; settle; crash b")
@@ -160,7 +160,7 @@ test "a silent lender's line names the loans that an expulsion would cancel" {
   expect why("use x by bo; settle; lend x from bo to cy; done x by bo; crash b")
     .ends_with("is expelled, but its `done` is in flight; a hasn't recorded its loan to cy")
   expect reports_of("""
-    task di on c; {only_bo_holds_x}; use x by bo; settle
+    task di on c; {ann_lent_and_dropped_x}; use x by bo; settle
     cut a b; lend x from bo to di; lend x from bo to cy; settle; crash b; heal; report
     restart b; settle
     """)
@@ -192,7 +192,7 @@ test "an expelled lender's line names its loans, and the node that it's listed u
 
 test "a recorded loan outlives its lender, who needn't have heard so" {
   expect reports_of("""
-    {only_bo_holds_x}; lose confirmed; lend x from bo to cy; run 1; crash b; report
+    {ann_lent_and_dropped_x}; lose confirmed; lend x from bo to cy; run 1; crash b; report
     expel b; settle
     """)
     == [
@@ -215,7 +215,7 @@ test "a recorded loan outlives its lender, who needn't have heard so" {
 }
 
 test "a cancelled loan is reported" {
-  expect reports_of("{only_bo_holds_x}; lend x from bo to cy; expel b; settle") == [
+  expect reports_of("{ann_lent_and_dropped_x}; lend x from bo to cy; expel b; settle") == [
     "Report at tick 3",
     "Node a: up, 0 of 100 MB",
     "Node b: expelled",
@@ -253,7 +253,7 @@ test "cancelled loans are sorted by result, then lender, then borrower" {
 }
 
 test "a forwarded loan is cancelled only if the news of the expulsion overtakes it" {
-  moved = "node d 100; {only_bo_holds_x}; cut b d; cut a b; move x to d; settle; heal a b"
+  moved = "node d 100; {ann_lent_and_dropped_x}; cut b d; cut a b; move x to d; settle; heal a b"
   expect reports_of("{moved}; lend x from bo to cy; delay lend 50; run 1; expel b; settle") == [
     "Report at tick 64",
     "Node a: up, 0 of 100 MB",

@@ -71,7 +71,7 @@ fn Rehearsal.true_reasons(self, home: Str, reference: Reference) -> List<Text> {
   // it does.
   is_down = @statuses[task.node] is :down
   is_quiet = @cluster.network.in_flight().is_empty()
-  has_let_go = steps.has(:release) or not @live.has(task)
+  has_let_go = steps.has(:release) or not @unended.has(task)
   until = "until {task.node} restarts or is expelled"
   pin = if is_pinned { " and its pin" } else { "" }
   var silences = List<Text>()
@@ -89,7 +89,7 @@ fn Rehearsal.true_reasons(self, home: Str, reference: Reference) -> List<Text> {
   is_forgotten = steps.has(:release)
     and @statuses.any((_, status) => status is :expelled)
     and not @cluster.members[task.node].node.borrower.handles.has(reference)
-  states: List<Text> = if hold is none and @live.has(task) {
+  states: List<Text> = if hold is none and @unended.has(task) {
     ["has been lent it, and the reference is in transit"]
   } else if hold is none or is_forgotten {
     ["has no use for it, but {home} hasn't recorded that"]
@@ -187,7 +187,7 @@ fn Rehearsal.fits(self, name: Str, from: Str, to: Str) -> Bool {
 // A retiring node's last lines. The log doesn't show answers, so retirement.tests judges that one.
 fn Rehearsal.in_the_way(self, node: Str) -> List<Text> {
   var named = Map<Text, List<Text>>()
-  named["Still running"] = @live.filter(task => task.node == node).map(task => task.name)
+  named["Still running"] = @unended.filter(task => task.node == node).map(task => task.name)
   for title in ["In use", "No room for", "Not moved yet"] { named[title] = [] }
   for name, kept in @cluster.members[node].node.store.results {
     has_room = nodes.any(other => @fits(name, node, other))
@@ -210,7 +210,7 @@ fn Rehearsal.in_the_way(self, node: Str) -> List<Text> {
 fn Rehearsal.wants(self, task: Task, name: Str) -> Bool {
   is_owed =
     @loans.any(loan => loan.name == name and loan.borrower == task and not @has_arrived(loan))
-  @is_up_and_running(task) and (is_owed or not @held_by(task, name).is_empty())
+  @is_live(task) and (is_owed or not @held_by(task, name).is_empty())
 }
 
 fn Lending.cancelled_line(self) -> Text {
@@ -266,7 +266,7 @@ test "each loan that a live task has yet to receive is named exactly once" (seed
   var drawn = Rehearsal(seed)
   for _ in 0..150 {
     drawn.advance()
-    live = drawn.tasks.filter(task => drawn.is_up_and_running(task)).map(task => task.name)
+    live = drawn.tasks.filter(task => drawn.is_live(task)).map(task => task.name)
     awaited = drawn.awaited_loans().filter(loan => not drawn.is_lost(loan.name))
     expect named_loans(drawn.cluster).filter(((_, borrower)) => live.has(borrower)).sorted()
       == awaited.map(loan => (loan.name, loan.borrower.name)).sorted()
@@ -285,9 +285,9 @@ test "once all else gets through, just the loans reported as cancelled haven't a
     later.execute(:run(u32(drawn.rng.between(1, 12))))
     early = report.lines(later.cluster).filter(line => line.starts_with("Cancelled"))
 
-    running = later.live.filter(task => later.statuses[task.node] is not :down)
+    running = later.unended.filter(task => later.statuses[task.node] is not :down)
     later.let_messages_through()
-    ended = running.filter(task => not later.live.has(task))
+    ended = running.filter(task => not later.unended.has(task))
     last = report.lines(later.cluster).filter(line => line.starts_with("Cancelled"))
     missing = later.awaited_loans()
     for line in early + last {
@@ -326,8 +326,8 @@ test "a holder that's said to keep a result still does after more time" (seed: I
     for reference, why in reasons(drawn.cluster) {
       // Only a deadline ends a task during `settle`, and the rehearsal checks that it was due.
       if drawn.holds.get(label(reference)) is some(hold)
-          and drawn.live.has(hold.task)
-          and not later.live.has(hold.task) {
+          and drawn.unended.has(hold.task)
+          and not later.unended.has(hold.task) {
         continue
       }
 

@@ -110,10 +110,10 @@ test "a node that crashed while retiring leaves after its restart" {
     == ["Node b: up, 0 of 100 MB", "Node a: retired"] + bo_holds_x_on_b
 }
 
-const only_bo_holds_x = "create x 40 by ann; lend x from ann to bo; finish ann; settle"
+const ann_lent_x_and_finished = "create x 40 by ann; lend x from ann to bo; finish ann; settle"
 
 test "the news of a retirement stands in for a lost `commit`" {
-  expect printed("{only_bo_holds_x}; lose commit; retire a; run 7; report a; report b")
+  expect printed("{ann_lent_x_and_finished}; lose commit; retire a; run 7; report a; report b")
     == ["Node a: retired"] + bo_holds_x_on_b
 }
 
@@ -138,14 +138,14 @@ test "a request for a lost result holds nothing up" {
     """)
     == ["Node a: expelled", "Node b: retired"]
 
-  waiting = "{only_bo_holds_x}; cut a b; lend x from bo to ann; finish bo; retire b; settle"
+  waiting = "{ann_lent_x_and_finished}; cut a b; lend x from bo to ann; finish bo; retire b; settle"
   expect headings(waiting).ends_with("b: up and retiring, 0 of 100 MB")
   expect headings("{waiting}; expel a") == "a: expelled | b: retired"
 }
 
 test "a loan that was sent to an expelled home holds its node up, if the result lives on" {
   start = """
-    node c 100; task cy on c; {only_bo_holds_x}; cut a b; cut b c; move x to c; settle
+    node c 100; task cy on c; {ann_lent_x_and_finished}; cut a b; cut b c; move x to c; settle
     lend x from bo to cy; finish bo; expel a; retire b; settle
     """
   expect headings(start).contains("b: up and retiring")
@@ -158,7 +158,7 @@ test "a loan that was sent to an expelled home holds its node up, if the result 
 }
 
 test "a node that waits for a lost `closed` leaves as soon as its sender has" {
-  start = "{only_bo_holds_x}; lose closed; finish bo; retire b; run 5"
+  start = "{ann_lent_x_and_finished}; lose closed; finish bo; retire b; run 5"
   expect headings(start) == "a: up, 0 of 100 MB | b: up and retiring, 0 of 100 MB"
   expect headings("{start}; retire a") == "a: retired | b: retired"
 }
@@ -166,7 +166,7 @@ test "a node that waits for a lost `closed` leaves as soon as its sender has" {
 // a keeps its entry for di, and so passes b's repeats on to c, which has gone.
 test "a recorded release holds nothing up if it's forwarded to a retired node" {
   expect printed("""
-    node c 40; node d 1; task di on d; {only_bo_holds_x}; lend x from bo to di; settle
+    node c 40; node d 1; task di on d; {ann_lent_x_and_finished}; lend x from bo to di; settle
     cut a d; finish bo; run 1; cut a b; retire b; move x to c; settle
     node e 40; retire a; retire c; settle; heal a b; settle; report b; report c
     """)
@@ -255,7 +255,7 @@ test "an ended task's loan is in the way until it's recorded" {
 
 test "another retiring node has no room until it resumes" {
   expect printed("""
-    {only_bo_holds_x}; retire a; retire b; settle; report a; report b
+    {ann_lent_x_and_finished}; retire a; retire b; settle; report a; report b
     resume b; settle; report a; report b
     """)
     == [
@@ -271,7 +271,7 @@ test "another retiring node has no room until it resumes" {
 
 // The lines that end each retiring node's part.
 fn in_the_way(commands: Str) -> Text {
-  printed("{only_bo_holds_x}; {commands}")
+  printed("{ann_lent_x_and_finished}; {commands}")
     .filter(line => line.starts_with("  ") and line[2] is 'A'..='Z')
     .map(line => "{line.trim()}")
     .join(" | ")
@@ -305,12 +305,12 @@ test "a request awaits the home that lists it, or else a node that keeps its `cl
 }
 
 // The rest judges drawn scripts. Those seldom retire a node, so this does it to a copy of one.
-fn Rehearsal.with_a_retirement(edit self, has_deadline: Bool) -> Rehearsal {
+fn Rehearsal.copy_soon_after_retire(edit self, has_deadline: Bool) -> Rehearsal {
   node = nodes[@rng.below(nodes.size)]
   var later = copy self
   later.execute(:retire(node, if has_deadline { u32(@rng.between(1, 12)) } else { none }))
   if not has_deadline and @rng.below(4) > 0 {
-    for task in @live.filter(task => task.node == node) { later.execute(:act(task, :finish)) }
+    for task in @unended.filter(task => task.node == node) { later.execute(:act(task, :finish)) }
   }
 
   for _ in 0..@rng.below(10) { later.advance() }
@@ -330,7 +330,7 @@ test "retiring loses nothing, and every holder can still lend, use and release" 
   var drawn = Rehearsal { ..Rehearsal(seed), may_expel: false }
   for _ in 0..15 {
     for _ in 0..8 { drawn.advance() }
-    var later = drawn.with_a_retirement(has_deadline)
+    var later = drawn.copy_soon_after_retire(has_deadline)
     later.expect_nothing_lost()
 
     newcomer = Task { name: "newcomer", node: "spare" }
@@ -351,7 +351,7 @@ test "retiring loses nothing, and every holder can still lend, use and release" 
     expect later.lines_with("newcomer on spare holds it").size == holders.size
     expect later.lines_with("is using it").size == holders.size
 
-    for task in copy later.live { later.execute(:act(task, :finish)) }
+    for task in copy later.unended { later.execute(:act(task, :finish)) }
     later.execute(:settle)
     expect later.results.all((_, known) => known.is_freed)
     expect later.retiring.is_empty()
@@ -388,7 +388,7 @@ test "after `settle`, a retiring node has left, or its report names what's in th
   var drawn = Rehearsal(seed)
   for _ in 0..30 {
     for _ in 0..4 { drawn.advance() }
-    var later = drawn.with_a_retirement(has_deadline)
+    var later = drawn.copy_soon_after_retire(has_deadline)
     if drawn.rng.below(4) == 0 { later.execute(:expel(nodes[drawn.rng.below(nodes.size)])) }
     later.execute(:settle)
     for node in later.retiring {
