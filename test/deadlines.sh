@@ -1,17 +1,8 @@
 #!/bin/sh
 # `settle` takes seconds in the built program, $PROGRAM, however many deadlines it goes through.
 set -eu
-
-# Runs the script that an awk program prints.
-simulate() {
-  awk "BEGIN { $1 }" | timeout 30 "$PROGRAM" --show reports > out ||
-    { echo "too slow, or failed: $1"; exit 1; }
-}
-
-expect_count() {
-  count=$(grep -c -- "$2" out || true)
-  [ "$count" = "$1" ] || { echo "expected $1 lines with '$2', but got $count"; exit 1; }
-}
+. "$(dirname "$0")/helpers.sh"
+time_limit=30
 
 nodes='for (i = 0; i < 1000; i++) print "node n" i, "10\ntask t" i, "on n" i'
 deadlines='for (i = 0; i < 1000; i++) print "retire n" i, "within", 1000 + 1000 * i; print "settle"'

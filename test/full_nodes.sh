@@ -1,17 +1,8 @@
 #!/bin/sh
 # Finding room takes seconds in the built program, $PROGRAM, however many results or nodes need it.
 set -eu
-
-# Runs the script that an awk program prints.
-simulate() {
-  awk "BEGIN { $1 }" | timeout 40 "$PROGRAM" --show reports > out ||
-    { echo "too slow, or failed: $1"; exit 1; }
-}
-
-expect_count() {
-  count=$(grep -c -- "$2" out || true)
-  [ "$count" = "$1" ] || { echo "expected $1 lines with '$2', but got $count"; exit 1; }
-}
+. "$(dirname "$0")/helpers.sh"
+time_limit=40
 
 # a fills up bit by bit, and every spill succeeds.
 for pause in 'settle' 'run 10'; do

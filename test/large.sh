@@ -1,11 +1,7 @@
 #!/bin/sh
 # Runs large scripts on a bad network through the built program, $PROGRAM.
 set -eu
-
-expect_count() {
-  count=$(grep -c -- "$2" out || true)
-  [ "$count" = "$1" ] || { echo "expected $1 lines with '$2', but got $count"; exit 1; }
-}
+. "$(dirname "$0")/helpers.sh"
 
 # 40,000 results overflow one node of 11. Each is lent once, and one borrower's node goes silent.
 awk 'BEGIN {
