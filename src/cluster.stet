@@ -4,6 +4,7 @@ part cluster_retries, cluster_rules
 
 import ./borrower { Handle }
 import ./ledger { Departure, NodeName, Task }
+import ./loans { Loan, Loans }
 import ./network { Network, Ticks, Weather }
 import ./node { Node }
 import ./protocol { Envelope, Megabytes, Message, Outbox, Reference, Refusal, ResultName }
@@ -21,7 +22,6 @@ pub fn Status.has_departed(self) -> Bool { self is :expelled | :retired }
 
 pub data Member { node: Node, status: Status = :up }
 pub type Detail = reports | events | messages
-pub data Loan { name: ResultName, lender: Text, borrower: Task }
 
 pub fn Member.is_retiring(self) -> Bool { @node.store.is_retiring and not @status.has_departed() }
 
@@ -40,9 +40,7 @@ pub type Cluster {
   pub readonly now: Int = 0,
   pub readonly members: Map<NodeName, Member> = Map(),
   pub readonly is_freed: Map<ResultName, Bool> = Map(),  // Every result, in the order of creation.
-  // How many loans of each result a task has yet to receive. No node knows, once a result is lost.
-  unreceived_loans: Map<ResultName, Map<Task, Int>> = Map(),
-  pub readonly cancelled_loans: List<Loan> = [],
+  pub readonly loans: Loans = Loans(),
   departed: Map<NodeName, Departure> = Map(),
   retiring: Map<NodeName, Retirement> = Map(),
   lookout: Lookout = Lookout {},
@@ -91,12 +89,6 @@ fn Cluster.is_running(self, task: Task) -> Bool {
   not member.status.has_departed() and member.node.borrower.tasks.has(task.name)
 }
 
-// The tasks, live or not, that have a loan of this result that never reached them.
-pub fn Cluster.tasks_owed(self, name: Str) -> List<Task> {
-  counts = @unreceived_loans.get(name) else return []
-  counts.keys()
-}
-
 pub fn Cluster.act(edit self, task: Task, action: Action) {
   claim @is_punctual() or not (old self).is_punctual()
   claim every node: Text, other: Text {
@@ -114,7 +106,7 @@ pub fn Cluster.act(edit self, task: Task, action: Action) {
     :create(name, size) => node.create(task.name, name, size, edit out)
     :lend(name, to) => {
       node.borrower.lend(task.name, name, to, edit out)
-      @unreceived_loans.get_or_insert(name, Map()).increment(to)
+      @loans.note_made(name, to)
     }
     :use(name) => node.borrower.begin_use(task.name, name, edit out)
     :done(name) => node.borrower.end_use(task.name, name, edit out)
@@ -397,7 +389,8 @@ fn Cluster.dispatch(edit self, from: Str, out: Outbox) {
       :created(name, _, _) => @is_freed[name] = false
       :freed(name, _) => @is_freed[name] = true
       :move_begun(_, _) => @lookout.stuck.swap_remove(from)
-      :received(reference, task) => @note_receipt(reference.to, Task { name: task, node: from })
+      :received(reference, task) =>
+        @loans.note_received(reference.to, Task { name: task, node: from })
       :written_off(reference, holder, steps_taken) =>
         @note_write_off(reference, holder, steps_taken)
       else => {}
@@ -410,19 +403,12 @@ fn Cluster.dispatch(edit self, from: Str, out: Outbox) {
   for envelope in @envelopes(from, out) { @send(envelope) }
 }
 
-fn Cluster.note_receipt(edit self, name: Str, borrower: Task) {
-  edit counts = @unreceived_loans[name]
-  counts[borrower] -= 1
-  if counts[borrower] == 0 { counts.swap_remove(borrower) }
-  if counts.is_empty() { @unreceived_loans.swap_remove(name) }
-}
-
 // The home never recorded the loans that it has just cancelled. But the expelled node's record of
 // the reference still has them, since that node has stopped.
 fn Cluster.note_write_off(edit self, reference: Reference, holder: Task, steps_taken: Int) {
   handle = @members[holder.node].node.borrower.handles.get(reference) else return
   for borrower in handle.unrecorded_borrowers(steps_taken) {
-    @cancelled_loans.push(Loan { name: reference.to, lender: holder.name, borrower })
+    @loans.note_cancelled(Loan { name: reference.to, lender: holder.name, borrower })
   }
 }
 

@@ -252,7 +252,7 @@ fn lost_lines(cluster: Cluster, present: Set<Text>) -> List<Text> {
   var wanted_by = Map<Text, Set<Text>>()
   for name, is_freed in cluster.is_freed {
     if is_freed or present.has(name) { continue }
-    waiting = cluster.tasks_owed(name).filter(task => cluster.is_live(task))
+    waiting = cluster.loans.tasks_owed(name).filter(task => cluster.is_live(task))
     wanted_by[name] = Set.of(waiting.map(task => task.name))
   }
 
@@ -276,7 +276,7 @@ fn lost_lines(cluster: Cluster, present: Set<Text>) -> List<Text> {
 }
 
 fn cancelled_lines(cluster: Cluster) -> List<Text> {
-  cluster.cancelled_loans
+  cluster.loans.cancelled
     .filter(loan => cluster.is_live(loan.borrower))
     .sorted_by(loan => (loan.name[..], loan.lender[..], loan.borrower.name[..]))
     .map(
