@@ -33,10 +33,6 @@ data Retirement {
   awaited: List<Reference> = [],  // The references whose requests were last seen to hold it up.
 }
 
-// Whether `settle` retries at every tenth tick, as `run` does, or only once nothing is in flight.
-// Under a long random delay, timely retries would pile up by the million.
-type Pace = timely | patient
-
 pub type Cluster {
   pub network: Network,
   pub readonly now: Int = 0,

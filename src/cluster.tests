@@ -150,7 +150,7 @@ fn expect_run_like_single_ticks(start: Cluster) {
   var fast_log = List<Text>(), slow_log = List<Text>()
   fast.run(60, line => fast_log.push(line))
   for tick in start.now + 1..=start.now + 60 {
-    slow.deliver_until(tick, line => slow_log.push(line))
+    slow.deliver_arrivals(tick, line => slow_log.push(line))
     slow.now = tick
     if tick % 10 == 0 {
       for envelope in slow.unanswered() { slow.send(envelope) }

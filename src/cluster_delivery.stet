@@ -76,8 +76,10 @@ fn Cluster.hand_to_node(edit self, envelope: Envelope) {
   @dispatch(envelope.to, out)
 }
 
-fn Cluster.deliver_until<E>(edit self, tick: Int, print: fn(Str) fails E) {
-  claim @just_lets_nodes_leave(old self)
+// Takes the clock to this tick, and delivers all that arrives by then. Retries and deadlines are
+// left to the caller.
+fn Cluster.deliver_arrivals<E>(edit self, tick: Int, print: fn(Str) fails E) {
+  claim @just_lets_nodes_leave(old self) and (fails or @now == tick)
 
   while @network.take_arrival(tick) is some(flight) {
     invariant @just_lets_nodes_leave(old self)
@@ -99,6 +101,8 @@ fn Cluster.deliver_until<E>(edit self, tick: Int, print: fn(Str) fails E) {
     if @network.next_arrival() != @now { @finish_retirements() }
     @print_log(print)
   }
+
+  @now = tick
 }
 
 fn Cluster.write_message(edit self, envelope: Envelope, outcome: Str) {

@@ -30,8 +30,7 @@ fn Cluster.run_until<E>(edit self, end: Int, print: fn(Str) fails E) {
     invariant @just_lets_nodes_leave(old self)
 
     retry_tick = @next_retry()
-    @deliver_until(retry_tick, print)
-    @now = retry_tick
+    @deliver_arrivals(retry_tick, print)
     due = @unanswered()
     @send_all(due)
     @print_log(print)
@@ -40,6 +39,5 @@ fn Cluster.run_until<E>(edit self, end: Int, print: fn(Str) fails E) {
     if due.is_empty() { @now = min(end, (@network.next_arrival() else end + 1) - 1) }
   }
 
-  @deliver_until(end, print)
-  @now = end
+  @deliver_arrivals(end, print)
 }
