@@ -41,8 +41,8 @@ pub type Cluster {
   pub readonly loans: Loans = Loans(),
   departed: Map<NodeName, Departure> = Map(),
   retiring: Map<NodeName, Retirement> = Map(),
-  lookout: Lookout = Lookout {},
-  changes: Int = 0,  // How many events have changed a node's state.
+  lookout: Lookout? = none,  // There's one only during a `settle`.
+  changes: Int = 0,          // How many events have changed a node's state.
   detail: Detail,
   log: List<Text> = [],
 }

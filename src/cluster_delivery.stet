@@ -11,7 +11,7 @@ fn Cluster.dispatch(edit self, from: Str, out: Outbox) {
     match event {
       :created(name, _, _) => @is_freed[name] = false
       :freed(name, _) => @is_freed[name] = true
-      :move_begun(_, _) => @lookout.stuck.swap_remove(from)
+      :move_begun(_, _) => @note_new_retries(from)  // It has a transfer to get through.
       :received(reference, task) =>
         @loans.note_received(reference.to, Task { name: task, node: from })
       :written_off(reference, holder, steps_taken) =>

@@ -158,7 +158,7 @@ fn Cluster.stop_waiting(edit self, name: Str) {
   edit retirement = @retiring.get(name) else return  // It has just left, in another node's wake.
   retirement.has_stopped_waiting = true
   @changes += 1
-  @lookout.stuck.swap_remove(name)
+  @note_new_retries(name)  // Its tasks are about to release all that they hold.
   tasks = @members[name].node.borrower.tasks.keys().sorted()
   spec before = self
   for at, task in tasks {

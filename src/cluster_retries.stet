@@ -35,12 +35,23 @@ fn Cluster.new_lookout(self) -> Lookout {
   Lookout { last_word }
 }
 
-// Call this before the message is delivered. Its node stays stuck only if it can't add, change or
-// end a retry. If an offer starts a move, `dispatch` sees that.
+fn Cluster.current_lookout(self) -> edit Lookout {
+  @lookout else panic("only `settle` skips retries")
+}
+
+// The node's retries may have changed, so a `settle` that's under way has to look at them again.
+fn Cluster.note_new_retries(edit self, node: Str) {
+  claim identical(self, Cluster { ..old self, lookout: @lookout })
+
+  if edit @lookout is some(lookout) { lookout.stuck.swap_remove(node) }
+}
+
+// Call this before the message is delivered. Its node stays stuck only if the message can't add,
+// change or end a retry. Most offers start no move, so `dispatch` notes the ones that do.
 fn Cluster.note_delivery(edit self, envelope: Envelope) {
   claim identical(self, Cluster { ..old self, lookout: @lookout })
 
-  awaited = @lookout.stuck.get(envelope.to) else return
+  awaited = @lookout?.stuck.get(envelope.to) else return
   node = @members[envelope.to].node
   stays_stuck = match envelope.message {
     :request(request) =>
@@ -55,7 +66,7 @@ fn Cluster.note_delivery(edit self, envelope: Envelope) {
     :departed(other, _) => not awaited.has(other)
   }
 
-  if not stays_stuck { @lookout.stuck.swap_remove(envelope.to) }
+  if not stays_stuck { @note_new_retries(envelope.to) }
 }
 
 // A retry that would change nothing as things stand may yet meet the effects of another message, or
@@ -103,13 +114,13 @@ fn Cluster.take_turns(edit self) -> List<Turn> {
   for node in @members.keys() {
     if @members[node].status is not :up { continue }
     var out = Outbox(), envelopes = @unheard_news(node)
-    if @lookout.stuck.has(node) {
+    if @current_lookout().stuck.has(node) {
       @members[node].node.store.seek_room(edit out)
     } else {
       @members[node].node.retry(edit out)
       hopeful = out.messages.filter(((to, message)) => not @is_futile(node, to, message))
       if hopeful.is_empty() {
-        @lookout.stuck[node] = Set.of(out.messages.map(sent => sent.0))
+        @current_lookout().stuck[node] = Set.of(out.messages.map(sent => sent.0))
       }
 
       for (to, message) in take hopeful { envelopes.push(Envelope { from: node, to, message }) }
@@ -179,7 +190,7 @@ fn Cluster.stays_frozen(self, home: Str, name: Str) -> Bool {
   kept = @members[home].node.store.results.get(name) else return false
   peer = kept.peer() else return false
   match @members[peer].status {
-    :down => @lookout.last_word <= @now
+    :down => @current_lookout().last_word <= @now
     :up => @network.is_cut(home, peer) and not @retiring.has(peer)
     :expelled | :retired => false
   }

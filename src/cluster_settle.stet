@@ -35,6 +35,8 @@ pub fn Cluster.settle<E>(edit self, print: fn(Str) fails E) {
     prove @ends_just_tasks_due(old self, Int.max_value())
     @probe_until_stable(pace, print)
   }
+
+  @lookout = none
 }
 
 // Takes the clock to the first lull from the tick `earliest` on, and meets deadlines on the way.
