@@ -38,8 +38,8 @@ fn Cluster.note_write_off(edit self, reference: Reference, holder: Task, steps_t
 fn Cluster.envelopes(self, from: Str, out: Outbox) -> List<Envelope> {
   var envelopes = List<Envelope>()
   for (to, message) in out.messages { envelopes.push(Envelope { from, to, message }) }
-  for message in out.broadcasts {
-    for to in @peers(from) { envelopes.push(Envelope { from, to, message }) }
+  if out.asks_for_room {
+    for to in @peers(from) { envelopes.push(Envelope { from, to, message: :need_room }) }
   }
 
   envelopes

@@ -126,7 +126,7 @@ fn Cluster.take_turns(edit self) -> List<Turn> {
       for (to, message) in take hopeful { envelopes.push(Envelope { from: node, to, message }) }
     }
 
-    turns.push(Turn { node, envelopes, asks_for_room: not out.broadcasts.is_empty() })
+    turns.push(Turn { node, envelopes, asks_for_room: out.asks_for_room })
   }
 
   turns

@@ -48,9 +48,9 @@ fn remove_one(edit holds: List<Hold>, hold: Hold) {
 // Takes in what a node did in its turn.
 fn World.observe(edit self, node: Str, out: Outbox) {
   var messages = copy out.messages
-  for message in out.broadcasts {
+  if out.asks_for_room {
     for other in node_names {
-      if other != node { messages.push((other, message)) }
+      if other != node { messages.push((other, :need_room)) }
     }
   }
 

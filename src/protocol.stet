@@ -81,11 +81,10 @@ pub type Refusal =
 // All that a node did in one turn. The rules do no input or output of their own.
 pub type Outbox {
   pub readonly messages: List<(NodeName, Message)> = [],
-  pub readonly broadcasts: List<Message> = [],
+  pub readonly asks_for_room: Bool = false,  // If so, every peer gets a `need_room` after those.
   pub readonly events: List<Event> = [],
 }
   // The claims on what a node says are about `send`, so there mustn't be a way around it.
-  claim every message in @broadcasts { message is :need_room }
   claim every pub method except [send] {
     every sent in @messages { (old @messages).has(sent) }
   }
@@ -94,7 +93,7 @@ pub fn Outbox.new() -> Outbox { Outbox {} }
 
 pub fn Outbox.send(edit self, to: Str, take message: Message) { @messages.push((to, message)) }
 
-pub fn Outbox.ask_for_room(edit self) { @broadcasts.push(:need_room) }
+pub fn Outbox.ask_for_room(edit self) { @asks_for_room = true }
 
 pub fn Outbox.drop_messages_to(edit self, nodes: Map<NodeName, Departure>) {
   @messages.retain(((to, _)) => not nodes.has(to))
