@@ -98,7 +98,7 @@ Most scripts with 40,000 results or 1,000 nodes take seconds. These are known to
 ## How the nodes do it
 - **Borrowing.** A result's home keeps a ledger of numbered references (src/ledger.stet). A loan goes through the home, which lists the new reference and then grants it. The ledger takes a reference's steps once each and in order, so the lender's reference covers a loan until it's listed.
 - **Moving.** The ledger is frozen and sent with the data. The old home deletes its copy once the new one is ready, and the new one takes over when it hears that (src/store.stet).
-- **Finding room.** A full or retiring node asks everyone, and takes the offers as they come. If another node gets there first, it asks the other offerers again, in an order of its own, so that many nodes can find room at once (src/spill.stet).
+- **Finding room.** A full or retiring node asks everyone, and takes the offers as they come. If another node gets there first, it asks the other offerers again, in an order of its own, so that many nodes can find room at once (src/store_room.stet).
 - **Forwarding.** The old home passes requests on until each borrower has accepted the new address, let go or departed.
 - **Departing.** A node departs by being expelled or by retiring. The news of either ends the moves, forwarding entries and references that waited for it. It's the simulator that judges when a retiring node may leave, since no node can tell that a result is lost.
 - **Silence.** Nodes have no clock and no timeouts (src/node.stet). They only retry.

@@ -1,12 +1,14 @@
-// A node's rules for the results that it's home to.
-part store_rules
+// A node's rules for the results that it's home to. store_room has how it finds room for them.
+part store_room, store_rules
 
+import fnv
+import random
+import ./candidates { Candidate, Candidates }
 import ./ledger { Departure, Entry, Ledger, NodeName, Step, Task, is_using_after }
 import ./protocol {
   Address, Event, Megabytes, Message, Outbox, Reference, Refusal, Request, ResultName, Transfer,
 }
 import ./seen { Seen }
-import ./spill { Candidate, Candidates, Fallbacks }
 
 pub data Move { peer: NodeName, number: Int }
 
@@ -37,10 +39,8 @@ pub type Store {
   pub readonly is_retiring: Bool = false,
   candidates: Candidates = Candidates(),
   fallbacks: Fallbacks = Fallbacks(),
-  leaving: Int = 0,  // How much of `used` is on its way out.
-  // A retiring node's smallest idle result, when it last looked for room. It takes no smaller
-  // offer.
-  smallest_to_move: Int? = none,
+  leaving: Int = 0,             // How much of `used` is on its way out.
+  room_asked_for: Int? = none,  // A retiring node takes no smaller offer. See `heeds_offer`.
   moves_sent: Map<NodeName, Int> = Map(),
   moves_seen: Map<NodeName, Seen> = Map(),
   waiting: Set<ResultName> = Set(),  // Every result that waits for an answer, so a retry is quick.
@@ -377,14 +377,6 @@ fn Kept.involves(self, node: Str) -> Bool {
   @peer() == node or @ledger.entries.any((_, entry) => entry.holder.node == node)
 }
 
-// Whether one of these nodes keeps a result from being idle, by a use or a move.
-pub fn Store.is_held_up_by(self, nodes: Set<NodeName>) -> Bool {
-  @results.any((_, kept) => {
-    (kept.peer() is some(peer) and nodes.has(peer))
-      or kept.ledger.entries.any((_, entry) => entry.is_using and nodes.has(entry.holder.node))
-  })
-}
-
 fn Store.begin_move(edit self, name: Str, to: Str, edit out: Outbox) {
   proved require @results.get(name) is some(kept) and kept.can_move()
   claim @leaving == old @leaving + (old @results)[name].size
@@ -397,81 +389,6 @@ fn Store.begin_move(edit self, name: Str, to: Str, edit out: Outbox) {
   @candidates.update(name, kept.size, can_move: false)
   out.log(:move_begun(name, to))
   @start_waiting(name, edit out)
-}
-
-pub fn Store.retire(edit self, edit out: Outbox) {
-  claim @is_retiring and fails == old @is_retiring
-
-  if @is_retiring { fail Refusal.retiring(@node) }
-  @is_retiring = true
-  @seek_room(edit out)
-}
-
-pub fn Store.resume(edit self) {
-  claim not @is_retiring and succeeds == old @is_retiring
-
-  if not @is_retiring { fail Refusal.not_retiring(@node) }
-  @is_retiring = false
-}
-
-pub fn Store.seek_room(edit self, edit out: Outbox) {
-  @fallbacks.note_retry(is_moving: @leaving > 0)
-  @note_smallest_to_move()
-  if @used > @capacity or @smallest_to_move is not none { out.ask_for_room() }
-}
-
-// An offer that it passed over is too old to take, since its sender may have crashed or filled up.
-fn Store.ask_fallbacks(edit self, edit out: Outbox) {
-  @note_smallest_to_move()
-  if @excess() <= 0 { return }
-  for peer in @fallbacks.take_peers(@node) {
-    if not @departed.has(peer) { @send(peer, :need_room, edit out) }
-  }
-}
-
-fn Store.note_smallest_to_move(edit self) {
-  @smallest_to_move = if @is_retiring { @candidates.smallest_size() } else { none }
-}
-
-// How much it has yet to find room for.
-fn Store.excess(self) -> Int {
-  @used - @leaving - if @is_retiring { 0 } else { @capacity }
-}
-
-pub fn Store.smallest_useful_offer(self) -> Int? {
-  if @excess() > 0 { @candidates.smallest_size() } else { none }
-}
-
-fn Store.would_take(self, size: Megabytes) -> Bool {
-  not @is_retiring and @used + size <= @capacity
-}
-
-pub fn Store.on_need_room(self, from: Str, edit out: Outbox) {
-  if @would_take(1) { @send(from, :has_room(@capacity - @used), edit out) }
-}
-
-pub fn Store.on_has_room(edit self, from: Str, room: Int, edit out: Outbox) {
-  proved require not @departed.has(from)
-  claim @keeps_all(old self)
-  claim @leaving - old @leaving <= max(room, 0)
-  claim before Outbox.send(_, _, said) { said is not :request(_) | :declined(_) }
-
-  if @is_retiring and not (@smallest_to_move is some(size) and size <= room) { return }
-  var room_left = room
-  while @candidates.choose(@excess(), room_left) is some(candidate) {
-    invariant every name, kept in old @results {
-      kept.stage is :settled or @keeps_frozen(name, kept)
-    }
-
-    invariant @numbers_new_moves(old self) and @overlooks_no_more(old self)
-    invariant @leaving - old @leaving == room - room_left and room_left >= min(room, 0)
-
-    room_left -= candidate.size
-    @fallbacks.note_sent(candidate.size)
-    @begin_move(candidate.name, from, edit out)
-  }
-
-  @fallbacks.pass_over(from, room_left)
 }
 
 pub fn Store.on_transfer(edit self, from: Str, transfer: Transfer, edit out: Outbox) {
