@@ -20,13 +20,20 @@ import ./wording { event_text, message_text }
 
 pub type Status = up | down | expelled | retired
 
-pub fn Status.has_departed(self) -> Bool { self is :expelled | :retired }
+fn Status.departure(self) -> Departure? {
+  match self {
+    :up | :down => none
+    :expelled => :expelled
+    :retired => :retired
+  }
+}
+
+pub fn Status.has_departed(self) -> Bool { @departure() is not none }
 
 pub data Member { node: Node, status: Status = :up }
 pub type Detail = reports | events | messages
 
-pub fn Member.is_retiring(self) -> Bool { @node.store.is_retiring and not @status.has_departed() }
-
+// It lasts from a `retire` until the node resumes or departs.
 data Retirement {
   deadline: Int?,
   has_stopped_waiting: Bool = false,
@@ -39,8 +46,9 @@ pub type Cluster {
   pub readonly members: Map<NodeName, Member> = Map(),
   pub readonly is_freed: Map<ResultName, Bool> = Map(),  // Every result, in the order of creation.
   pub readonly loans: Loans = Loans(),
-  departed: Map<NodeName, Departure> = Map(),
-  retiring: Map<NodeName, Retirement> = Map(),
+  // This is only for the order of the news. To learn if a node has departed, ask its status.
+  departure_order: List<NodeName> = [],
+  retirements: Map<NodeName, Retirement> = Map(),
   lookout: Lookout? = none,  // There's one only during a `settle`.
   changes: Int = 0,          // How many events have changed a node's state.
   detail: Detail,
@@ -69,8 +77,12 @@ pub fn Cluster.add_node(edit self, name: Str, capacity: Megabytes) {
   @members[name] = Member { node: Node(name, capacity) }
 }
 
+// A node can't see the simulator, so it has its own `Store.is_retiring`, which stays set after it
+// departs. Read that only to learn what a node that's up will do, and otherwise ask this.
+pub fn Cluster.is_retiring(self, name: Str) -> Bool { @retirements.has(name) }
+
 fn Cluster.check_present(self, name: Str) {
-  if @departed.get(name) is some(how) { fail Refusal.departed(name, how) }
+  if @members[name].status.departure() is some(how) { fail Refusal.departed(name, how) }
 }
 
 fn Cluster.check_up(self, name: Str) {
@@ -136,7 +148,7 @@ pub fn Cluster.move(edit self, name: Str, to: Str) {
   home = @home_of(name) else fail Refusal.nowhere(name)
   @check_up(home)
   @members[home].node.store.check_move(name, to)
-  if @members[to].is_retiring() { fail Refusal.retiring(to) }
+  if @is_retiring(to) { fail Refusal.retiring(to) }
   if @members[to].status is :retired { fail Refusal.departed(to, :retired) }
   var out = Outbox()
   @members[home].node.store.move(name, to, edit out)
@@ -187,7 +199,7 @@ pub fn Cluster.retire(edit self, name: Str, ticks: Ticks?) {
   @check_up(name)
   var out = Outbox()
   @members[name].node.store.retire(edit out)
-  @retiring[name] = Retirement { deadline: ticks.map(count => @now + count) }
+  @retirements[name] = Retirement { deadline: ticks.map(count => @now + count) }
   @dispatch(name, out)
   @finish_retirements()
 }
@@ -198,5 +210,5 @@ pub fn Cluster.resume(edit self, name: Str) {
 
   @check_up(name)
   @members[name].node.store.resume()
-  @retiring.swap_remove(name)
+  @retirements.swap_remove(name)
 }

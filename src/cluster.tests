@@ -247,7 +247,7 @@ test "if a node is retiring, all happens at the same tick under `settle` as unde
   for _ in 0..40 {
     for _ in 0..3 { script.advance() }
     cluster = script.cluster_with_just_aimed_faults()
-    if not cluster.retiring.is_empty() { expect_settle_like_run(cluster) }
+    if not cluster.retirements.is_empty() { expect_settle_like_run(cluster) }
   }
 }
 

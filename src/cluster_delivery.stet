@@ -131,8 +131,12 @@ fn Cluster.unheard_news(self, name: Str) -> List<Envelope> {
   heard = @members[name].node.store.departed
 
   // A node only hears of real departures, so if it knows of as many, it knows of them all.
-  if heard.size == @departed.size { return [] }
-  @departed.filter_map((other, how) => if heard.has(other) { none } else { news(other, how, name) })
+  if heard.size == @departure_order.size { return [] }
+  @departure_order.filter_map(other => {
+    if heard.has(other) { return none }
+    how = @members[other].status.departure() else panic("a departed node never comes back")
+    news(other, how, name)
+  })
 }
 
 fn news(departed: Str, how: Departure, to: Str) -> Envelope {

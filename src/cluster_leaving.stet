@@ -20,7 +20,7 @@ fn Cluster.next_to_leave(edit self) -> NodeName? {
   claim @just_lets_nodes_leave(old self) and @now == old @now
   claim if result is some(name) { @is_dispensable(name) }
 
-  for name in @retiring.keys() {
+  for name in @retirements.keys() {
     invariant @just_lets_nodes_leave(old self)
 
     if @may_leave(name) { return name }
@@ -36,16 +36,16 @@ fn Cluster.may_leave(edit self, name: Str) -> Bool {
   if @members[name].status is not :up or not @members[name].node.is_drained() { return false }
 
   // This runs at every tick, so it only goes through all the requests once the known ones are over.
-  while @retiring[name].awaited.last() is some(reference) {
+  while @retirements[name].awaited.last() is some(reference) {
     if @answerer(name, reference) is not none { return false }
-    _ = @retiring[name].awaited.pop()
+    _ = @retirements[name].awaited.pop()
   }
 
   references = @members[name].node.borrower.handles.keys()
   awaited = references.filter(reference => @answerer(name, reference) is not none)
   prove if awaited.is_empty() { @is_dispensable(name) }
-  @retiring[name].awaited = awaited
-  @retiring[name].awaited.is_empty()
+  @retirements[name].awaited = awaited
+  @retirements[name].awaited.is_empty()
 }
 
 fn Cluster.remove(edit self, name: Str, how: Departure) {
@@ -53,8 +53,8 @@ fn Cluster.remove(edit self, name: Str, how: Departure) {
   claim @just_lets_nodes_leave(old self) and @now == old @now
 
   @members[name].status = if how is :expelled { :expelled } else { :retired }
-  @departed[name] = how
-  @retiring.swap_remove(name)
+  @departure_order.push(name)
+  @retirements.swap_remove(name)
   for other in @members.keys() {
     if @members[other].status is :up { @send(news(name, how, other)) }
   }
@@ -66,8 +66,8 @@ fn Cluster.remove(edit self, name: Str, how: Departure) {
 pub fn Cluster.answerer(self, origin: Str, reference: Reference) -> NodeName? {
   handle = try @members[origin].node.borrower.handles.get(reference)
   if handle.pending.is_empty() { return none }
-  if @departed.has(handle.home.node) and handle.is_spent() { return none }
-  if @retiring[origin].has_stopped_waiting and not @is_lending(reference, handle) { return none }
+  if @members[handle.home.node].status.has_departed() and handle.is_spent() { return none }
+  if @retirements[origin].has_stopped_waiting and not @is_lending(reference, handle) { return none }
 
   // Wherever the request went, a home that lists the reference will send its address, and answer.
   if @home_of(reference.to) is some(home) {
@@ -101,7 +101,7 @@ fn Cluster.is_running(self, task: Task) -> Bool {
 // if the origin can't reach a node on the way there, that's the one that it waits for.
 fn Cluster.closer(self, origin: Str, asked: Str, name: Str) -> NodeName? {
   var last: NodeName = asked, blocked: NodeName? = none
-  while not @departed.has(last) {
+  while not @members[last].status.has_departed() {
     member = @members[last]
     if blocked is none and (member.status is :down or @network.is_cut(origin, last)) {
       blocked = last
@@ -114,16 +114,19 @@ fn Cluster.closer(self, origin: Str, asked: Str, name: Str) -> NodeName? {
   none
 }
 
-pub fn Cluster.deadline(self, name: Str) -> Int? { @retiring.get(name)?.deadline }
+pub fn Cluster.deadline(self, name: Str) -> Int? { @retirements.get(name)?.deadline }
 
 fn Cluster.next_deadline(self) -> Int? { @deadline_from(@now + 1) }
 
 fn Cluster.deadline_from(self, start: Int) -> Int? {
-  claim every _, retirement in @retiring {
+  claim every _, retirement in @retirements {
     if retirement.deadline is some(tick) and tick >= start { result is some(next) and next <= tick }
   }
 
-  @retiring.filter_map((_, retirement) => retirement.deadline).filter(tick => tick >= start).min()
+  @retirements
+    .filter_map((_, retirement) => retirement.deadline)
+    .filter(tick => tick >= start)
+    .min()
 }
 
 // This ends a deadline's tick, or the restart of a node that was down then.
@@ -131,7 +134,7 @@ fn Cluster.meet_deadlines(edit self) {
   claim @now == old @now and @ends_just_tasks_due(old self, @now)
   claim @is_punctual() or not (old self).has_sound_retirements()
 
-  due = @retiring.filter((name, retirement) => {
+  due = @retirements.filter((name, retirement) => {
     retirement.deadline is some(tick)
       and tick <= @now
       and not retirement.has_stopped_waiting
@@ -155,7 +158,7 @@ fn Cluster.meet_deadlines(edit self) {
 fn Cluster.stop_waiting(edit self, name: Str) {
   claim @now == old @now and @has_stopped_just(old self, name)
 
-  edit retirement = @retiring.get(name) else return  // It has just left, in another node's wake.
+  edit retirement = @retirements.get(name) else return  // It has just left, in another node's wake.
   retirement.has_stopped_waiting = true
   @changes += 1
   @note_new_retries(name)  // Its tasks are about to release all that they hold.

@@ -98,7 +98,7 @@ fn Cluster.stays_frozen(self, home: Str, name: Str) -> Bool {
   peer = kept.peer() else return false
   match @members[peer].status {
     :down => @current_lookout().last_word <= @now
-    :up => @network.is_cut(home, peer) and not @retiring.has(peer)
+    :up => @network.is_cut(home, peer) and not @is_retiring(peer)
     :expelled | :retired => false
   }
 }
@@ -271,7 +271,7 @@ fn Cluster.possible_offers(self, stirred: Set<NodeName>) -> List<Offer> {
 fn Cluster.possible_leavers(self, tick: Int) -> Set<NodeName> {
   if @deadline_from(tick) != tick { return Set() }
   Set.of(
-    @retiring.keys().filter(node => @deadline(node) == tick or @members[node].node.is_drained())
+    @retirements.keys().filter(node => @deadline(node) == tick or @members[node].node.is_drained())
   )
 }
 

@@ -11,7 +11,7 @@ spec fn Cluster.is_dispensable(self, name: Text) -> Bool {
     and every reference, handle in node.borrower.handles {
       not @is_listed(reference)
         or (every step in handle.pending { step is not :lend(_) })
-        or (@retiring.get(name)?.has_stopped_waiting == true
+        or (@retirements.get(name)?.has_stopped_waiting == true
           and @has_recorded_loans(reference, handle))
     }
 }
@@ -57,12 +57,14 @@ spec fn Cluster.refuses_tasks(self, node: Text) -> Bool {
 
 // The node is up, and has a deadline at this tick or before.
 pub spec fn Cluster.is_due(self, node: Text, tick: Int) -> Bool {
-  @retiring.get(node)?.deadline is some(deadline) and deadline <= tick and @status_of(node) == :up
+  @retirements.get(node)?.deadline is some(deadline)
+    and deadline <= tick
+    and @status_of(node) == :up
 }
 
 // A retiring node gets no new task, and has none left once it has stopped waiting.
 spec fn Cluster.has_sound_retirements(self) -> Bool {
-  every node, retirement in @retiring {
+  every node, retirement in @retirements {
     @refuses_tasks(node) and (not retirement.has_stopped_waiting or @has_no_task(node))
   }
 }
@@ -77,8 +79,8 @@ spec fn Cluster.keeps_tasks(self, before: Cluster) -> Bool {
 
 // Each retirement that's left has the deadline that it had, and its node is as it was.
 spec fn Cluster.adds_no_deadline(self, before: Cluster) -> Bool {
-  every node, retirement in @retiring {
-    before.retiring.get(node) is some(was)
+  every node, retirement in @retirements {
+    before.retirements.get(node) is some(was)
       and retirement.deadline == was.deadline
       and @status_of(node) == before.status_of(node)
       and @refuses_tasks(node) == before.refuses_tasks(node)
@@ -94,8 +96,8 @@ spec fn Cluster.ends_just_tasks_due(self, before: Cluster, tick: Int) -> Bool {
 }
 
 spec fn Cluster.just_lets_nodes_leave(self, before: Cluster) -> Bool {
-  @keeps_tasks(before) and @adds_no_deadline(before) and every node, retirement in @retiring {
-    before.retiring.get(node)?.has_stopped_waiting == retirement.has_stopped_waiting
+  @keeps_tasks(before) and @adds_no_deadline(before) and every node, retirement in @retirements {
+    before.retirements.get(node)?.has_stopped_waiting == retirement.has_stopped_waiting
   }
 }
 
@@ -104,7 +106,7 @@ spec fn Cluster.just_passes_messages(self, before: Cluster) -> Bool {
 }
 
 spec fn Cluster.keeps_retirements(self, before: Cluster) -> Bool {
-  @now == before.now and identical(@retiring, before.retiring) and every node: Text {
+  @now == before.now and identical(@retirements, before.retirements) and every node: Text {
     @status_of(node) == before.status_of(node)
       and @refuses_tasks(node) == before.refuses_tasks(node)
   }
@@ -119,9 +121,9 @@ spec fn Cluster.has_stopped_just(self, before: Cluster, name: Text) -> Bool {
   @adds_no_deadline(before)
     and (every node: Text, task: Text {
       @has_task(node, task)
-        == (before.has_task(node, task) and not (node == name and before.retiring.has(name)))
+        == (before.has_task(node, task) and not (node == name and before.retirements.has(name)))
     })
-    and every node, retirement in @retiring {
-      node == name or before.retiring.get(node) == retirement
+    and every node, retirement in @retirements {
+      node == name or before.retirements.get(node) == retirement
     }
 }

@@ -14,7 +14,7 @@ type Pace = timely | patient
 // Retries have to be timely for a node to leave when it would under `run`. But under a long random
 // delay, they would pile up by the million.
 fn Cluster.choose_pace(self) -> Pace {
-  if @retiring.is_empty() or @network.weather != Weather {} { :patient } else { :timely }
+  if @retirements.is_empty() or @network.weather != Weather {} { :patient } else { :timely }
 }
 
 pub fn Cluster.settle<E>(edit self, print: fn(Str) fails E) {

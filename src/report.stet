@@ -70,7 +70,7 @@ fn node_lines(cluster: Cluster, last_words: LastWords, node: Str) -> List<Text> 
 
   store = member.node.store
   excess = if store.used > store.capacity { ", which is over its limit" } else { "" }
-  state = member.status.name + if member.is_retiring() { " and retiring" } else { "" }
+  state = member.status.name + if cluster.is_retiring(node) { " and retiring" } else { "" }
   var report: List<Text> = ["Node {node}: {state}, {store.used} of {store.capacity} MB{excess}"]
   for name in store.results.keys().sorted() {
     report.append(result_lines(cluster, last_words, store, name))
@@ -82,7 +82,7 @@ fn node_lines(cluster: Cluster, last_words: LastWords, node: Str) -> List<Text> 
     report.push("  {name} is forwarded to {forwarding.to.node}, until {node} hears from {untold}")
   }
 
-  if member.is_retiring() { report.append(retiring_lines(cluster, member.node)) }
+  if cluster.is_retiring(node) { report.append(retiring_lines(cluster, member.node)) }
   if cluster.deadline(node) is some(tick) {
     title = if cluster.now < tick { "Deadline:" } else { "Overdue since" }
     report.push("  {title} tick {tick}")
@@ -125,7 +125,7 @@ fn most_room(cluster: Cluster, asker: Str) -> Int {
   var most = 0
   for name, member in cluster.members {
     if member.status is :up
-        and not member.is_retiring()
+        and not member.node.store.is_retiring
         and not cluster.network.is_cut(asker, name) {
       most = max(most, member.node.store.capacity - member.node.store.used)
     }
