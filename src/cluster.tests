@@ -89,7 +89,7 @@ test "after `settle`, no full or retiring node keeps a result that could move" (
         continue
       }
 
-      for kept in staying.filter(each => each.stage is :settled and not each.ledger.is_in_use()) {
+      for kept in staying.filter(each => each.stage is :at_rest and not each.ledger.is_in_use()) {
         for other in stores {
           expect other.is_retiring
             or cluster.network.is_cut(store.node, other.node)
@@ -107,7 +107,7 @@ test "a home has recorded all that its own tasks did, unless the result is movin
     script.advance()
     for home, member in script.cluster.members {
       for name, kept in member.node.store.results {
-        if kept.stage is not :settled { continue }
+        if kept.stage is not :at_rest { continue }
         for number, entry in kept.ledger.entries {
           if entry.holder.node != home { continue }
           expect script.holds.get("{name}#{number}")?.steps.size == entry.steps_taken

@@ -49,7 +49,7 @@ spec fn hands_over(from: Str, message: Message, name: Text, kept: Kept) -> Bool 
 }
 
 // The result stays here, since the other node has no room, has deleted its copy or is gone.
-spec fn settles(
+spec fn brings_to_rest(
   from: Str,
   message: Message,
   name: Text,
@@ -57,7 +57,7 @@ spec fn settles(
   departed: Map<Text, Departure>,
 ) -> Bool {
   (peer, last_word) = match kept.stage {
-    :settled => return false
+    :at_rest => return false
     :leaving(move) => (move.peer, Message.no_room(name, move.number))
     :arriving(move) => (move.peer, Message.commit(name, move.number))
   }
@@ -112,10 +112,10 @@ pub fn Node.receive(edit self, from: Str, message: Message, edit out: Outbox) {
   claim every name, kept in old @store.results {
     if is_heard and hands_over(from, message, name, kept) {
       @store.has_handed_over(name, kept, from)
-    } else if is_heard and settles(from, message, name, kept, old @store.departed) {
-      @store.has_settled(name, kept)
+    } else if is_heard and brings_to_rest(from, message, name, kept, old @store.departed) {
+      @store.has_come_to_rest(name, kept)
     } else {
-      kept.stage is :settled or @store.keeps_frozen(name, kept)
+      kept.stage is :at_rest or @store.keeps_frozen(name, kept)
     }
   }
 

@@ -99,7 +99,7 @@ fn World.check(self) {
     copies = @copies(name)
     if @freed.has(name) { expect copies.is_empty() }
     if @is_lost(name) { expect @exposed.has(name) }
-    expect copies.size <= 1 or copies.all(kept => kept.stage is not :settled)
+    expect copies.size <= 1 or copies.all(kept => kept.stage is not :at_rest)
   }
 
   for _, node in @nodes {
@@ -116,7 +116,7 @@ fn World.check(self) {
       // Rule 4.
       if handle.is_reading() {
         for kept in @copies(reference.to) {
-          expect kept.stage is :settled and kept.ledger.entries[reference.number].is_using
+          expect kept.stage is :at_rest and kept.ledger.entries[reference.number].is_using
         }
       }
     }
@@ -312,7 +312,7 @@ fn World.expect_nothing_unneeded(self) {
       == @holds.count(hold => hold.task.node == node_name)
     expect node.store.forwardings.is_empty()
     for name, kept in node.store.results {
-      expect kept.stage is :settled
+      expect kept.stage is :at_rest
       if (node.store.is_retiring or node.store.used > capacity) and not kept.ledger.is_in_use() {
         expect @nodes.all(
           (_, other) => other.store.is_retiring or other.store.used + kept.size > capacity

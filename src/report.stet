@@ -100,7 +100,7 @@ fn retiring_lines(cluster: Cluster, node: Node) -> List<Text> {
   for name, kept in node.store.results {
     if kept.ledger.is_in_use() {
       in_use.push(name)
-    } else if kept.stage is :settled and kept.size > room {
+    } else if kept.stage is :at_rest and kept.size > room {
       too_large.push(name)
     } else {
       not_moved.push(name)
@@ -166,7 +166,7 @@ fn result_lines(cluster: Cluster, last_words: LastWords, store: Store, name: Str
 
 fn stage_text(cluster: Cluster, home: Str, kept: Kept) -> Text {
   match kept.stage {
-    :settled => "is held:"
+    :at_rest => "is held:"
     :leaving(move) =>
       "is held until its move to {move.peer} ends{obstacle(cluster, home, move.peer)}:"
     :arriving(move) => "is arriving from {move.peer}{obstacle(cluster, home, move.peer)}"

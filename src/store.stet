@@ -13,14 +13,14 @@ import ./seen { Seen }
 pub data Move { peer: NodeName, number: Int }
 
 // During a move there are two copies of the ledger, so neither may change. Messages about it are
-// ignored until it's settled again, and their senders retry.
-pub type Stage = settled | leaving(Move) | arriving(Move)
+// ignored until it's at rest again, and their senders retry.
+pub type Stage = at_rest | leaving(Move) | arriving(Move)
 
 pub data Kept {
   size: Megabytes,
   ledger: Ledger,
   version: Int = 0,
-  stage: Stage = :settled,
+  stage: Stage = :at_rest,
   untold: Set<Int> = Set(),  // The references whose nodes haven't accepted this address yet.
 }
 
@@ -76,7 +76,7 @@ pub type Store {
 
   // Only the end of a move touches a moving result.
   claim every pub method except [on_ready, on_no_room, on_commit, on_departed] {
-    every name, kept in old @results { kept.stage is :settled or @keeps_frozen(name, kept) }
+    every name, kept in old @results { kept.stage is :at_rest or @keeps_frozen(name, kept) }
   }
 
   // An old message can't pass for a new one. The numbers of moves only go up, no decision on a
@@ -146,7 +146,7 @@ pub fn Store.on_request(edit self, request: Request, edit out: Outbox) {
     return
   }
 
-  if kept.stage is not :settled { return }
+  if kept.stage is not :at_rest { return }
   if not kept.ledger.entries.has(reference.number) and request.steps.has(:release) {
     out.log(:repeat_ignored(reference))
   }
@@ -276,7 +276,7 @@ pub fn Store.on_declined(edit self, reference: Reference, edit out: Outbox) {
 
   @stop_forwarding_for(reference, edit out)
   edit kept = @results.get(reference.to) else return
-  if kept.stage is not :settled { return }
+  if kept.stage is not :at_rest { return }
   entry = kept.ledger.cancel(reference.number) else return
   kept.untold.swap_remove(reference.number)
   @candidates.update(reference.to, kept.size, kept.can_move())
@@ -357,18 +357,18 @@ pub fn Store.move(edit self, name: Str, to: Str, edit out: Outbox) {
 }
 
 pub fn Store.check_move(self, name: Str, to: Str) {
-  if @results[name].stage is not :settled { fail Refusal.already_moving(name) }
+  if @results[name].stage is not :at_rest { fail Refusal.already_moving(name) }
   if @results[name].ledger.is_in_use() { fail Refusal.in_use(name) }
   if to == @node { fail Refusal.already_there(name, to) }
   if @departed.get(to) is some(how) { fail Refusal.departed(to, how) }
 }
 
-fn Kept.can_move(self) -> Bool { @stage is :settled and not @ledger.is_in_use() }
+fn Kept.can_move(self) -> Bool { @stage is :at_rest and not @ledger.is_in_use() }
 
 // The other node of its move, if it's moving.
 pub fn Kept.peer(self) -> Str? {
   match @stage {
-    :settled => none
+    :at_rest => none
     :leaving(move) | :arriving(move) => move.peer
   }
 }
@@ -467,7 +467,7 @@ pub fn Store.on_ready(edit self, name: Str, move: Move, edit out: Outbox) {
 }
 
 pub fn Store.on_no_room(edit self, name: Str, move: Move, edit out: Outbox) {
-  claim @settles_if_at(old self, name, :leaving(move))
+  claim @rests_if_at(old self, name, :leaving(move))
   claim @used <= old @used
   claim @keeps_all_but_departed(old self)
   claim before Outbox.send(_, _, said) { said is not :request(_) | :declined(_) }
@@ -478,7 +478,7 @@ pub fn Store.on_no_room(edit self, name: Str, move: Move, edit out: Outbox) {
 }
 
 pub fn Store.on_commit(edit self, name: Str, move: Move, edit out: Outbox) {
-  claim @settles_if_at(old self, name, :arriving(move))
+  claim @rests_if_at(old self, name, :arriving(move))
   claim @used <= old @used
   claim @keeps_all_but_departed(old self)
   claim before Outbox.send(_, _, said) { said is not :request(_) | :declined(_) }
@@ -488,7 +488,7 @@ pub fn Store.on_commit(edit self, name: Str, move: Move, edit out: Outbox) {
 
 fn Store.abandon_move(edit self, name: Str, to: Str, edit out: Outbox) {
   claim @overlooks_no_more(old self)
-  claim @settles_just(old self, name)
+  claim @rests_just(old self, name)
   claim @used <= old @used
   claim @keeps_all_but_departed(old self)
 
@@ -499,12 +499,12 @@ fn Store.abandon_move(edit self, name: Str, to: Str, edit out: Outbox) {
   }
 
   out.log(:move_abandoned(name, to, @departed.get(to)))
-  @settle(name, edit out)
+  @bring_to_rest(name, edit out)
 }
 
 fn Store.take_over(edit self, name: Str, from: Str, edit out: Outbox) {
   claim @overlooks_no_more(old self)
-  claim @settles_just(old self, name)
+  claim @rests_just(old self, name)
   claim @used <= old @used
   claim @keeps_all_but_departed(old self)
 
@@ -512,19 +512,19 @@ fn Store.take_over(edit self, name: Str, from: Str, edit out: Outbox) {
   edit kept = @results[name]
   kept.untold = Set.of(kept.ledger.entries.keys())
   out.log(:took_over(name, from, kept.untold.size))
-  @settle(name, edit out)
+  @bring_to_rest(name, edit out)
 }
 
 // Ends a move, and catches up on the departures that the ledger had to ignore during it.
-fn Store.settle(edit self, name: Str, edit out: Outbox) {
+fn Store.bring_to_rest(edit self, name: Str, edit out: Outbox) {
   claim @overlooks_no_more(old self) and @waiting.has(name)
-  claim @settles_just(old self, name)
+  claim @rests_just(old self, name)
   claim @used <= old @used
   claim @keeps_all_but_departed(old self)
 
   edit kept = @results[name]
   if kept.stage is :leaving(_) { @leaving -= kept.size }
-  kept.stage = :settled
+  kept.stage = :at_rest
   @candidates.update(name, kept.size, kept.can_move())
   @write_off_departed(name, edit out)
   @start_waiting(name, edit out)
@@ -533,7 +533,7 @@ fn Store.settle(edit self, name: Str, edit out: Outbox) {
 fn Store.write_off_departed(edit self, name: Str, edit out: Outbox) {
   proved require @is_home_of(name)
   claim @overlooks_no_more(old self)
-  claim @settles_just(old self, name)
+  claim @rests_just(old self, name)
   claim @used <= old @used
   claim @keeps_all_but_departed(old self)
 
@@ -554,7 +554,7 @@ pub fn Store.on_departed(edit self, node: Str, how: Departure, edit out: Outbox)
   claim every name, kept in old @results {
     if kept.stage is :leaving(move) | :arriving(move) {
       if move.peer == node and not (old @departed).has(node) {
-        @has_settled(name, kept)
+        @has_come_to_rest(name, kept)
       } else {
         @keeps_frozen(name, kept)
       }
@@ -580,12 +580,12 @@ pub fn Store.on_departed(edit self, node: Str, how: Departure, edit out: Outbox)
           or (was.stage is :leaving(move) | :arriving(move) and move.peer != node) {
         @leaves_alone(old self, other)
       } else {
-        @has_settled(other, was)
+        @has_come_to_rest(other, was)
       }
     }
 
     match @results[name].stage {
-      :settled => @write_off_departed(name, edit out)
+      :at_rest => @write_off_departed(name, edit out)
       :leaving(move) => if move.peer == node { @abandon_move(name, node, edit out) }
       :arriving(move) => if move.peer == node { @take_over(name, node, edit out) }
     }
@@ -609,7 +609,7 @@ fn Store.send_unanswered(self, name: Str, edit out: Outbox) {
 
   kept = @results.get(name) else return
   match kept.stage {
-    :settled => for number in kept.untold { @send_grant(Reference { to: name, number }, edit out) }
+    :at_rest => for number in kept.untold { @send_grant(Reference { to: name, number }, edit out) }
     :leaving(move) => {
       transfer = Transfer {
         name,

@@ -69,7 +69,7 @@ pub fn Store.on_has_room(edit self, from: Str, room: Int, edit out: Outbox) {
   var room_left = room
   while @candidates.choose(@excess(), room_left) is some(candidate) {
     invariant every name, kept in old @results {
-      kept.stage is :settled or @keeps_frozen(name, kept)
+      kept.stage is :at_rest or @keeps_frozen(name, kept)
     }
 
     invariant @numbers_new_moves(old self) and @overlooks_no_more(old self)

@@ -54,7 +54,7 @@ pub spec fn Store.has_served(self, before: Store, request: Request) -> Bool {
   name = request.reference.to
   was = before.entry(name, request.reference.number) else return true
   now = @entry(name, request.reference.number)
-  if before.results[name].stage is not :settled { return now == was }
+  if before.results[name].stage is not :at_rest { return now == was }
   has_taken(now, was, new_steps(request, request.steps.size, was))
 }
 
@@ -94,14 +94,14 @@ pub spec fn Store.keeps_frozen(self, name: Text, was: Kept) -> Bool {
 
 // The move is over, and the result is here with every entry but those of departed nodes. It has
 // been freed just if that leaves none.
-pub spec fn Store.has_settled(self, name: Text, was: Kept) -> Bool {
+pub spec fn Store.has_come_to_rest(self, name: Text, was: Kept) -> Bool {
   keeps_entries = every number, entry in was.ledger.entries {
     @entry(name, number) == if @departed.has(entry.holder.node) { none } else { entry }
   }
 
   kept = @results.get(name) else return keeps_entries
   keeps_entries
-    and kept.stage is :settled
+    and kept.stage is :at_rest
     and kept.size == was.size
     and kept.version == was.version
     and @needs_result(kept)
@@ -131,18 +131,18 @@ proof fn edits_add_up(first: Store, second: Store, third: Store, reference: Refe
   claim third.edits_just(first, reference)
 }
 
-spec fn Store.settles_just(self, before: Store, name: Text) -> Bool {
+spec fn Store.rests_just(self, before: Store, name: Text) -> Bool {
   @changes_just(before, name)
     and before.results.get(name) is some(was)
-    and @has_settled(name, was)
+    and @has_come_to_rest(name, was)
     and @reuses_no_number(before)
 }
 
-// The named result has settled if it was at this stage, and no other has changed.
-spec fn Store.settles_if_at(self, before: Store, name: Text, stage: Stage) -> Bool {
+// The named result has come to rest if it was at this stage, and no other has changed.
+spec fn Store.rests_if_at(self, before: Store, name: Text, stage: Stage) -> Bool {
   every other, was in before.results {
     if other == name and was.stage == stage {
-      @has_settled(other, was)
+      @has_come_to_rest(other, was)
     } else {
       @keeps_frozen(other, was)
     }
@@ -263,7 +263,7 @@ pub spec fn Store.keeps_nothing_unneeded(self) -> Bool {
 // It has a reference or is moving, and it waits for no other node that's known to have departed.
 spec fn Store.needs_result(self, kept: Kept) -> Bool {
   match kept.stage {
-    :settled => not kept.ledger.entries.is_empty() and every _, entry in kept.ledger.entries {
+    :at_rest => not kept.ledger.entries.is_empty() and every _, entry in kept.ledger.entries {
       entry.holder.node == @node or not @departed.has(entry.holder.node)
     }
     :leaving(move) | :arriving(move) => not @departed.has(move.peer)
@@ -284,7 +284,7 @@ spec fn Store.needs_forwarding(self, forwarding: Forwarding) -> Bool {
 
 spec fn Store.is_unanswered(self, name: Text) -> Bool {
   if @forwardings.get(name) is some(forwarding) { return not forwarding.untold.is_empty() }
-  @results.get(name) is some(kept) and not (kept.stage is :settled and kept.untold.is_empty())
+  @results.get(name) is some(kept) and not (kept.stage is :at_rest and kept.untold.is_empty())
 }
 
 spec fn Store.is_overlooked(self, name: Text) -> Bool {
@@ -295,7 +295,7 @@ spec fn Store.overlooks_no_more(self, before: Store) -> Bool {
   every name: Text { before.is_overlooked(name) or not @is_overlooked(name) }
 }
 
-spec fn Store.is_home_of(self, name: Text) -> Bool { @results.get(name)?.stage == :settled }
+spec fn Store.is_home_of(self, name: Text) -> Bool { @results.get(name)?.stage == :at_rest }
 
 spec fn Store.may_say(self, to: Text, message: Message) -> Bool {
   match message {
@@ -325,7 +325,7 @@ spec fn Store.may_say(self, to: Text, message: Message) -> Bool {
 
 spec fn Store.may_grant(self, reference: Reference, holder: Task, home: Address) -> Bool {
   as_home = @results.get(reference.to) is some(kept)
-    and kept.stage is :settled
+    and kept.stage is :at_rest
     and @lists(reference.to, reference.number, holder)
     and home == Address { node: @node, version: kept.version }
   as_former_home = @forwardings.get(reference.to) is some(forwarding)
