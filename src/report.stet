@@ -139,7 +139,7 @@ fn awaited_nodes(cluster: Cluster, node: Node) -> List<Text> {
   var awaited =
     node.borrower.handles.filter_map((reference, _) => cluster.answerer(store.node, reference))
   for _, kept in store.results {
-    if kept.stage is :leaving(move) | :arriving(move) { awaited.push(move.peer) }
+    if kept.peer() is some(peer) { awaited.push(peer) }
   }
 
   for _, forwarding in store.forwardings {
@@ -249,27 +249,25 @@ fn holder_state(handle: Handle, entry: Entry, home: Str) -> Text {
 }
 
 fn lost_lines(cluster: Cluster, present: Set<Text>) -> List<Text> {
-  var wanted_by = Map<Text, Set<Text>>()
+  var wanted_by = Map<Text, List<Text>>()
   for name, is_freed in cluster.is_freed {
     if is_freed or present.has(name) { continue }
     waiting = cluster.loans.tasks_owed(name).filter(task => cluster.is_live(task))
-    wanted_by[name] = Set.of(waiting.map(task => task.name))
+    wanted_by[name] = waiting.map(task => task.name)
   }
 
   for _, member in cluster.members {
     if member.status is not :up { continue }
     for task_name, task in member.node.borrower.tasks {
       for name, _ in task.held {
-        if edit wanted_by.get(name) is some(names) { names.add(task_name) }
+        if edit wanted_by.get(name) is some(names) { names.push(task_name) }
       }
     }
   }
 
   wanted_by.map((name, tasks) => {
     var line = "Lost with an expelled node: {name}"
-    if not tasks.is_empty() {
-      line.add(", still wanted by {tasks.keys().sorted().join(", ")}")
-    }
+    if not tasks.is_empty() { line.add(", still wanted by {name_list(tasks)}") }
 
     line
   })
