@@ -212,7 +212,8 @@ pub fn Node.retry(edit self, edit out: Outbox) {
   out.drop_messages_to(@store.departed)
 }
 
-// All that can still keep a retiring node from leaving is a request that one of its tasks made.
+// Whether the node has no task, result or forwarding entry left. A request that one of its tasks
+// made may still be unanswered, and keep it from leaving.
 pub fn Node.is_drained(self) -> Bool {
   @borrower.tasks.is_empty() and @store.results.is_empty() and @store.forwardings.is_empty()
 }

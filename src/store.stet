@@ -239,7 +239,8 @@ fn Store.take_step(edit self, reference: Reference, position: Int, step: Step, e
   }
 }
 
-// A node only retires once its tasks have ended and their loans are recorded, so none is cancelled.
+// Only a write-off has the simulator look for cancelled loans. An overdue node may leave with loans
+// unrecorded too, but only if their borrowers have ended or been expelled, so nobody misses them.
 fn removal(reference: Reference, entry: Entry, how: Departure) -> Event {
   match how {
     :expelled => :written_off(reference, entry.holder, entry.steps_taken)
