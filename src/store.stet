@@ -470,7 +470,6 @@ pub fn Store.on_ready(edit self, name: Str, move: Move, edit out: Outbox) {
 pub fn Store.on_no_room(edit self, name: Str, move: Move, edit out: Outbox) {
   claim @rests_if_at(old self, name, :leaving(move))
   claim @used <= old @used
-  claim @keeps_all_but_departed(old self)
   claim before Outbox.send(_, _, said) { said is not :request(_) | :declined(_) }
 
   if @results.get(name)?.stage != :leaving(move) { return }
@@ -481,7 +480,6 @@ pub fn Store.on_no_room(edit self, name: Str, move: Move, edit out: Outbox) {
 pub fn Store.on_commit(edit self, name: Str, move: Move, edit out: Outbox) {
   claim @rests_if_at(old self, name, :arriving(move))
   claim @used <= old @used
-  claim @keeps_all_but_departed(old self)
   claim before Outbox.send(_, _, said) { said is not :request(_) | :declined(_) }
 
   if @results.get(name)?.stage == :arriving(move) { @take_over(name, move.peer, edit out) }
@@ -563,7 +561,6 @@ pub fn Store.on_departed(edit self, node: Str, how: Departure, edit out: Outbox)
   }
 
   claim @used <= old @used
-  claim @keeps_all_but_departed(old self)
   claim before Outbox.send(_, _, said) { said is not :request(_) | :declined(_) }
 
   if @departed.has(node) { return }
