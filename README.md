@@ -133,7 +133,7 @@ At the end of that tick, the node stops waiting. It ends its tasks as `finish` w
 **A deadline loses nothing, so a node can overstay it, even for ever.** Its tasks end on time, but it stays while it has a result (even one in mid-move), a forwarding entry, or a loan to a running task that the result's home hasn't recorded. Its report names what's in the way, and it leaves as soon as that's cleared. To remove it at once, at the price of those, use `expel`.
 
 ## Loans and expulsions in the report
-Expelling a lender's node can cancel the loans that the result's home hasn't recorded. So the lender's line names them, as "is lending it to cy", or like this once its node is silent or gone:
+Expelling a lender's node can cancel the loans that the result's home hasn't recorded, and the result may then be freed before their borrowers get it. So the lender's line names those loans, as "is lending it to cy", or like this once its node is silent or gone:
 
     x#2: bo on b is silent, and keeps its claim until b restarts or is expelled; a hasn't recorded its loan to cy
 
